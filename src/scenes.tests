@@ -1,0 +1,17 @@
+// Steps that the tests of the routes share. They run the real server on a simulated network, disk
+// and clock.
+import json
+import server/scenarios { TestClient, anonymous, as_user }
+
+pub fn sign_up(name: Str) -> TestClient { enter("/join", name) }
+pub fn log_in(name: Str) -> TestClient { enter("/login", name) }
+
+fn enter(path: Str, name: Str) -> TestClient {
+  as_user(name).with_login(anonymous().post(path, "name={name}&password={name}+password", :form))
+}
+
+// Returns the new incident's address.
+pub fn open_incident(commander: TestClient) -> Text {
+  body = json.object().put("title", "{commander.name}'s outage").finish()
+  "/incidents/{commander.post("/incidents", body).text_at("id")}"
+}
