@@ -1,23 +1,48 @@
 // Tests that find every route by themselves, including any that's added later.
+import json
 import server/access_test { Customer }
 import server/request_search
-import server/scenarios
-import ./scenes { log_in, open_incident, sign_up }
+import server/scenarios { anonymous }
+import server/two_worlds
+import ./scenes { open_incident, sign_up, with_server }
 
-fn with_server(scene: fn()) { scenarios.run(main, scene) }
-
-// A commander and their incident. If a test can't make a route work, send it a request here.
+// An incident and its people. If a test can't make a route work, send it a request here.
 fn set_up_customer(name: Str) -> Customer {
-  (commander, spare) = (sign_up(name), log_in(name))
-  _ = open_incident(commander)
-  Customer { people: [commander], leavers: [(spare, spare.new_request("POST", "/logout", ""))] }
+  (commander, responder, spare) = (sign_up(name), sign_up("{name}2"), sign_up("{name}3"))
+  incident = open_incident(commander)
+  _ = commander.put("{incident}/responders/{responder.name}", "")
+  _ = commander.put("{incident}/responders/{spare.name}", "")
+  _ = commander.put("{incident}/commander", json.object().put("name", name).finish())
+  Customer {
+    people: [commander, responder],
+    refused: [
+      (responder, "PUT /incidents/:id/commander"),
+      (responder, "PUT DELETE /incidents/:id/responders/*"),
+    ],
+    leavers: [(spare, commander.new_request("DELETE", "{incident}/responders/{spare.name}", ""))],
+  }
 }
 
 test "each route keeps incidents apart" with scenarios {
   set_time_limit(5m)
-  access_test.run(with_server, set_up_customer)
+
+  // Names are public, since a commander may call on anyone who has an account.
+  access_test.run(with_server, set_up_customer, [
+    :shared_input("PUT /incidents/:id/responders/:name", "name"),
+  ])
 }
 
 test "no sequence of requests breaks a rule" (seed: request_search.Seed) with scenarios {
   request_search.run(with_server, seed, set_up_customer)
+}
+
+test "nobody else can tell that Ann has an incident" with scenarios {
+  two_worlds.run(with_server, worlds => {
+    (ann, bo) = (set_up_customer("ann").people[0], set_up_customer("bo").people[0])
+    _ = worlds.secretly(
+      owner: ann,
+      outsiders: [bo, anonymous()],
+      () => ann.post("/incidents", `{"title":"Checkout is down"}`),
+    )
+  })
 }

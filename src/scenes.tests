@@ -2,12 +2,12 @@
 // and clock.
 import json
 import server/scenarios { TestClient, anonymous, as_user }
+import ./main
 
-pub fn sign_up(name: Str) -> TestClient { enter("/join", name) }
-pub fn log_in(name: Str) -> TestClient { enter("/login", name) }
+pub fn with_server(scene: fn()) { scenarios.run(main.main, scene) }
 
-fn enter(path: Str, name: Str) -> TestClient {
-  as_user(name).with_login(anonymous().post(path, "name={name}&password={name}+password", :form))
+pub fn sign_up(name: Str) -> TestClient {
+  as_user(name).with_login(anonymous().post("/join", "name={name}&password={name}+password", :form))
 }
 
 // Returns the new incident's address.

@@ -1,12 +1,21 @@
-// The stored data, and the rules that every change to it follows.
+// The stored data, and the rules that every change to it follows. The tables are private, so routes
+// reach them through this module's parts, which ask for a Responder or a Commander.
+part access, incidents
+
+import error
+import json { Json }
+import server/http { SignedIn }
+import server/members { Member }
 import server/saved_state { Tx }
 import server/store
 
-pub type Title = Text where not it.is_blank() and it.size <= 1_000
+pub type State {
+  incidents: store.Table<Text, Incident, store.InMemory, IncidentIndexes> = store.Table(),
 
-pub data Incident { title: Title, commander_id: Text, opened_at: Moment }
+  // By incident and member. A row is the member's name.
+  responders: store.Table<(Text, Text), Text, store.InMemory, ResponderIndexes> = store.Table(),
+}
 
-pub type State { incidents: store.Table<Text, Incident> = store.Table() }
 pub State is store.Tables
 
 pub const database = saved_state.Database<State>.new()
@@ -16,16 +25,20 @@ pub State is saved_state.Stored {
 
   fn rules(before: State, after: State, edit tx: Tx) {
     // A new table won't compile until it's listed here.
-    State { incidents } = after
+    State { incidents, responders } = after
+    user = tx.user_id
 
-    by_commander = incidents.all_old_rows(before.incidents, row => row.commander_id == tx.user_id)
-    tx.guard_rule("only its commander can change an incident", by_commander)
+    by_commander = incidents.all_old_rows(before.incidents, row => row.commander_id == user)
+      and responders.all_changes(before.responders, ((incident, _), _, _) => {
+        before.is_commander(incident, user) or after.is_commander(incident, user)
+      })
+
+    kept_by_commander =
+      tx.keeps_rule("only its commander changes an incident or its responders", by_commander)
+    proved require kept_by_commander
   }
 }
 
-// Returns the new incident's id. Whoever opens an incident commands it.
-pub fn State.open_incident(edit self, edit tx: Tx, title: Title) -> Text {
-  id = tx.new_id()
-  @incidents.insert(id, Incident { title, commander_id: tx.user_id, opened_at: tx.now })
-  id
+fn over_quota(take reason: error.Sentence) -> error.Error {
+  error.conflict(reason, code: "over_quota")
 }

@@ -1,7 +1,7 @@
 // These tests break each rule in `State.rules` on purpose. The routes never do, so nothing else
 // would notice if a rule were weakened or removed.
 
-// Ann commands the incident "outage".
+// Ann commands the incident "outage", and Bo responds to it.
 fn example() -> State {
   var state = State {}
   state.incidents.put("outage", Incident {
@@ -10,6 +10,7 @@ fn example() -> State {
     opened_at: Moment.epoch(),
   })
 
+  for name in ["ann", "bo"] { state.responders.put(("outage", name), name) }
   state
 }
 
@@ -24,4 +25,10 @@ fn is_allowed(user_id: Str, make_edit: fn(edit State)) -> Bool {
 test "only its commander can change an incident" {
   expect is_allowed("ann", state => state.incidents.remove("outage"))
   expect not is_allowed("bo", state => state.incidents.remove("outage"))
+}
+
+test "only the commander chooses the responders" {
+  user = each("ann", "bo", "cy")
+  expect is_allowed(user, state => state.responders.put(("outage", "cy"), "cy")) == (user == "ann")
+  expect is_allowed(user, state => state.responders.remove(("outage", "bo"))) == (user == "ann")
 }

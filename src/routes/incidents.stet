@@ -1,16 +1,72 @@
-// The routes for incidents.
+// The routes for incidents and their people.
+import error
 import json { Json }
 import server/http { Created, Reply, Request, Response, SignedIn }
+import server/members { Member }
+import server/saved_state { Tx }
 import server/verbs { Verbs }
-import /src/state { Title, database }
+import /src/state { IncidentView, Title, database }
 
-pub fn add_routes(edit router: http.Router<Text>) { router.write("POST /incidents", open) }
+pub fn add_routes(edit router: http.Router<Text>) {
+  router.write("POST /incidents", open)
+  router.read("GET /incidents", list)
+  router.read("GET /incidents/:id", show)
+  router.write("PUT /incidents/:id/responders/:name", add_responder)
+  router.write("DELETE /incidents/:id/responders/:name", remove_responder)
+  router.write("PUT /incidents/:id/commander", hand_over)
+}
 
 data NewIncident is Json { title: Title }
-data Opened is Json { id: Text }
 
 fn open(caller: SignedIn<Text>, request: Request, new: NewIncident) -> Response {
   database.write(request, caller, (state, tx) => {
-    Created(Opened { id: state.open_incident(edit tx, new.title) }).respond()
+    commander = state.open_incident(edit tx, new.title)
+    Created(state.incident(commander)).respond()
   })
+}
+
+const page_size = 100
+
+data Cursor is http.Query { from: Text = "" }
+data Incidents is Json { incidents: List<IncidentView>, next: Text? }
+
+fn list(caller: SignedIn<Text>, request: Request, cursor: Cursor) -> Incidents {
+  database.read(request, state => {
+    page = state.incidents_of(caller, cursor.from, page_size)
+    Incidents { incidents: page.items, next: page.next }
+  })
+}
+
+fn show(caller: SignedIn<Text>, request: Request, id: Str) -> IncidentView {
+  database.read(request, state => state.incident(state.reader(caller, id)))
+}
+
+fn add_responder(caller: SignedIn<Text>, request: Request, id: Str, name: Str) -> Response {
+  database.write(request, caller, (state, tx) => {
+    state.add_responder(state.commander(tx, id), member_named(tx, name))
+    http.empty(204)
+  })
+}
+
+fn remove_responder(caller: SignedIn<Text>, request: Request, id: Str, name: Str) -> Response {
+  database.write(request, caller, (state, tx) => {
+    commander = state.commander(tx, id)
+    member = member_named(tx, name)
+    state.remove_responder(commander, member)
+    tx.allow_when_full()
+    http.empty(204)
+  })
+}
+
+data NewCommander is Json { name: Text }
+
+fn hand_over(caller: SignedIn<Text>, request: Request, id: Str, new: NewCommander) -> Response {
+  database.write(request, caller, (state, tx) => {
+    state.hand_over(state.commander(tx, id), member_named(tx, new.name))
+    http.empty(204)
+  })
+}
+
+fn member_named(tx: Tx, name: Str) -> Member {
+  tx.members.by_name(name) else fail error.not_found("nobody has that name")
 }

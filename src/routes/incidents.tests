@@ -1,0 +1,40 @@
+import server/scenarios { kill, start }
+import /src/scenes { open_incident, sign_up, with_server }
+
+with scenarios
+
+test "an incident is seen only by its responders, and outlasts a crash" {
+  with_server(() => {
+    (ann, bo) = (sign_up("ann"), sign_up("bo"))
+    incident = open_incident(ann)
+    expect bo.get(incident).status() == 404
+    expect bo.put("{incident}/responders/bo", "").status() == 404
+    expect ann.put("{incident}/responders/nobody", "").status() == 404
+    expect ann.put("{incident}/responders/bo", "").status() == 204
+
+    kill()
+    start([])
+    expect bo.get(incident).json_at("responders") == `["ann","bo"]`
+    expect bo.get("/incidents").text_at("incidents.0.commander") == "ann"
+
+    expect ann.delete("{incident}/responders/bo").status() == 204
+    expect bo.get(incident).status() == 404
+    expect bo.get("/incidents").int_at("incidents.size") == 0
+  })
+}
+
+test "command is handed to a responder, and an incident always has a commander" {
+  with_server(() => {
+    (ann, bo) = (sign_up("ann"), sign_up("bo"))
+    incident = open_incident(ann)
+    expect ann.delete("{incident}/responders/ann").text_at("error") == "is_commander"
+    expect ann.put("{incident}/commander", `{"name":"bo"}`).text_at("error") == "not_responder"
+
+    _ = ann.put("{incident}/responders/bo", "")
+    expect bo.put("{incident}/commander", `{"name":"bo"}`).status() == 403
+    expect ann.put("{incident}/commander", `{"name":"bo"}`).status() == 204
+    expect ann.get(incident).text_at("commander") == "bo"
+    expect ann.delete("{incident}/responders/bo").status() == 403
+    expect bo.delete("{incident}/responders/ann").status() == 204
+  })
+}
