@@ -11,11 +11,13 @@ import server/members
 import server/saved_state
 import ./routes/accounts
 import ./routes/incidents
+import ./routes/servers
 import ./state { database }
 
 fn add_routes(edit router: http.Router<Text>) {
   accounts.add_routes(edit router)
   incidents.add_routes(edit router)
+  servers.add_routes(edit router)
   router.health("/healthz", () => true)
 }
 

@@ -13,6 +13,7 @@ fn set_up_customer(name: Str) -> Customer {
   _ = commander.put("{incident}/responders/{responder.name}", "")
   _ = commander.put("{incident}/responders/{spare.name}", "")
   _ = commander.put("{incident}/commander", json.object().put("name", name).finish())
+  _ = responder.put("{incident}/servers/{name}-web1", `{"label":"failing"}`)
   Customer {
     people: [commander, responder],
     refused: [

@@ -32,3 +32,9 @@ test "only the commander chooses the responders" {
   expect is_allowed(user, state => state.responders.put(("outage", "cy"), "cy")) == (user == "ann")
   expect is_allowed(user, state => state.responders.remove(("outage", "bo"))) == (user == "ann")
 }
+
+test "only its responders change an incident's servers" {
+  user = each("ann", "bo", "cy")
+  expect is_allowed(user, state => state.servers.put(("outage", "new"), Server {}))
+    == (user != "cy")
+}

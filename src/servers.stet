@@ -1,0 +1,44 @@
+// An incident's servers, with their labels and the state of their uploads.
+part of state
+
+const max_servers = 2_000
+
+pub type ServerName = Text
+  where is_server_name(it), "must be up to 253 letters, digits and any of -_.:"
+
+fn is_server_name(name: Str) -> Bool {
+  1 <= name.size <= 253
+    and not name.starts_with(".")
+    and name.bytes.all(c => c is 'a'..='z' | 'A'..='Z' | '0'..='9' | '-' | '_' | '.' | ':')
+}
+
+pub data ServerView is Json { name: Text, label: Label, is_finished: Bool }
+
+pub fn State.server(self, by: Responder, name: Str) -> ServerView {
+  Server { label, is_finished } = error.found(@servers.get((by.incident, name)))
+  ServerView { name, label, is_finished }
+}
+
+pub fn State.all_servers(self, by: Responder) -> List<ServerView> {
+  @servers.all().under(by.incident).keys().map(((_, name)) => @server(by, name))
+}
+
+// Adds the server if it's new, and gives it `label` if there is one.
+pub fn State.note_server(edit self, by: Responder, name: ServerName, label: Label?) {
+  server = @servers.get((by.incident, name)) else Server {}
+  @servers.put((by.incident, name), Server { ..server, label: label else server.label })
+  if @servers.count_under(by.incident) > max_servers {
+    fail over_quota("an incident has at most {max_servers} servers")
+  }
+}
+
+pub fn State.finish_upload(edit self, by: Responder, name: Str) {
+  if not @servers.update((by.incident, name), server => { server.is_finished = true }) {
+    fail error.not_found()
+  }
+}
+
+pub fn State.remove_server(edit self, by: Responder, name: Str) {
+  if not @servers.has((by.incident, name)) { fail error.not_found() }
+  @servers.remove((by.incident, name))
+}
