@@ -25,6 +25,7 @@ pub data IncidentView is Json {
   opened_at: Moment,
   commander: Text,
   responders: List<Text>,
+  usage: Usage,
 }
 
 pub fn State.incident(self, by: Responder) -> IncidentView {
@@ -36,6 +37,7 @@ pub fn State.incident(self, by: Responder) -> IncidentView {
     commander: @responders.get((by.incident, incident.commander_id))
       else panic("the commander is a responder"),
     responders: @responders.all().under(by.incident).values().sorted(),
+    usage: @usage(by.incident),
   }
 }
 

@@ -4,7 +4,7 @@ import server/access_test { Customer }
 import server/request_search
 import server/scenarios { anonymous }
 import server/two_worlds
-import ./scenes { open_incident, sign_up, with_server }
+import ./scenes { open_incident, put_file, sign_up, with_server }
 
 // An incident and its people. If a test can't make a route work, send it a request here.
 fn set_up_customer(name: Str) -> Customer {
@@ -14,6 +14,8 @@ fn set_up_customer(name: Str) -> Customer {
   _ = commander.put("{incident}/responders/{spare.name}", "")
   _ = commander.put("{incident}/commander", json.object().put("name", name).finish())
   _ = responder.put("{incident}/servers/{name}-web1", `{"label":"failing"}`)
+  _ = put_file(responder, incident, "{name}-web1", "app.conf", "owner = {name}")
+  _ = responder.get("{incident}/servers/{name}-web1/file?path=app.conf")
   Customer {
     people: [commander, responder],
     refused: [
@@ -38,6 +40,7 @@ test "no sequence of requests breaks a rule" (seed: request_search.Seed) with sc
 }
 
 test "nobody else can tell that Ann has an incident" with scenarios {
+  set_time_limit(5m)
   two_worlds.run(with_server, worlds => {
     (ann, bo) = (set_up_customer("ann").people[0], set_up_customer("bo").people[0])
     _ = worlds.secretly(

@@ -1,7 +1,7 @@
 // Steps that the tests of the routes share. They run the real server on a simulated network, disk
 // and clock.
 import json
-import server/scenarios { TestClient, anonymous, as_user }
+import server/scenarios { Reply, TestClient, anonymous, as_user }
 import ./main
 
 pub fn with_server(scene: fn()) { scenarios.run(main.main, scene) }
@@ -14,4 +14,12 @@ pub fn sign_up(name: Str) -> TestClient {
 pub fn open_incident(commander: TestClient) -> Text {
   body = json.object().put("title", "{commander.name}'s outage").finish()
   "/incidents/{commander.post("/incidents", body).text_at("id")}"
+}
+
+pub fn put_file(client: TestClient, incident: Str, server: Str, path: Str, content: [u8]) -> Reply {
+  client.call_with_bytes(
+    "PUT",
+    "{incident}/servers/{server}/file?path={path.percent_encode()}",
+    content,
+  )
 }

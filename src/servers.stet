@@ -12,15 +12,21 @@ fn is_server_name(name: Str) -> Bool {
     and name.bytes.all(c => c is 'a'..='z' | 'A'..='Z' | '0'..='9' | '-' | '_' | '.' | ':')
 }
 
-pub data ServerView is Json { name: Text, label: Label, is_finished: Bool }
+pub data ServerView is Json { name: Text, label: Label, is_finished: Bool, files: Int }
 
 pub fn State.server(self, by: Responder, name: Str) -> ServerView {
   Server { label, is_finished } = error.found(@servers.get((by.incident, name)))
-  ServerView { name, label, is_finished }
+  ServerView { name, label, is_finished, files: @files.count_under((by.incident, name)) }
 }
 
 pub fn State.all_servers(self, by: Responder) -> List<ServerView> {
   @servers.all().under(by.incident).keys().map(((_, name)) => @server(by, name))
+}
+
+fn State.has_finished(self, incident: Str, name: Str) -> Bool {
+  claim result == (@servers.row((incident, name)) is some(server) and server.is_finished)
+
+  @servers.get((incident, name))?.is_finished == true
 }
 
 // Adds the server if it's new, and gives it `label` if there is one.
@@ -41,4 +47,7 @@ pub fn State.finish_upload(edit self, by: Responder, name: Str) {
 pub fn State.remove_server(edit self, by: Responder, name: Str) {
   if not @servers.has((by.incident, name)) { fail error.not_found() }
   @servers.remove((by.incident, name))
+  for (_, _, path) in @files.all().under((by.incident, name)).keys() {
+    @remove_file(by.incident, name, path)
+  }
 }

@@ -1,7 +1,8 @@
 // The stored data, and the rules that every change to it follows. The tables are private, so routes
 // reach them through this module's parts, which ask for a Responder or a Commander.
-part access, incidents, servers
+part access, files, incidents, servers
 
+import codec
 import error
 import json { Json }
 import server/http { SignedIn }
@@ -9,6 +10,7 @@ import server/members { Member }
 import server/saved_state { Tx }
 import server/store
 import ./fleet { Label, Server }
+import ./folder { Digest, Folder }
 
 pub type State {
   incidents: store.Table<Text, Incident, store.InMemory, IncidentIndexes> = store.Table(),
@@ -18,6 +20,15 @@ pub type State {
 
   // By incident and name.
   servers: store.Table<(Text, Text), Server> = store.Table(),
+
+  // By incident, server and path.
+  files: store.Table<(Text, Text, Text), File> = store.Table(),
+
+  // By incident, digest and path. A row is how many servers have that content at that path.
+  versions: store.Table<(Text, Digest, Text), Int> = store.Table(),
+
+  // By incident and digest. A row is the bytes that were uploaded.
+  contents: store.Table<(Text, Digest), List<u8>, store.OnDisk, ContentIndexes> = store.Table(),
 }
 
 pub State is store.Tables
@@ -29,7 +40,7 @@ pub State is saved_state.Stored {
 
   fn rules(before: State, after: State, edit tx: Tx) {
     // A new table won't compile until it's listed here.
-    State { incidents, responders, servers } = after
+    State { incidents, responders, servers, files, versions: _, contents } = after
     user = tx.user_id
 
     by_commander = incidents.all_old_rows(before.incidents, row => row.commander_id == user)
@@ -44,10 +55,25 @@ pub State is saved_state.Stored {
     by_responder = servers.all_changes(before.servers, ((incident, _), _, _) => {
       before.responders.has((incident, user))
     })
+      and files.all_changes(before.files, ((incident, _, _), _, _) => {
+        before.responders.has((incident, user))
+      })
 
     kept_by_responder =
-      tx.keeps_rule("only its responders change an incident's servers", by_responder)
+      tx.keeps_rule("only its responders change an incident's uploads", by_responder)
     proved require kept_by_responder
+
+    stays_finished = files.all_changes(before.files, ((incident, server, _), _, _) => {
+      not before.has_finished(incident, server) or not servers.has((incident, server))
+    })
+
+    kept_stays_finished =
+      tx.keeps_rule("a finished upload's files last as long as it does", stays_finished)
+    proved require kept_stays_finished
+
+    never_edited =
+      contents.all_changes(before.contents, (_, was, now) => was is none or now is none)
+    tx.guard_rule("a stored content is never edited", never_edited)
   }
 }
 

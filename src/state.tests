@@ -1,7 +1,8 @@
 // These tests break each rule in `State.rules` on purpose. The routes never do, so nothing else
 // would notice if a rule were weakened or removed.
 
-// Ann commands the incident "outage", and Bo responds to it.
+// Ann commands the incident "outage", and Bo responds to it. The upload of "done" is finished, and
+// that of "open" isn't.
 fn example() -> State {
   var state = State {}
   state.incidents.put("outage", Incident {
@@ -11,7 +12,17 @@ fn example() -> State {
   })
 
   for name in ["ann", "bo"] { state.responders.put(("outage", name), name) }
+  by = Responder { incident: "outage" }
+  state.upload(by, "done", one_file("a", "1"))
+  state.upload(by, "open", one_file("a", "1"))
+  state.finish_upload(by, "done")
   state
+}
+
+fn one_file(path: Str, content: Str) -> Folder {
+  var one = Folder()
+  one.put(path, content)
+  one
 }
 
 fn is_allowed(user_id: Str, make_edit: fn(edit State)) -> Bool {
@@ -33,8 +44,46 @@ test "only the commander chooses the responders" {
   expect is_allowed(user, state => state.responders.remove(("outage", "bo"))) == (user == "ann")
 }
 
-test "only its responders change an incident's servers" {
+test "only its responders change an incident's uploads" {
   user = each("ann", "bo", "cy")
   expect is_allowed(user, state => state.servers.put(("outage", "new"), Server {}))
     == (user != "cy")
+  expect is_allowed(user, state => state.files.remove(("outage", "open", "a"))) == (user != "cy")
+}
+
+test "a finished upload's files last as long as it does" {
+  expect not is_allowed("bo", state => state.files.remove(("outage", "done", "a")))
+  expect not is_allowed("bo", state => state.add_file("outage", "done", "b", [0; 32], "2"))
+  expect is_allowed("bo", state => state.remove_server(Responder { incident: "outage" }, "done"))
+}
+
+test "a stored content is never edited" {
+  expect not is_allowed("bo", state => state.contents.put(state.contents.all().keys()[0], []))
+}
+
+type Few = Int where 0 <= it < 3
+type Step = put(server: Few, path: Few, content: Few) | remove(server: Few)
+
+test "the tables agree with a plain map of files, and hold each content once" (steps: List<Step>) {
+  var state = State {}, model = Map<(Few, Few), Few>()
+  by = Responder { incident: "outage" }
+  for step in steps {
+    match step {
+      :put(server, path, content) => {
+        state.upload(by, "{server}", one_file("{path}", "{content}"))
+        model[(server, path)] = content
+      }
+      :remove(server) => if model.any((key, _) => key.0 == server) {
+        state.remove_server(by, "{server}")
+        model.retain((key, _) => key.0 != server)
+      }
+    }
+
+    distinct = Set.of(model.values()).size
+    expect state.usage("outage")
+      == Usage { files: model.size, stored_files: distinct, stored_bytes: distinct }
+    for (server, path), content in model {
+      expect state.download(by, "{server}", "{path}") == "{content}".bytes
+    }
+  }
 }

@@ -1,0 +1,103 @@
+// Each server's files. A file refers to its content by digest, so an incident stores each content
+// once, and keeps it for as long as any of its files has it.
+part of state
+
+const max_files_per_server = 10_000
+const max_files = 2_000_000
+const max_versions = 200_000  // This bounds the size of a comparison.
+const max_stored_mib = 1_024
+
+data File { digest: Digest, size: Size }
+data ContentIndexes { bytes: store.Index<Text> }
+
+ContentIndexes is store.Indexes<(Text, Digest), List<u8>> {
+  fn add_keys(edit self, key: (Text, Digest), content: List<u8>) {
+    @bytes.add_amount(key.0, content.size)
+  }
+}
+
+pub data Usage is Json { files: Int, stored_files: Int, stored_bytes: Int }
+
+fn State.usage(self, incident: Str) -> Usage {
+  Usage {
+    files: @files.count_under(incident),
+    stored_files: @contents.count_under(incident),
+    stored_bytes: @contents.sum_by(it => it.bytes, incident),
+  }
+}
+
+pub data FileView is Json { path: Text, sha256: Text, size: Size }
+
+pub fn State.files_of(self, by: Responder, server: Str) -> List<FileView> {
+  if not @servers.has((by.incident, server)) { fail error.not_found() }
+  @files.all().under((by.incident, server)).to_list().map(((key, file)) => {
+    FileView { path: key.2, sha256: codec.hex(file.digest), size: file.size }
+  })
+}
+
+pub fn State.download(self, by: Responder, server: Str, path: Str) -> List<u8> {
+  @content(by.incident, error.found(@files.get((by.incident, server, path))).digest)
+}
+
+fn State.content(self, incident: Str, digest: Digest) -> List<u8> {
+  @contents.get((incident, digest)) else panic("a content is kept while any file has it")
+}
+
+// Adds the folder's files to an unfinished upload, in place of any at the same paths.
+pub fn State.upload(edit self, by: Responder, server: ServerName, folder: Folder) {
+  incident = by.incident
+  @note_server(by, server, label: none)
+  if @has_finished(incident, server) {
+    fail error.conflict(
+      "this upload is finished, so delete the server to start again",
+      code: "upload_finished",
+    )
+  }
+
+  // This comes first, so that other writers never wait for a folder that's much too large.
+  added = folder.files.count((path, _) => not @files.has((incident, server, path)))
+  if added > max_files_per_server - @files.count_under((incident, server)) {
+    fail over_quota("a server has at most {max_files_per_server} files")
+  }
+
+  for path, digest in folder.files {
+    @remove_file(incident, server, path)
+    @add_file(incident, server, path, digest, folder.content(digest))
+  }
+
+  @check_quotas(incident)
+}
+
+fn State.check_quotas(self, incident: Str) {
+  if @files.count_under(incident) > max_files {
+    fail over_quota("an incident has at most {max_files} files")
+  }
+
+  if @versions.count_under(incident) > max_versions {
+    fail over_quota("an incident has at most {max_versions} files that differ in path or content")
+  }
+
+  if @contents.sum_by(it => it.bytes, incident) > max_stored_mib << 20 {
+    fail over_quota("an incident stores at most {max_stored_mib} MiB")
+  }
+}
+
+fn State.add_file(edit self, incident: Str, server: Str, path: Str, digest: Digest, content: [u8]) {
+  @files.insert((incident, server, path), File { digest, size: content.size })
+  @versions.put((incident, digest, path), (@versions.get((incident, digest, path)) else 0) + 1)
+  if not @contents.has((incident, digest)) { @contents.insert((incident, digest), content) }
+}
+
+// Does nothing if there's no such file.
+fn State.remove_file(edit self, incident: Str, server: Str, path: Str) {
+  File { digest, .. } = @files.get((incident, server, path)) else return
+  @files.remove((incident, server, path))
+  copies = @versions.get((incident, digest, path)) else panic("every file is counted")
+  if copies > 1 {
+    @versions.put((incident, digest, path), copies - 1)
+    return
+  }
+
+  @versions.remove((incident, digest, path))
+  if @versions.count_under((incident, digest)) == 0 { @contents.remove((incident, digest)) }
+}

@@ -1,0 +1,60 @@
+// The routes that upload and download a server's files.
+import json { Json }
+import server/http { Request, Response, SignedIn }
+import server/verbs { Verbs }
+import /src/folder { FilePath, Folder }
+import /src/state { FileView, ServerName, database }
+
+// With its rows, an upload has to fit in one change to the store, which may write 64 MiB.
+const max_upload_bytes = 40 << 20
+
+pub fn add_routes(edit router: http.Router<Text>) {
+  router.read("GET /incidents/:id/servers/:server/files", list)
+  router.read("GET /incidents/:id/servers/:server/file", download)
+  router.with(http.Options { max_body: max_upload_bytes }, group => {
+    group.write("PUT /incidents/:id/servers/:server/file", upload_file)
+  })
+}
+
+data Files is Json { files: List<FileView> }
+
+fn list(caller: SignedIn<Text>, request: Request, id: Str, server: Str) -> Files {
+  database.read(request, state => Files { files: state.files_of(state.reader(caller, id), server) })
+}
+
+// A file's path goes in the query, since it may have characters that a URL's path can't.
+pub data AtPath is http.Query { path: FilePath }
+
+fn download(
+  caller: SignedIn<Text>,
+  request: Request,
+  id: Str,
+  server: Str,
+  at: AtPath,
+) -> Response {
+  content =
+    database.read(request, state => state.download(state.reader(caller, id), server, at.path))
+  name = at.path.cut_last('/').1 else at.path
+  http.user_file_download("application/octet-stream", name, content)
+}
+
+fn upload_file(
+  caller: SignedIn<Text>,
+  request: Request,
+  id: Str,
+  server: ServerName,
+  at: AtPath,
+  body: http.Body,
+) -> Response {
+  folder = request.compute(() => {
+    var one = Folder()
+    one.put(at.path, body.bytes)
+    Frozen.of(one)
+  })
+
+  database.write(request, caller, (state, tx) => {
+    responder = state.writer(tx, id)
+    state.upload(responder, server, folder)
+    http.json_of(200, state.server(responder, server))
+  })
+}
