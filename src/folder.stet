@@ -1,6 +1,8 @@
 // The files that one request uploads. They're hashed here, before the change that saves them, since
 // other writers wait for that.
+import error
 import sha256
+import ./archive
 
 pub type Digest = [u8; 32]
 
@@ -31,5 +33,42 @@ pub fn Folder.content(self, digest: Digest) -> [u8] {
   @contents.get(digest) else panic("a folder has the content of each of its files")
 }
 
-expect is_file_path(each("hosts", "nginx/sites enabled/.default", `a\x2db.mount`, "..a/é"))
-expect not is_file_path(each("", "/hosts", "a/", "a//b", "./a", "a/../b", "a\nb"))
+pub fn Folder.from_tar(bytes: [u8]) -> Folder {
+  entries = archive.read(bytes) catch problem { fail refusal(problem) }
+  var folder = Folder {}
+  for at, entry in entries {
+    match entry.item {
+      :file(content) => folder.put(path_in_entry(entry.path, at), content)
+      :symbolic_link(target) => {
+        folder.put(path_in_entry(entry.path, at), concat(["symbolic link to ", target, "\n"]))
+      }
+      :hard_link(target) => {
+        digest = folder.files.get(path_in_entry(target, at)) else fail refusal(:not_tar)
+        folder.files[path_in_entry(entry.path, at)] = digest
+      }
+      :other => {}
+    }
+  }
+
+  folder
+}
+
+// `at` is the entry's position, which lets the sender find it with `tar -t`.
+fn path_in_entry(written: [u8], at: Size) -> FilePath {
+  names = written.split('/').filter(name => not name.is_empty() and name != ".".bytes)
+  if names.join("/").utf8() is some(text) and FilePath.of(text) is some(path) { return path }
+  fail error.bad_request(
+    "entry {at + 1} needs a path of up to 1,024 bytes of UTF-8, with no .. or control character",
+    code: "bad_archive",
+  )
+}
+
+fn refusal(problem: archive.Error) -> error.Error {
+  reason: error.Sentence = match problem {
+    :not_tar => "the body isn't one valid, uncompressed tar archive"
+    :cut_short => "the body isn't a whole, uncompressed tar archive"
+    :unsupported => "the archive has a kind of entry that can't be read, such as a sparse file"
+  }
+
+  error.bad_request(reason, code: "bad_archive")
+}

@@ -4,7 +4,7 @@ import server/access_test { Customer }
 import server/request_search
 import server/scenarios { anonymous }
 import server/two_worlds
-import ./scenes { open_incident, put_file, sign_up, with_server }
+import ./scenes { open_incident, put_file, sign_up, upload, with_server }
 
 // An incident and its people. If a test can't make a route work, send it a request here.
 fn set_up_customer(name: Str) -> Customer {
@@ -16,6 +16,8 @@ fn set_up_customer(name: Str) -> Customer {
   _ = responder.put("{incident}/servers/{name}-web1", `{"label":"failing"}`)
   _ = put_file(responder, incident, "{name}-web1", "app.conf", "owner = {name}")
   _ = responder.get("{incident}/servers/{name}-web1/file?path=app.conf")
+  _ = upload(responder, incident, "{name}-web1", "label=failing&finish=false", [("hosts", name)])
+  _ = upload(responder, incident, "{name}-web2", "label=healthy&finish=true", [("hosts", name)])
   Customer {
     people: [commander, responder],
     refused: [
@@ -39,10 +41,13 @@ test "no sequence of requests breaks a rule" (seed: request_search.Seed) with sc
   request_search.run(with_server, seed, set_up_customer)
 }
 
+// This tries every word of its scene in each of a route's inputs, and a download has three. So the
+// scene is kept small.
 test "nobody else can tell that Ann has an incident" with scenarios {
   set_time_limit(5m)
   two_worlds.run(with_server, worlds => {
-    (ann, bo) = (set_up_customer("ann").people[0], set_up_customer("bo").people[0])
+    (ann, bo) = (sign_up("ann"), sign_up("bo"))
+    _ = open_incident(bo)
     _ = worlds.secretly(
       owner: ann,
       outsiders: [bo, anonymous()],

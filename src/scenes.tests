@@ -3,6 +3,7 @@
 import json
 import server/scenarios { Reply, TestClient, anonymous, as_user }
 import ./main
+import ./tar_writer { tar_of_files }
 
 pub fn with_server(scene: fn()) { scenarios.run(main.main, scene) }
 
@@ -22,4 +23,15 @@ pub fn put_file(client: TestClient, incident: Str, server: Str, path: Str, conte
     "{incident}/servers/{server}/file?path={path.percent_encode()}",
     content,
   )
+}
+
+// Uploads (path, content) pairs as a tar archive.
+pub fn upload(
+  client: TestClient,
+  incident: Str,
+  server: Str,
+  query: Str,
+  files: [(Str, Str)],
+) -> Reply {
+  client.call_with_bytes("POST", "{incident}/servers/{server}/files?{query}", tar_of_files(files))
 }

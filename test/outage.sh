@@ -9,4 +9,25 @@ curl -fs --retry 30 --retry-delay 1 --retry-connrefused "$URL/healthz" >/dev/nul
 
 token=$(curl -fsS "$URL/join" --json '{"name":"ann","password":"a long password"}' | jq -r .token)
 api() { curl -sS --fail-with-body -H "Authorization: Bearer $token" "$@"; }
-api "$URL/incidents" --json '{"title":"Checkout is down"}' | jq -e .id
+incident=$URL/incidents/$(api "$URL/incidents" --json '{"title":"Checkout is down"}' | jq -r .id)
+
+# Each server's folder comes in another of tar's formats.
+long=$(printf 'folder%.0s' $(seq 15))/$(printf 'name%.0s' $(seq 20)).conf
+send() {
+  name=$1 label=$2 pool=$3
+  mkdir -p "$name/$(dirname "$long")"
+  printf 'host = %s\npool = %s\n' "$name" "$pool" >"$name/app.conf"
+  echo same >"$name/$long"
+  echo linked >"$name/first"
+  ln "$name/first" "$name/second"
+  ln -s app.conf "$name/current"
+  tar -C "$name" --format="$name" -c . |
+    api "$incident/servers/$name/files?label=$label&finish=true" --data-binary @- | jq -e '.files == 5'
+  for path in app.conf "$long" first second; do
+    api "$incident/servers/$name/file?path=$path" | cmp - "$name/$path"
+  done
+}
+send gnu failing 5
+send pax healthy 50
+send ustar healthy 50
+api "$incident" | jq -e '.usage.files == 15 and .usage.stored_files == 6'

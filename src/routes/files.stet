@@ -2,6 +2,7 @@
 import json { Json }
 import server/http { Request, Response, SignedIn }
 import server/verbs { Verbs }
+import /src/fleet { Label }
 import /src/folder { FilePath, Folder }
 import /src/state { FileView, ServerName, database }
 
@@ -13,6 +14,7 @@ pub fn add_routes(edit router: http.Router<Text>) {
   router.read("GET /incidents/:id/servers/:server/file", download)
   router.with(http.Options { max_body: max_upload_bytes }, group => {
     group.write("PUT /incidents/:id/servers/:server/file", upload_file)
+    group.write("POST /incidents/:id/servers/:server/files", upload_folder)
   })
 }
 
@@ -55,6 +57,27 @@ fn upload_file(
   database.write(request, caller, (state, tx) => {
     responder = state.writer(tx, id)
     state.upload(responder, server, folder)
+    http.json_of(200, state.server(responder, server))
+  })
+}
+
+data UploadOptions is http.Query { label: Label?, finish: Bool = false }
+
+// The files, the label and the finish are saved together or not at all.
+fn upload_folder(
+  caller: SignedIn<Text>,
+  request: Request,
+  id: Str,
+  server: ServerName,
+  options: UploadOptions,
+  body: http.Body,
+) -> Response {
+  folder = request.compute(() => Frozen.of(Folder.from_tar(body.bytes)))
+  database.write(request, caller, (state, tx) => {
+    responder = state.writer(tx, id)
+    state.upload(responder, server, folder)
+    state.note_server(responder, server, options.label)
+    if options.finish { state.finish_upload(responder, server) }
     http.json_of(200, state.server(responder, server))
   })
 }

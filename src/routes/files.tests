@@ -1,6 +1,7 @@
 import tasks
-import server/scenarios { kill, start }
-import /src/scenes { open_incident, put_file, sign_up, with_server }
+import server/scenarios { Reply, TestClient, kill, start }
+import /src/scenes { open_incident, put_file, sign_up, upload, with_server }
+import /src/tar_writer { tar_of_files }
 
 with scenarios
 
@@ -74,5 +75,47 @@ test "a content outlasts a race between its next copy and the removal of its las
     }))
 
     expect ann.get("{incident}/servers/web2/file?path=a").body == "shared"
+  })
+}
+
+test "a folder may come in batches, and one that's cut short saves and finishes nothing" {
+  with_server(() => {
+    ann = sign_up("ann")
+    incident = open_incident(ann)
+    before = upload(ann, incident, "web1", "label=failing", [("a", "1")]).body
+    expect before == `{"name":"web1","label":"failing","is_finished":false,"files":1}`
+
+    rest = [("b", "2"), ("c", "3")]
+    address = "{incident}/servers/web1/files?finish=true"
+    expect ann.call_with_bytes("POST", address, tar_of_files(rest)[..1024]).status() == 400
+    expect ann.get("{incident}/servers").json_at("servers.0") == before
+    expect upload(ann, incident, "web1", "finish=true", rest).body
+      == `{"name":"web1","label":"failing","is_finished":true,"files":3}`
+  })
+}
+
+fn send_folder(client: TestClient, incident: Str, i: Int) -> Reply {
+  sender = client.with_header("idempotency-key", "key-{i}")
+  own = "own {i}"
+  upload(sender, incident, "web{i}", "finish=true", [("a", "shared"), ("b", own)])
+}
+
+test "whatever fails, a folder is saved whole or not at all, and one that was accepted is kept" {
+  set_time_limit(5m)
+  with_server(() => {
+    ann = sign_up("ann")
+    incident = open_incident(ann)
+    replies = simulate(() => tasks.map_index(2, i => send_folder(ann, incident, i)))
+    for i, reply in replies {
+      saved = ann.get("{incident}/servers/web{i}/files")
+      if reply.end is :status(200) or saved.status() != 404 {
+        expect saved.int_at("files.size") == 2
+      }
+
+      expect send_folder(ann, incident, i).status() == 200
+      expect ann.get("{incident}/servers/web{i}/file?path=b").body == "own {i}"
+    }
+
+    expect ann.get(incident).int_at("usage.stored_files") == 3
   })
 }

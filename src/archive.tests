@@ -1,0 +1,47 @@
+import ./tar_writer { entry, tar }
+
+test "files read back as they were written" (contents: List<List<u8>>) {
+  written = tar(contents.map(content => entry('0', "a", content)))
+  entries = read(written)
+  expect entries.size == contents.size
+  for at, found in entries { expect found.item is :file(body) and body == contents[at] }
+}
+
+test "a long path is read in each format, and only applies to its own entry" {
+  written = tar([
+    each(
+      entry('0', "b", prefix: "a"),
+      entry('L', "@LongLink", "a/b") + entry('0', "cut"),
+      entry('x', "pax", "12 path=a/b\n") + entry('0', "cut"),
+    ),
+    entry('0', "next"),
+  ])
+
+  expect read(written).map(found => found.path.utf8_lossy()) == ["a/b", "next"]
+}
+
+test "an archive that's cut short anywhere is refused" {
+  written = tar([entry('0', "a", "1"), entry('0', "b", "2".repeat(512))])
+  for size in 0..written.size { expect read(written[..size]) fails :cut_short }
+}
+
+test "what can't be read in full is refused" {
+  one = tar([entry('0', "a")])
+  expect read(one + one) fails :not_tar
+  expect read(concat(["b", one[1..]])) fails :not_tar
+  expect read(tar([entry('S', "sparse")])) fails :unsupported
+  expect read(tar([entry('x', "pax", "22 GNU.sparse.major=1\n")])) fails :unsupported
+  expect read(tar([entry('x', "pax", each("0 ", "1 ", "99 a=b\n", "5 ab\n"))])) fails :not_tar
+  expect read(tar([
+    entry('x', "pax", "28 size=9223372036854775807\n"),
+    entry('0', "a"),
+  ])) fails :cut_short
+}
+
+test "no entries cause a panic" (parts: List<(u8, List<u8>)>, records: List<u8>) {
+  written = tar(
+    [each(entry('x', "pax", records), entry('5', "a/"))]
+      + parts.map(((kind, body)) => entry(kind, "a", body))
+  )
+  _ = read(written) catch _ { return }
+}
