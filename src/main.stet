@@ -11,6 +11,7 @@ import server/members
 import server/saved_state
 import server/saved_state_disk
 import ./routes/accounts
+import ./routes/analysis
 import ./routes/files
 import ./routes/incidents
 import ./routes/servers
@@ -21,6 +22,7 @@ fn add_routes(edit router: http.Router<Text>) {
   incidents.add_routes(edit router)
   servers.add_routes(edit router)
   files.add_routes(edit router)
+  analysis.add_routes(edit router)
   router.health("/healthz", () => true)
 }
 

@@ -18,6 +18,7 @@ fn set_up_customer(name: Str) -> Customer {
   _ = responder.get("{incident}/servers/{name}-web1/file?path=app.conf")
   _ = upload(responder, incident, "{name}-web1", "label=failing&finish=false", [("hosts", name)])
   _ = upload(responder, incident, "{name}-web2", "label=healthy&finish=true", [("hosts", name)])
+  _ = responder.get("{incident}/variants?path=app.conf")
   Customer {
     people: [commander, responder],
     refused: [

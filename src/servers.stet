@@ -12,10 +12,12 @@ fn is_server_name(name: Str) -> Bool {
     and name.bytes.all(c => c is 'a'..='z' | 'A'..='Z' | '0'..='9' | '-' | '_' | '.' | ':')
 }
 
+data Status { label: Label = :unknown, is_finished: Bool = false }
+
 pub data ServerView is Json { name: Text, label: Label, is_finished: Bool, files: Int }
 
 pub fn State.server(self, by: Responder, name: Str) -> ServerView {
-  Server { label, is_finished } = error.found(@servers.get((by.incident, name)))
+  Status { label, is_finished } = error.found(@servers.get((by.incident, name)))
   ServerView { name, label, is_finished, files: @files.count_under((by.incident, name)) }
 }
 
@@ -31,8 +33,8 @@ fn State.has_finished(self, incident: Str, name: Str) -> Bool {
 
 // Adds the server if it's new, and gives it `label` if there is one.
 pub fn State.note_server(edit self, by: Responder, name: ServerName, label: Label?) {
-  server = @servers.get((by.incident, name)) else Server {}
-  @servers.put((by.incident, name), Server { ..server, label: label else server.label })
+  status = @servers.get((by.incident, name)) else Status {}
+  @servers.put((by.incident, name), Status { ..status, label: label else status.label })
   if @servers.count_under(by.incident) > max_servers {
     fail over_quota("an incident has at most {max_servers} servers")
   }

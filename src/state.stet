@@ -1,6 +1,6 @@
 // The stored data, and the rules that every change to it follows. The tables are private, so routes
 // reach them through this module's parts, which ask for a Responder or a Commander.
-part access, files, incidents, servers
+part access, files, incidents, servers, snapshot
 
 import codec
 import error
@@ -9,7 +9,7 @@ import server/http { SignedIn }
 import server/members { Member }
 import server/saved_state { Tx }
 import server/store
-import ./fleet { Label, Server }
+import ./fleet { Copies, Fleet, Label, Server }
 import ./folder { Digest, Folder }
 
 pub type State {
@@ -19,7 +19,7 @@ pub type State {
   responders: store.Table<(Text, Text), Text, store.InMemory, ResponderIndexes> = store.Table(),
 
   // By incident and name.
-  servers: store.Table<(Text, Text), Server> = store.Table(),
+  servers: store.Table<(Text, Text), Status> = store.Table(),
 
   // By incident, server and path.
   files: store.Table<(Text, Text, Text), File> = store.Table(),

@@ -46,7 +46,7 @@ test "only the commander chooses the responders" {
 
 test "only its responders change an incident's uploads" {
   user = each("ann", "bo", "cy")
-  expect is_allowed(user, state => state.servers.put(("outage", "new"), Server {}))
+  expect is_allowed(user, state => state.servers.put(("outage", "new"), Status {}))
     == (user != "cy")
   expect is_allowed(user, state => state.files.remove(("outage", "open", "a"))) == (user != "cy")
 }
