@@ -13,6 +13,7 @@ import server/saved_state_disk
 import ./routes/accounts
 import ./routes/analysis
 import ./routes/files
+import ./routes/ignores
 import ./routes/incidents
 import ./routes/servers
 import ./state { database }
@@ -22,6 +23,7 @@ fn add_routes(edit router: http.Router<Text>) {
   incidents.add_routes(edit router)
   servers.add_routes(edit router)
   files.add_routes(edit router)
+  ignores.add_routes(edit router)
   analysis.add_routes(edit router)
   router.health("/healthz", () => true)
 }

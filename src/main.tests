@@ -19,11 +19,16 @@ fn set_up_customer(name: Str) -> Customer {
   _ = upload(responder, incident, "{name}-web1", "label=failing&finish=false", [("hosts", name)])
   _ = upload(responder, incident, "{name}-web2", "label=healthy&finish=true", [("hosts", name)])
   _ = responder.get("{incident}/variants?path=app.conf")
+  _ = commander.post(
+    "{incident}/ignores",
+    json.object().put("path", "*").put("line", name).finish(),
+  )
   Customer {
     people: [commander, responder],
     refused: [
       (responder, "PUT /incidents/:id/commander"),
       (responder, "PUT DELETE /incidents/:id/responders/*"),
+      (responder, "POST DELETE /incidents/:id/ignores/*"),
     ],
     leavers: [(spare, commander.new_request("DELETE", "{incident}/responders/{spare.name}", ""))],
   }

@@ -1,6 +1,6 @@
 // The stored data, and the rules that every change to it follows. The tables are private, so routes
 // reach them through this module's parts, which ask for a Responder or a Commander.
-part access, files, incidents, servers, snapshot
+part access, files, ignore_rules, incidents, servers, snapshot
 
 import codec
 import error
@@ -11,12 +11,16 @@ import server/saved_state { Tx }
 import server/store
 import ./fleet { Copies, Fleet, Label, Server }
 import ./folder { Digest, Folder }
+import ./ignoring { Rule }
 
 pub type State {
   incidents: store.Table<Text, Incident, store.InMemory, IncidentIndexes> = store.Table(),
 
   // By incident and member. A row is the member's name.
   responders: store.Table<(Text, Text), Text, store.InMemory, ResponderIndexes> = store.Table(),
+
+  // By incident and id.
+  ignore_rules: store.Table<(Text, Text), Rule> = store.Table(),
 
   // By incident and name.
   servers: store.Table<(Text, Text), Status> = store.Table(),
@@ -40,7 +44,7 @@ pub State is saved_state.Stored {
 
   fn rules(before: State, after: State, edit tx: Tx) {
     // A new table won't compile until it's listed here.
-    State { incidents, responders, servers, files, versions: _, contents } = after
+    State { incidents, responders, ignore_rules, servers, files, versions: _, contents } = after
     user = tx.user_id
 
     by_commander = incidents.all_old_rows(before.incidents, row => row.commander_id == user)
@@ -51,6 +55,14 @@ pub State is saved_state.Stored {
     kept_by_commander =
       tx.keeps_rule("only its commander changes an incident or its responders", by_commander)
     proved require kept_by_commander
+
+    commander_ignores = ignore_rules.all_changes(before.ignore_rules, ((incident, _), _, _) => {
+      before.is_commander(incident, user)
+    })
+
+    kept_commander_ignores =
+      tx.keeps_rule("only the commander decides what's ignored", commander_ignores)
+    proved require kept_commander_ignores
 
     by_responder = servers.all_changes(before.servers, ((incident, _), _, _) => {
       before.responders.has((incident, user))

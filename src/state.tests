@@ -44,6 +44,11 @@ test "only the commander chooses the responders" {
   expect is_allowed(user, state => state.responders.remove(("outage", "bo"))) == (user == "ann")
 }
 
+test "only the commander decides what's ignored" {
+  (user, rule) = (each("ann", "bo", "cy"), Rule { path: "*", line: "*" })
+  expect is_allowed(user, state => state.ignore_rules.put(("outage", "1"), rule)) == (user == "ann")
+}
+
 test "only its responders change an incident's uploads" {
   user = each("ann", "bo", "cy")
   expect is_allowed(user, state => state.servers.put(("outage", "new"), Status {}))
