@@ -1,6 +1,5 @@
 // Which lines are naturally different, and what a file amounts to without them.
 import glob
-import json { Json }
 import sha256 { Sha256 }
 import ./folder { Digest, FilePath }
 
@@ -8,7 +7,7 @@ pub type LinePattern = Text
   where it.size <= 1_024 and not it.has('\n'), "must be one line of up to 1,024 bytes"
 
 // Ignores the lines that match `line`, in the files whose paths match `path`. Both are wildcards.
-pub data Rule is Json { path: FilePath, line: LinePattern }
+pub data Rule { path: FilePath, line: LinePattern }
 
 pub fn patterns_for(rules: [Rule], path: Str) -> List<Text> {
   rules.filter(rule => glob.matches_wildcard(rule.path, path)).map(rule => rule.line)

@@ -2,7 +2,8 @@
 import json { Json }
 import server/http { Created, Reply, Request, Response, SignedIn }
 import server/verbs { Verbs }
-import /src/ignoring { Rule }
+import /src/folder { FilePath }
+import /src/ignoring { LinePattern, Rule }
 import /src/state { RuleView, database }
 
 pub fn add_routes(edit router: http.Router<Text>) {
@@ -19,7 +20,10 @@ fn list(caller: SignedIn<Text>, request: Request, id: Str) -> Rules {
   })
 }
 
-fn add(caller: SignedIn<Text>, request: Request, id: Str, rule: Rule) -> Response {
+data NewRule is Json { path: FilePath, line: LinePattern }
+
+fn add(caller: SignedIn<Text>, request: Request, id: Str, new: NewRule) -> Response {
+  rule = Rule { path: new.path, line: new.line }
   database.write(request, caller, (state, tx) => {
     commander = state.commander(tx, id)
     Created(state.add_ignore_rule(commander, tx.new_id(), rule)).respond()
