@@ -39,8 +39,8 @@ pub fn variants_of(copies: Copies, servers: [Server]) -> PathVariants {
     variants.push(Group { variant: variant_name(group.key), servers: names })
   }
 
-  for at, variant in copies.variants(servers) {
-    if variant is none { pending.add(servers[at]) }
+  for at, server in servers {
+    if copies.variant_on(servers, at) is none { pending.add(server) }
   }
 
   PathVariants { path: copies.path, variants, pending }

@@ -15,33 +15,26 @@ pub data Fleet { servers: List<Server>, files: List<Copies> }
 
 pub type Variant = missing | content(Digest)
 
-// Returns each server's variant, or none where that's unknown.
-pub fn Copies.variants(self, servers: [Server]) -> List<Variant?> {
-  claim result.size == servers.size
-  claim every at, server in servers {
-    match result[at] {
-      some(:content(fingerprint)) => @fingerprints.get(at) == fingerprint
-      some(:missing) => not @fingerprints.has(at) and server.is_finished
-      none => not @fingerprints.has(at) and not server.is_finished
-    }
+// Returns the variant that the server at this position has, or none if that's unknown.
+pub fn Copies.variant_on(self, servers: [Server], at: Size) -> Variant? {
+  require at < servers.size
+  claim match result {
+    some(:content(fingerprint)) => @fingerprints.get(at) == fingerprint
+    some(:missing) => not @fingerprints.has(at) and servers[at].is_finished
+    none => not @fingerprints.has(at) and not servers[at].is_finished
   }
 
-  List.filled_by(servers.size, at => variant_of(@fingerprints.get(at), servers[at]))
-}
-
-fn variant_of(fingerprint: Digest?, server: Server) -> Variant? {
-  if fingerprint is some(found) {
-    :content(found)
-  } else if server.is_finished {
-    :missing
-  } else {
-    none
-  }
+  if @fingerprints.get(at) is some(found) { return :content(found) }
+  if servers[at].is_finished { :missing } else { none }
 }
 
 // Returns the positions of the servers that have each variant.
 pub fn Copies.groups(self, servers: [Server]) -> Map<Variant, List<Size>> {
   var groups = Map<Variant, List<Size>>()
-  for at, variant in @variants(servers) { groups.get_or_insert(variant else continue, []).push(at) }
+  for at in 0..servers.size {
+    variant = @variant_on(servers, at) else continue
+    groups.get_or_insert(variant, []).push(at)
+  }
+
   groups
 }

@@ -1,0 +1,115 @@
+// What each server says about an explanation, and how that adds up to a score.
+import ./fleet { Fleet, Label, Variant }
+import ./folder { Digest }
+
+pub table Side | label: Label {
+  failing      | :failing
+  healthy      | :healthy
+}
+
+// A variant of one path. `file` is the path's position in the fleet.
+pub data Clue { file: Size, variant: Variant }
+
+// Says that the servers with all of these clues are on one side, and the rest are on the other.
+pub data Explanation { points_to: Side, clues: List<Clue> }
+
+pub type Verdict = supports | contradicts | pending
+
+// ## The rules, as the spec gives them
+
+// The fingerprint of what the server sent at the clue's path.
+spec fn sent(fleet: Fleet, at: Int, clue: Clue) -> Digest? {
+  (try fleet.files.get(clue.file)).fingerprints.get(at)
+}
+
+spec fn has_finished(fleet: Fleet, at: Int) -> Bool { fleet.servers.get(at)?.is_finished == true }
+
+spec fn is_known_to_have(fleet: Fleet, at: Int, clue: Clue) -> Bool {
+  found = sent(fleet, at, clue)
+  match clue.variant {
+    :content(fingerprint) => found == fingerprint
+    :missing => found is none and has_finished(fleet, at)
+  }
+}
+
+spec fn is_known_to_lack(fleet: Fleet, at: Int, clue: Clue) -> Bool {
+  is_known = sent(fleet, at, clue) is not none or has_finished(fleet, at)
+  is_known and not is_known_to_have(fleet, at, clue)
+}
+
+// The verdict of a server on `side`.
+pub spec fn true_verdict(fleet: Fleet, explanation: Explanation, side: Side, at: Int) -> Verdict {
+  if any clue in explanation.clues { is_known_to_lack(fleet, at, clue) } {
+    if side == explanation.points_to { :contradicts } else { :supports }
+  } else if every clue in explanation.clues { is_known_to_have(fleet, at, clue) } {
+    if side == explanation.points_to { :supports } else { :contradicts }
+  } else {
+    :pending
+  }
+}
+
+// ## The code
+
+// The positions of the servers on `side` that give this verdict.
+pub fn Explanation.witnesses(self, fleet: Fleet, side: Side, verdict: Verdict) -> List<Size> {
+  claim result == range_list(0, fleet.servers.size).filter(at => {
+    fleet.servers.get(at)?.label == side.label and true_verdict(fleet, self, side, at) == verdict
+  })
+
+  // No server is cited on the strength of files that it just hasn't sent yet.
+  claim every at in result {
+    verdict is :pending
+      or @clues.is_empty()
+      or has_finished(fleet, at)
+      or any clue in @clues { sent(fleet, at, clue) is not none }
+  }
+
+  var found = List<Size>()
+  for at, server in fleet.servers {
+    if server.label == side.label and @verdict_of(fleet, side, at) == verdict { found.push(at) }
+  }
+
+  found
+}
+
+fn Explanation.verdict_of(self, fleet: Fleet, side: Side, at: Size) -> Verdict {
+  claim result == true_verdict(fleet, self, side, at)
+
+  should_match = side == @points_to
+  var is_pending = false
+  for clue in @clues {
+    match fleet.files[clue.file].variant_on(fleet.servers, at) {
+      none => is_pending = true
+      some(variant) => if variant != clue.variant {
+        return if should_match { :contradicts } else { :supports }
+      }
+    }
+  }
+
+  if is_pending { :pending } else if should_match { :supports } else { :contradicts }
+}
+
+// How many of one side's servers are for and against an explanation.
+pub data Tally { supporting: Size, contradicting: Size }
+
+// Take every pairing of a server from each side. This is how many the explanation tells apart
+// correctly, less how many it gets backward.
+pub fn separation(one_side: Tally, other_side: Tally) -> Int {
+  // Something that all servers have in common explains nothing.
+  claim if result > 0 { one_side.supporting > 0 and other_side.supporting > 0 }
+
+  one_side.supporting * other_side.supporting - one_side.contradicting * other_side.contradicting
+}
+
+pub proof fn only_a_unanimous_explanation_is_perfect(
+  failing: Tally,
+  healthy: Tally,
+  all_failing: Size,
+  all_healthy: Size,
+) {
+  require all_failing > 0 and failing.supporting + failing.contradicting <= all_failing
+  require all_healthy > 0 and healthy.supporting + healthy.contradicting <= all_healthy
+  claim separation(failing, healthy) <= all_failing * all_healthy
+  claim (separation(failing, healthy) == all_failing * all_healthy)
+    == (failing.supporting == all_failing and healthy.supporting == all_healthy)
+}
