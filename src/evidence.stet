@@ -38,7 +38,7 @@ spec fn is_known_to_lack(fleet: Fleet, at: Int, clue: Clue) -> Bool {
 }
 
 // The verdict of a server on `side`.
-pub spec fn true_verdict(fleet: Fleet, explanation: Explanation, side: Side, at: Int) -> Verdict {
+spec fn true_verdict(fleet: Fleet, explanation: Explanation, side: Side, at: Int) -> Verdict {
   if any clue in explanation.clues { is_known_to_lack(fleet, at, clue) } {
     if side == explanation.points_to { :contradicts } else { :supports }
   } else if every clue in explanation.clues { is_known_to_have(fleet, at, clue) } {
@@ -48,13 +48,23 @@ pub spec fn true_verdict(fleet: Fleet, explanation: Explanation, side: Side, at:
   }
 }
 
+pub spec fn true_witnesses(
+  fleet: Fleet,
+  explanation: Explanation,
+  side: Side,
+  verdict: Verdict,
+) -> [Int] {
+  range_list(0, fleet.servers.size).filter(at => {
+    fleet.servers.get(at)?.label == side.label
+      and true_verdict(fleet, explanation, side, at) == verdict
+  })
+}
+
 // ## The code
 
 // The positions of the servers on `side` that give this verdict.
 pub fn Explanation.witnesses(self, fleet: Fleet, side: Side, verdict: Verdict) -> List<Size> {
-  claim result == range_list(0, fleet.servers.size).filter(at => {
-    fleet.servers.get(at)?.label == side.label and true_verdict(fleet, self, side, at) == verdict
-  })
+  claim result == true_witnesses(fleet, self, side, verdict)
 
   // No server is cited on the strength of files that it just hasn't sent yet.
   claim every at in result {

@@ -2,6 +2,7 @@
 import server/http { Request, SignedIn }
 import server/verbs { Verbs }
 import /src/differences { Differences, PathVariants }
+import /src/report { Report }
 import /src/state { database }
 import ./files { AtPath }
 
@@ -10,6 +11,7 @@ pub fn add_routes(edit router: http.Router<Text>) {
   router.with(http.Options { slow: :finish, memory: 1 << 30 }, group => {
     group.read("GET /incidents/:id/differences", list_differences)
     group.read("GET /incidents/:id/variants", show_variants)
+    group.read("GET /incidents/:id/explanations", explain)
   })
 }
 
@@ -33,5 +35,15 @@ fn show_variants(caller: SignedIn<Text>, request: Request, id: Str, at: AtPath) 
     responder = state.reader(caller, id)
     servers = state.fleet_servers(responder)
     differences.variants_of(state.copies(responder, servers, at.path), servers)
+  })
+}
+
+type Offset = Int where 0 <= it <= 1_000_000
+type Limit = Int where 1 <= it <= 100
+data Window is http.Query { offset: Offset = 0, limit: Limit = 10 }
+
+fn explain(caller: SignedIn<Text>, request: Request, id: Str, window: Window) -> Report {
+  database.read(request, state => {
+    report.report(state.fleet(state.reader(caller, id)), window.offset, window.limit)
   })
 }

@@ -37,3 +37,51 @@ test "an empty file isn't a missing one" {
     expect ann.get("{incident}/variants?path=a").int_at("variants.size") == 2
   })
 }
+
+test "an explanation counts each side, names those against it, and follows a new label" {
+  with_server(() => {
+    ann = sign_up("ann")
+    incident = open_incident(ann)
+    expect ann.get("{incident}/explanations").json_at("singles.explanations") == "[]"
+    for (server, label, pool) in [
+      ("web1", "failing", "5"),
+      ("web2", "healthy", "5"),
+      ("web3", "healthy", "50"),
+      ("web4", "healthy", "50"),
+      ("web5", "unknown", "5"),
+    ] {
+      _ = upload(ann, incident, server, "label={label}&finish=true", [("pool", pool)])
+    }
+
+    _ = upload(ann, incident, "web6", "label=healthy", [])
+    reply = ann.get("{incident}/explanations")
+    best = "singles.explanations.0"
+    expect reply.json_at("servers") == `{"failing":1,"healthy":4,"unknown":1}`
+    expect reply.json_at("{best}.score") == "0.5"
+    expect reply.text_at("{best}.variants.0.path") == "pool"
+    expect reply.json_at("{best}.failing")
+      == `{"supporting":1,"contradicting":0,"pending":0,"contradicting_servers":[]}`
+    expect reply.json_at("{best}.healthy")
+      == `{"supporting":2,"contradicting":1,"pending":1,"contradicting_servers":["web2"]}`
+
+    _ = ann.put("{incident}/servers/web2", `{"label":"failing"}`)
+    _ = ann.post("{incident}/servers/web6/finish", "")
+    expect ann.get("{incident}/explanations").json_at("{best}.score") == "1"
+  })
+}
+
+test "a page of explanations says whether there are more" {
+  with_server(() => {
+    ann = sign_up("ann")
+    incident = open_incident(ann)
+    _ = upload(ann, incident, "web1", "label=failing", [("a", ""), ("b", "")])
+    _ = upload(ann, incident, "web2", "label=healthy&finish=true", [])
+    for offset, (path, has_more) in [("a", "true"), ("b", "false")] {
+      reply = ann.get("{incident}/explanations?offset={offset}&limit=1")
+      expect reply.text_at("singles.explanations.0.variants.0.path") == path
+      expect reply.json_at("singles.has_more") == has_more
+    }
+
+    expect ann.get("{incident}/explanations?offset=9").json_at("singles.explanations") == "[]"
+  })
+}

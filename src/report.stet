@@ -1,0 +1,98 @@
+// What responders are told about the best explanations.
+import json { Json }
+import ./differences { variant_name }
+import ./evidence { Explanation, Side, Tally, separation, true_witnesses }
+import ./fleet { Fleet, Label }
+import ./ranking
+
+pub data Report is Json { servers: Totals, singles: Page }
+pub data Totals is Json { failing: Size, healthy: Size, unknown: Size }
+pub data Page is Json { explanations: List<Finding>, has_more: Bool }
+
+pub data Finding is Json {
+  score: F64,
+  points_to: Side,
+  variants: List<NamedVariant>,
+  failing: Testimony,
+  healthy: Testimony,
+}
+
+pub data NamedVariant is Json { path: Text, variant: Text }
+
+// What one side's servers say about an explanation.
+pub data Testimony is Json {
+  supporting: Size,
+  contradicting: Size,
+  pending: Size,
+  contradicting_servers: List<Text>,
+}
+
+pub fn report(fleet: Fleet, offset: Size, limit: Size) -> Report {
+  wanted = offset + limit + 1  // The last shows whether there are more.
+  Report {
+    servers: Totals {
+      failing: total(fleet, :failing),
+      healthy: total(fleet, :healthy),
+      unknown: total(fleet, :unknown),
+    },
+    singles: page(fleet, ranking.best_singles(fleet, wanted), offset, limit),
+  }
+}
+
+fn total(fleet: Fleet, label: Label) -> Size {
+  fleet.servers.count(server => server.label == label)
+}
+
+fn page(fleet: Fleet, ranked: [Explanation], offset: Size, limit: Size) -> Page {
+  rest = ranked[min(offset, ranked.size)..]
+  Page {
+    explanations: rest.first_items(limit).map(explanation => finding(fleet, explanation)),
+    has_more: rest.size > limit,
+  }
+}
+
+fn finding(fleet: Fleet, explanation: Explanation) -> Finding {
+  claim is_exact(result.failing, fleet, explanation, :failing)
+  claim is_exact(result.healthy, fleet, explanation, :healthy)
+
+  failing = testimony(fleet, explanation, :failing)
+  healthy = testimony(fleet, explanation, :healthy)
+  pairings = total(fleet, :failing) * total(fleet, :healthy)
+  Finding {
+    score: F64(separation(failing.tally(), healthy.tally())) / F64(pairings),
+    points_to: explanation.points_to,
+    variants: explanation.clues.map(clue => {
+      NamedVariant { path: fleet.files[clue.file].path, variant: variant_name(clue.variant) }
+    }),
+    failing,
+    healthy,
+  }
+}
+
+fn testimony(fleet: Fleet, explanation: Explanation, side: Side) -> Testimony {
+  claim is_exact(result, fleet, explanation, side)
+
+  // No server is counted twice, or left out.
+  claim result.supporting + result.contradicting + result.pending == total(fleet, side.label)
+
+  against = explanation.witnesses(fleet, side, :contradicts)
+  Testimony {
+    supporting: explanation.witnesses(fleet, side, :supports).size,
+    contradicting: against.size,
+    pending: explanation.witnesses(fleet, side, :pending).size,
+    contradicting_servers: against.map(at => fleet.servers[at].name),
+  }
+}
+
+fn Testimony.tally(self) -> Tally {
+  Tally { supporting: @supporting, contradicting: @contradicting }
+}
+
+spec fn is_exact(said: Testimony, fleet: Fleet, explanation: Explanation, side: Side) -> Bool {
+  against = true_witnesses(fleet, explanation, side, :contradicts)
+  said.supporting == true_witnesses(fleet, explanation, side, :supports).size
+    and said.pending == true_witnesses(fleet, explanation, side, :pending).size
+    and said.contradicting == against.size
+    and said.contradicting_servers.size == against.size
+    and every i, at in against { fleet.servers.get(at)?.name == said.contradicting_servers[i] }
+}
