@@ -54,10 +54,38 @@ pub spec fn true_witnesses(
   side: Side,
   verdict: Verdict,
 ) -> [Int] {
-  range_list(0, fleet.servers.size).filter(at => {
+  witnesses_among(fleet, explanation, side, verdict, fleet.servers.size)
+}
+
+// The same, among just the first `size` servers.
+spec fn witnesses_among(
+  fleet: Fleet,
+  explanation: Explanation,
+  side: Side,
+  verdict: Verdict,
+  size: Int,
+) -> [Int] {
+  range_list(0, size).filter(at => {
     fleet.servers.get(at)?.label == side.label
       and true_verdict(fleet, explanation, side, at) == verdict
   })
+}
+
+pub proof fn each_server_has_one_verdict(
+  fleet: Fleet,
+  explanation: Explanation,
+  side: Side,
+  size: Int,
+) {
+  require 0 <= size <= fleet.servers.size
+  claim witnesses_among(fleet, explanation, side, :supports, size).size
+      + witnesses_among(fleet, explanation, side, :contradicts, size).size
+      + witnesses_among(fleet, explanation, side, :pending, size).size
+    == fleet.servers[..size].count(server => server.label == side.label)
+
+  if size > 0 {
+    each_server_has_one_verdict(fleet, explanation, side, size - 1)
+  }
 }
 
 // ## The code

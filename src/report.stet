@@ -75,6 +75,7 @@ fn testimony(fleet: Fleet, explanation: Explanation, side: Side) -> Testimony {
   // No server is counted twice, or left out.
   claim result.supporting + result.contradicting + result.pending == total(fleet, side.label)
 
+  proof evidence.each_server_has_one_verdict(fleet, explanation, side, fleet.servers.size)
   against = explanation.witnesses(fleet, side, :contradicts)
   Testimony {
     supporting: explanation.witnesses(fleet, side, :supports).size,
