@@ -1,5 +1,7 @@
 // Finds the explanations that best separate the failing servers from the healthy ones. This only
 // chooses and orders them. The counts that responders see come from evidence.stet.
+part pairs
+
 import bitset { BitSet }
 import ./evidence { Clue, Explanation, Side, Tally, separation }
 import ./fleet { Fleet }
@@ -29,6 +31,10 @@ pub fn best_singles(fleet: Fleet, wanted: Size) -> List<Explanation> {
     }
   }
 
+  best_of(found, wanted)
+}
+
+fn best_of(take found: List<Scored>, wanted: Size) -> List<Explanation> {
   found.sort_by(scored => -scored.separation)
   found.first_items(wanted).map(scored => scored.explanation)
 }

@@ -29,6 +29,23 @@ expect singles(["F -", "H a"]) == ["failing 0-"]
 // More evidence ranks higher.
 expect singles(["F aa", "f -a", "H bb"]) == ["failing 1a", "failing 0a"]
 
+fn pairs(rows: [Text]) -> List<Text> { best_pairs(sketch(rows), 1_000).best.map(describe) }
+
+// Two variants may only be harmful together, even if neither says anything alone.
+expect pairs(["F aa", "H ab", "H ba", "H bb"]) == ["failing 0a 1a"]
+expect pairs(["F aa", "F bb", "H ab", "H ba"]).has("failing 0a 1a")
+
+// If there are two separate causes, it's the healthy servers that have a pair in common.
+expect pairs(["F ab", "F ba", "H aa"]) == ["healthy 0a 1a"]
+
+// A good single isn't padded with a bystander, or with a file that its opponent hasn't sent yet.
+expect pairs(["F aa", "H ba", "H bb"]).is_empty()
+expect pairs(["F aa", "F aa", "F ba", "h a-", "H ba", "H bb"]).is_empty()
+
+test "a search that's cut short says so" {
+  expect not best_pairs(sketch(["F aa", "H ab", "H ba"]), 1, max_tries: 0).is_complete
+}
+
 // ## A model, which tries every explanation on every pairing of the sketch's rows
 
 // A path's position and a letter.
@@ -84,6 +101,27 @@ fn model_singles(rows: [Text]) -> Map<Text, Int> {
   scores
 }
 
+fn model_pairs(rows: [Text]) -> Map<Text, Int> {
+  marks = model_marks(rows)
+  var scores = Map<Text, Int>()
+  for at, a in marks {
+    for b in marks[at + 1..] {
+      lean = model_lean(rows, [a, b])
+      opposite = rows_labeled(rows, if lean > 0 { 'h' } else { 'f' })
+      needs_both = [(a, b), (b, a)].all(((half, rest)) => {
+        lean.abs() > model_lean(rows, [half]).abs()
+          and opposite.any(
+            row => model_has(row, [half]) == true and model_has(row, [rest]) == false
+          )
+      })
+
+      if needs_both { scores[model_name(lean, [a, b])] = lean.abs() }
+    }
+  }
+
+  scores
+}
+
 fn expect_best(found: [Explanation], scores: Map<Text, Int>, wanted: Size) {
   names = found.map(describe)
   expect Set.of(names).size == names.size
@@ -109,4 +147,12 @@ fn random_sketch(seed: u64) -> List<Text> {
 test "the best singles are the model's" (seed: u64) {
   (rows, wanted) = (random_sketch(seed), each(1, 3, 1_000))
   expect_best(best_singles(sketch(rows), wanted), model_singles(rows), wanted)
+}
+
+test "the best pairs are the model's, in the same order however many are wanted" (seed: u64) {
+  (rows, wanted) = (random_sketch(seed), each(1, 3, 1_000))
+  found = best_pairs(sketch(rows), wanted)
+  expect found.is_complete
+  expect_best(found.best, model_pairs(rows), wanted)
+  expect found.best.map(describe) == pairs(rows).first_items(wanted)
 }

@@ -5,7 +5,7 @@ import ./evidence { Explanation, Side, Tally, separation, true_witnesses }
 import ./fleet { Fleet, Label }
 import ./ranking
 
-pub data Report is Json { servers: Totals, singles: Page }
+pub data Report is Json { servers: Totals, singles: Page, pairs: Page, searched_all_pairs: Bool }
 pub data Totals is Json { failing: Size, healthy: Size, unknown: Size }
 pub data Page is Json { explanations: List<Finding>, has_more: Bool }
 
@@ -29,6 +29,7 @@ pub data Testimony is Json {
 
 pub fn report(fleet: Fleet, offset: Size, limit: Size) -> Report {
   wanted = offset + limit + 1  // The last shows whether there are more.
+  pairs = ranking.best_pairs(fleet, wanted)
   Report {
     servers: Totals {
       failing: total(fleet, :failing),
@@ -36,6 +37,8 @@ pub fn report(fleet: Fleet, offset: Size, limit: Size) -> Report {
       unknown: total(fleet, :unknown),
     },
     singles: page(fleet, ranking.best_singles(fleet, wanted), offset, limit),
+    pairs: page(fleet, pairs.best, offset, limit),
+    searched_all_pairs: pairs.is_complete,
   }
 }
 

@@ -85,3 +85,19 @@ test "a page of explanations says whether there are more" {
     expect ann.get("{incident}/explanations?offset=9").json_at("singles.explanations") == "[]"
   })
 }
+
+test "a pair explains what neither of its variants can" {
+  with_server(() => {
+    ann = sign_up("ann")
+    incident = open_incident(ann)
+    _ = upload(ann, incident, "web1", "label=failing&finish=true", [("tls", "on")])
+    _ = upload(ann, incident, "web2", "label=healthy&finish=true", [("tls", "on"), ("key", "1")])
+    _ = upload(ann, incident, "web3", "label=healthy&finish=true", [("tls", "off")])
+    reply = ann.get("{incident}/explanations")
+    expect reply.json_at("singles.explanations.0.score") == "0.5"
+    expect reply.json_at("pairs.explanations.0.score") == "1"
+    expect reply.json_at("pairs.explanations.0.variants.0") == `{"path":"key","variant":"missing"}`
+    expect reply.text_at("pairs.explanations.0.variants.1.path") == "tls"
+    expect reply.json_at("searched_all_pairs") == "true"
+  })
+}
