@@ -4,6 +4,7 @@ import ./differences { variant_name }
 import ./evidence { Explanation, Side, Tally, separation, true_witnesses }
 import ./fleet { Fleet, Label }
 import ./ranking
+import ./representatives { Locate, Representative }
 
 pub data Report is Json { servers: Totals, singles: Page, pairs: Page, searched_all_pairs: Bool }
 pub data Totals is Json { failing: Size, healthy: Size, unknown: Size }
@@ -15,8 +16,10 @@ pub data Finding is Json {
   variants: List<NamedVariant>,
   failing: Testimony,
   healthy: Testimony,
+  representatives: Representatives,
 }
 
+pub data Representatives is Json { failing: Representative, healthy: Representative }
 pub data NamedVariant is Json { path: Text, variant: Text }
 
 // What one side's servers say about an explanation.
@@ -27,7 +30,7 @@ pub data Testimony is Json {
   contradicting_servers: List<Text>,
 }
 
-pub fn report(fleet: Fleet, offset: Size, limit: Size) -> Report {
+pub fn report(fleet: Fleet, offset: Size, limit: Size, locate: Locate) -> Report {
   wanted = offset + limit + 1  // The last shows whether there are more.
   pairs = ranking.best_pairs(fleet, wanted)
   Report {
@@ -36,8 +39,8 @@ pub fn report(fleet: Fleet, offset: Size, limit: Size) -> Report {
       healthy: total(fleet, :healthy),
       unknown: total(fleet, :unknown),
     },
-    singles: page(fleet, ranking.best_singles(fleet, wanted), offset, limit),
-    pairs: page(fleet, pairs.best, offset, limit),
+    singles: page(fleet, ranking.best_singles(fleet, wanted), offset, limit, locate),
+    pairs: page(fleet, pairs.best, offset, limit, locate),
     searched_all_pairs: pairs.is_complete,
   }
 }
@@ -46,15 +49,15 @@ fn total(fleet: Fleet, label: Label) -> Size {
   fleet.servers.count(server => server.label == label)
 }
 
-fn page(fleet: Fleet, ranked: [Explanation], offset: Size, limit: Size) -> Page {
+fn page(fleet: Fleet, ranked: [Explanation], offset: Size, limit: Size, locate: Locate) -> Page {
   rest = ranked[min(offset, ranked.size)..]
   Page {
-    explanations: rest.first_items(limit).map(explanation => finding(fleet, explanation)),
+    explanations: rest.first_items(limit).map(explanation => finding(fleet, explanation, locate)),
     has_more: rest.size > limit,
   }
 }
 
-fn finding(fleet: Fleet, explanation: Explanation) -> Finding {
+fn finding(fleet: Fleet, explanation: Explanation, locate: Locate) -> Finding {
   claim is_exact(result.failing, fleet, explanation, :failing)
   claim is_exact(result.healthy, fleet, explanation, :healthy)
 
@@ -69,6 +72,10 @@ fn finding(fleet: Fleet, explanation: Explanation) -> Finding {
     }),
     failing,
     healthy,
+    representatives: Representatives {
+      failing: representatives.choose(fleet, explanation, :failing, locate),
+      healthy: representatives.choose(fleet, explanation, :healthy, locate),
+    },
   }
 }
 

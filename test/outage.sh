@@ -31,3 +31,10 @@ send gnu failing 5
 send pax healthy 50
 send ustar healthy 50
 api "$incident" | jq -e '.usage.files == 15 and .usage.stored_files == 6'
+
+api "$incident/ignores" --json '{"path":"*.conf","line":"host = *"}'
+api "$incident/differences" | jq -e '.paths == [{path: "app.conf", variants: 2}]'
+api "$incident/explanations" | jq '.singles.explanations[0]' >best.json
+jq -e '.score == 1 and .failing.supporting == 1 and .healthy.supporting == 2' best.json
+api "$URL$(jq -r '.representatives.failing.files[0].download' best.json)" | cmp - gnu/app.conf
+api "$URL$(jq -r '.representatives.healthy.files[0].download' best.json)" | cmp - pax/app.conf

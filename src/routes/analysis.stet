@@ -44,6 +44,12 @@ data Window is http.Query { offset: Offset = 0, limit: Limit = 10 }
 
 fn explain(caller: SignedIn<Text>, request: Request, id: Str, window: Window) -> Report {
   database.read(request, state => {
-    report.report(state.fleet(state.reader(caller, id)), window.offset, window.limit)
+    fleet = state.fleet(state.reader(caller, id))
+    report.report(
+      fleet,
+      window.offset,
+      window.limit,
+      (server, path) => files.download_address(id, server, path),
+    )
   })
 }

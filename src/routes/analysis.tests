@@ -101,3 +101,22 @@ test "a pair explains what neither of its variants can" {
     expect reply.json_at("searched_all_pairs") == "true"
   })
 }
+
+test "each side's representative is downloaded with its ignored lines" {
+  with_server(() => {
+    ann = sign_up("ann")
+    incident = open_incident(ann)
+    _ = ann.post("{incident}/ignores", `{"path":"*","line":"host = *"}`)
+    for i, (label, pool) in [("failing", 5), ("failing", 5), ("healthy", 50), ("healthy", 50)] {
+      content = "host = {i}\npool = {pool}\n"
+      _ = upload(ann, incident, "web{i}.eu:80", "label={label}", [("a&b/c +é.conf", content)])
+    }
+
+    reply = ann.get("{incident}/explanations")
+    expect reply.json_at("singles.explanations.0.score") == "1"
+    sides = "singles.explanations.0.representatives"
+    expect ann.get(reply.text_at("{sides}.failing.files.0.download")).body == "host = 0\npool = 5\n"
+    expect ann.get(reply.text_at("{sides}.healthy.files.0.download")).body
+      == "host = 2\npool = 50\n"
+  })
+}

@@ -27,6 +27,10 @@ fn list(caller: SignedIn<Text>, request: Request, id: Str, server: Str) -> Files
 // A file's path goes in the query, since it may have characters that a URL's path can't.
 pub data AtPath is http.Query { path: FilePath }
 
+pub fn download_address(id: Str, server: Str, path: Str) -> Text {
+  "/incidents/{id}/servers/{server}/file?path={path.percent_encode()}"
+}
+
 fn download(
   caller: SignedIn<Text>,
   request: Request,
