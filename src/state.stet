@@ -1,11 +1,12 @@
 // The stored data, and the rules that every change to it follows. The tables are private, so routes
 // reach them through this module's parts, which ask for a Responder or a Commander.
-part access, files, ignore_rules, incidents, servers, snapshot
+part access, deleting, files, ignore_rules, incidents, servers, snapshot
 
 import codec
 import error
 import json { Json }
 import server/http { SignedIn }
+import server/jobs
 import server/members { Member }
 import server/saved_state { Tx }
 import server/store
@@ -33,6 +34,9 @@ pub type State {
 
   // By incident and digest. A row is the bytes that were uploaded.
   contents: store.Table<(Text, Digest), List<u8>, store.OnDisk, ContentIndexes> = store.Table(),
+
+  // The deleted incidents that may still have files. A row is when to remove some more.
+  deleted: store.Table<Text, Moment, store.InMemory, DeletedIndexes> = store.Table(),
 }
 
 pub State is store.Tables
@@ -44,10 +48,14 @@ pub State is saved_state.Stored {
 
   fn rules(before: State, after: State, edit tx: Tx) {
     // A new table won't compile until it's listed here.
-    State { incidents, responders, ignore_rules, servers, files, versions: _, contents } = after
+    State { incidents, responders, ignore_rules, servers, files, versions: _, contents, deleted } =
+      after
     user = tx.user_id
 
     by_commander = incidents.all_old_rows(before.incidents, row => row.commander_id == user)
+      and deleted.all_changes(before.deleted, (incident, was, _) => {
+        was is not none or before.is_commander(incident, user)
+      })
       and responders.all_changes(before.responders, ((incident, _), _, _) => {
         before.is_commander(incident, user) or after.is_commander(incident, user)
       })
@@ -64,11 +72,11 @@ pub State is saved_state.Stored {
       tx.keeps_rule("only the commander decides what's ignored", commander_ignores)
     proved require kept_commander_ignores
 
-    by_responder = servers.all_changes(before.servers, ((incident, _), _, _) => {
-      before.responders.has((incident, user))
+    by_responder = servers.all_changes(before.servers, ((incident, _), _, now) => {
+      before.responders.has((incident, user)) or (now is none and before.deleted.has(incident))
     })
-      and files.all_changes(before.files, ((incident, _, _), _, _) => {
-        before.responders.has((incident, user))
+      and files.all_changes(before.files, ((incident, _, _), _, now) => {
+        before.responders.has((incident, user)) or (now is none and before.deleted.has(incident))
       })
 
     kept_by_responder =

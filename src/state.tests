@@ -36,6 +36,7 @@ fn is_allowed(user_id: Str, make_edit: fn(edit State)) -> Bool {
 test "only its commander can change an incident" {
   expect is_allowed("ann", state => state.incidents.remove("outage"))
   expect not is_allowed("bo", state => state.incidents.remove("outage"))
+  expect not is_allowed("bo", state => state.deleted.put("outage", Moment.epoch()))
 }
 
 test "only the commander chooses the responders" {
@@ -91,4 +92,16 @@ test "the tables agree with a plain map of files, and hold each content once" (s
       expect state.download(by, "{server}", "{path}") == "{content}".bytes
     }
   }
+}
+
+test "a deleted incident leaves no row behind" {
+  var state = example(), tx = saved_state.fake_tx("", Moment.epoch())
+  _ = state.add_ignore_rule(Commander { incident: "outage" }, "1", Rule { path: "*", line: "*" })
+  state.delete_incident(Commander { incident: "outage" }, tx.now)
+  while state.deleted.has("outage") { state.clear_one_server(edit tx, "outage") }
+
+  State { incidents, responders, ignore_rules, servers, files, versions, contents, deleted: _ } =
+    state
+  expect incidents.size() + responders.size() + ignore_rules.size() + servers.size() == 0
+  expect files.size() + versions.size() + contents.size() == 0
 }

@@ -5,15 +5,17 @@ import server/http { Created, Reply, Request, Response, SignedIn }
 import server/members { Member }
 import server/saved_state { Tx }
 import server/verbs { Verbs }
-import /src/state { IncidentView, Title, database }
+import /src/state { IncidentView, Title, clear_deleted_incidents, database }
 
 pub fn add_routes(edit router: http.Router<Text>) {
   router.write("POST /incidents", open)
   router.read("GET /incidents", list)
   router.read("GET /incidents/:id", show)
+  router.write("DELETE /incidents/:id", delete)
   router.write("PUT /incidents/:id/responders/:name", add_responder)
   router.write("DELETE /incidents/:id/responders/:name", remove_responder)
   router.write("PUT /incidents/:id/commander", hand_over)
+  router.background(clear_deleted_incidents)
 }
 
 data NewIncident is Json { title: Title }
@@ -39,6 +41,14 @@ fn list(caller: SignedIn<Text>, request: Request, cursor: Cursor) -> Incidents {
 
 fn show(caller: SignedIn<Text>, request: Request, id: Str) -> IncidentView {
   database.read(request, state => state.incident(state.reader(caller, id)))
+}
+
+fn delete(caller: SignedIn<Text>, request: Request, id: Str) -> Response {
+  database.write(request, caller, (state, tx) => {
+    state.delete_incident(state.commander(tx, id), tx.now)
+    tx.allow_when_full()
+    http.empty(204)
+  })
 }
 
 fn add_responder(caller: SignedIn<Text>, request: Request, id: Str, name: Str) -> Response {

@@ -1,5 +1,5 @@
-import server/scenarios { kill, start }
-import /src/scenes { open_incident, sign_up, with_server }
+import server/scenarios { kill, start, wait }
+import /src/scenes { open_incident, sign_up, upload, with_server }
 
 with scenarios
 
@@ -9,6 +9,7 @@ test "an incident is seen only by its responders, and outlasts a crash" {
     incident = open_incident(ann)
     expect bo.get(incident).status() == 404
     expect bo.put("{incident}/responders/bo", "").status() == 404
+    expect upload(bo, incident, "web1", "label=failing&finish=true", [("a", "1")]).status() == 404
     expect ann.put("{incident}/responders/nobody", "").status() == 404
     expect ann.put("{incident}/responders/bo", "").status() == 204
 
@@ -36,5 +37,21 @@ test "command is handed to a responder, and an incident always has a commander" 
     expect ann.get(incident).text_at("commander") == "bo"
     expect ann.delete("{incident}/responders/bo").status() == 403
     expect bo.delete("{incident}/responders/ann").status() == 204
+  })
+}
+
+test "the commander deletes an incident, and another keeps the file that they shared" {
+  with_server(() => {
+    (ann, bo) = (sign_up("ann"), sign_up("bo"))
+    (over, ongoing) = (open_incident(ann), open_incident(ann))
+    for incident in [over, ongoing] { _ = upload(ann, incident, "web1", "", [("a", "shared")]) }
+    _ = ann.put("{over}/responders/bo", "")
+    expect bo.delete(over).status() == 403
+    expect ann.delete(over).status() == 204
+    expect bo.get("{over}/servers/web1/file?path=a").status() == 404
+
+    wait(1m)
+    expect ann.get("/incidents").int_at("incidents.size") == 1
+    expect ann.get("{ongoing}/servers/web1/file?path=a").body == "shared"
   })
 }
