@@ -2,7 +2,10 @@
 // once, and keeps it for as long as any of its files has it.
 part of state
 
+// A server is removed in one change, which reads each content that it frees. These two bound that.
 const max_files_per_server = 10_000
+const max_mib_per_server = 128
+
 const max_files = 2_000_000
 const max_versions = 200_000  // This bounds the size of a comparison.
 const max_stored_mib = 1_024
@@ -65,10 +68,15 @@ pub fn State.upload(edit self, by: Responder, server: ServerName, folder: Folder
     @add_file(incident, server, path, digest, folder.content(digest))
   }
 
-  @check_quotas(incident)
+  @check_quotas(incident, server)
 }
 
-fn State.check_quotas(self, incident: Str) {
+fn State.check_quotas(self, incident: Str, server: Str) {
+  if @files.all().under((incident, server)).values().sum(file => file.size)
+      > max_mib_per_server << 20 {
+    fail over_quota("a server has at most {max_mib_per_server} MiB of files")
+  }
+
   if @files.count_under(incident) > max_files {
     fail over_quota("an incident has at most {max_files} files")
   }

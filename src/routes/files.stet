@@ -12,7 +12,7 @@ const max_upload_bytes = 40 << 20
 pub fn add_routes(edit router: http.Router<Text>) {
   router.read("GET /incidents/:id/servers/:server/files", list)
   router.read("GET /incidents/:id/servers/:server/file", download)
-  router.with(http.Options { max_body: max_upload_bytes }, group => {
+  router.with(http.Options { max_body: max_upload_bytes, cpu: 5s }, group => {
     group.write("PUT /incidents/:id/servers/:server/file", upload_file)
     group.write("POST /incidents/:id/servers/:server/files", upload_folder)
   })

@@ -9,7 +9,9 @@ pub fn add_routes(edit router: http.Router<Text>) {
   router.read("GET /incidents/:id/servers", list)
   router.write("PUT /incidents/:id/servers/:server", set_label)
   router.write("POST /incidents/:id/servers/:server/finish", finish)
-  router.write("DELETE /incidents/:id/servers/:server", remove)
+  router.with(http.Options { cpu: 5s }, group => {
+    group.write("DELETE /incidents/:id/servers/:server", remove)
+  })
 }
 
 data Servers is Json { servers: List<ServerView> }

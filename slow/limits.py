@@ -1,0 +1,56 @@
+#!/usr/bin/env python3
+"""Fills each of an incident's quotas. It takes some minutes, and needs PROGRAM and PORT to be set.
+Its arguments, if there are any, name the cases to run."""
+import pathlib
+import random
+import sys
+
+sys.path.insert(0, str(pathlib.Path(__file__).resolve().parent.parent / "test"))
+from support.harness import Service, entry, planted_outage, timed
+
+
+def most_files(service):
+    incident = planted_outage(service, servers=2_000, files=1_000)
+    service.call("PUT", f"{incident}/servers/extra", {"label": "unknown"}, refusal="over_quota")
+    for route in ["servers", "differences", "variants?path=ca.pem"]:
+        with timed(route):
+            service.call("GET", f"{incident}/{route}")
+    service.call("DELETE", incident)
+
+
+def most_paths(service):
+    incident = service.open_incident()
+    service.upload_all(incident, 2_000, lambda i: (i % 2, [entry(f"{i}/{n}", f"{i} {n}") for n in range(100)]))
+    service.call("POST", f"{incident}/ignores", {"path": "*", "line": "host = *"})
+    assert service.explain(incident)["searched_all_pairs"]
+
+
+def most_pairs(service):
+    noise = [[entry(f"{n}", value) for value in "ab"] for n in range(10_000)]
+    incident = service.open_incident()
+    service.upload_all(incident, 200, lambda i: (i % 2, [random.choice(pair) for pair in noise]))
+    assert not service.explain(incident)["searched_all_pairs"]
+
+
+def most_bytes(service):
+    incident = service.open_incident()
+    with timed("upload 1 GiB"):
+        for n in range(32):
+            service.call("PUT", f"{incident}/servers/web{n % 8}/file?path={n}", b"%031d\n" % n * (1 << 20))
+    for server, limit in [("web0", "128 MiB"), ("extra", "1024 MiB")]:
+        said = service.call("PUT", f"{incident}/servers/{server}/file?path=a", b"1", refusal="over_quota")
+        assert limit in said["message"]
+    for n in range(10):
+        service.call("POST", f"{incident}/ignores", {"path": "*", "line": f"host{n} = *"})
+    service.explain(incident)
+    with timed("delete 1 GiB"):
+        for n in range(8):
+            service.call("DELETE", f"{incident}/servers/web{n}")
+    assert service.call("GET", incident)["usage"]["stored_bytes"] == 0
+
+
+for case in [most_files, most_paths, most_pairs, most_bytes]:
+    if len(sys.argv) == 1 or case.__name__ in sys.argv:
+        print(f"# {case.__name__}")
+        with Service() as running:
+            case(running)
