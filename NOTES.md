@@ -14,3 +14,21 @@
 5. Only the commander decides which lines are ignored, and two files are one variant only if all their other lines are the same.
 6. A repeated file is stored once, and a file that was accepted stays until someone replaces or deletes it.
 7. Only an incident's responders can see or change what's in it.
+
+## Other rules
+- A server is added by its first upload or label, and is `unknown` until it's labeled. Its label can change at any time.
+- A server's name is up to 253 letters, digits and any of `-_.:`, doesn't start with a dot, and is case-sensitive.
+- Sending a path again to an unfinished upload replaces that file.
+- A path is relative to the folder, and is up to 1,024 bytes of UTF-8 with no `..` part or control character. In a tar, a leading `/` or `./` is dropped.
+- A tar that's cut short, or has a bad path or a sparse entry, is refused as a whole.
+- A symbolic link is stored as a file that reads "symbolic link to TARGET", and a hard link as a copy. Directories, devices, pipes, owners, modes and times aren't kept or compared.
+- An ignored line is left out altogether, so a file that has it and one that doesn't are the same variant. The other lines' order, spaces and endings all count.
+- Spaces around a line or its pattern don't affect a match, so an empty pattern ignores blank lines. In a path's pattern, `*` also matches `/`.
+- Ignore rules apply to earlier uploads too, but never to a file that has a NUL byte.
+- An empty file, or one whose lines are all ignored, isn't missing.
+- If the failing and healthy servers have just two variants of a path, only the one that points to failing is listed as a single.
+- A server that's known to lack one half of a pair doesn't have the pair, even if the other half is unknown.
+- Singles that tie are in the order of their paths. Pairs that tie keep their order for as long as the incident doesn't change.
+- An outsider gets 404 for an incident, and a responder gets 403 for what only the commander may do. A write that would pass a quota gets 409 and saves nothing.
+- Someone who commands 100 incidents can't open another. A commander has to hand over command before they can be removed.
+- A deleted incident is out of reach at once, but its bytes may stay in the data folder for a day.

@@ -3,3 +3,103 @@
 An HTTP drop box that collects configuration folders from many servers during an outage, and ranks the file differences that separate failing servers from healthy ones.
 
     stet build && tmp/main
+
+It listens on `HOST` and `PORT` (127.0.0.1:8080), and saves its data, unencrypted, in the folder `DATA` (data/). To reach it by a name, list that in `HOSTS`. Configuration holds secrets and anyone who can reach the service can make an account, so keep it on your own network, behind TLS.
+
+## An outage
+
+Make an account, and open an incident. That makes you its commander.
+
+```sh
+site=http://127.0.0.1:8080
+token=$(curl -s $site/join --json '{"name": "ann", "password": "a long password"}' | jq -r .token)
+api() { curl -sS --fail-with-body -H "Authorization: Bearer $token" "$@"; }
+incident=$site/incidents/$(api $site/incidents --json '{"title": "Checkout is down"}' | jq -r .id)
+```
+
+Send each server's folder as an uncompressed tar. Here three made-up folders stand in for /etc.
+
+```sh
+mkdir web1 web2 web3
+printf 'host = web1\npool = 5\n' >web1/app.conf
+printf 'host = web2\npool = 50\n' >web2/app.conf
+printf 'host = web3\npool = 50\n' >web3/app.conf
+
+# The && matters. A file that tar couldn't read would count as missing from a finished upload.
+send() {
+  tar -C "$1" -cf "$1.tar" . &&
+    api "$incident/servers/$1/files?label=$2&finish=true" --data-binary "@$1.tar"
+}
+send web1 failing; send web2 healthy; send web3 healthy
+```
+
+Mark the lines that naturally differ, read the ranking, and compare a representative of each side.
+
+```sh
+api $incident/ignores --json '{"path": "*.conf", "line": "host = *"}'
+api $incident/explanations | jq '.singles.explanations[0]' | tee best.json
+api "$site$(jq -r '.representatives.failing.files[0].download' best.json)"
+api "$site$(jq -r '.representatives.healthy.files[0].download' best.json)"
+```
+
+## Reading an explanation
+
+A *variant* is one path's content without its ignored lines, named by the SHA-256 of the lines that remain. It's `missing` if a finished upload doesn't have the path. An explanation says that the servers with all of its `variants` are on the side that it `points_to`, and that the rest are on the other. The reply ranks `singles` and `pairs` in separate lists.
+
+| Field | Meaning |
+|-|-|
+| `failing`, `healthy` | How many of that side's servers are `supporting` or `contradicting` it, and how many are `pending` because their unfinished uploads can't tell yet. `contradicting_servers` names every one that's against it. Servers labeled `unknown` are on neither side |
+| `score` | The share of all (failing, healthy) pairings of servers that it tells apart correctly, less the share that it gets backward. 1 is perfect, and only scores above 0 are listed |
+| `representatives` | A typical supporter from each side, with the address of each of its files in the explanation |
+
+A pair is listed only if it beats both of its variants alone, and each has been seen without the other on the opposite side. The search stops after 100 million pairs for each side, which takes over 14,000 variants that all divide the servers differently. `searched_all_pairs` is then false.
+
+## Routes
+
+`POST /join` and `POST /login` take a `name` and a `password`, and return a bearer `token`, which `POST /logout` ends. `GET /healthz` needs no token. `POST /incidents` takes a `title`, and `GET /incidents` lists yours. The rest are under `/incidents/:id`:
+
+| Route | Does |
+|-|-|
+| `GET` | Shows the incident, its people, and how much it stores |
+| `POST /servers/:server/files?label=&finish=` | Adds a tar's files to an upload, all or nothing. The label and the finish are optional, so a folder can come in batches |
+| `PUT /servers/:server/file?path=` | Adds one file |
+| `POST /servers/:server/finish` | Finishes an upload, whose files then can't change |
+| `PUT /servers/:server` | Sets the `label` to `failing`, `healthy` or `unknown` |
+| `DELETE /servers/:server` | Removes a server and its files, so that it can be sent again |
+| `GET /servers`, `GET /servers/:server/files` | Lists the servers, or one's files |
+| `GET /servers/:server/file?path=` | Downloads a file as it was uploaded |
+| `GET /differences` | Lists the paths that have more than one variant |
+| `GET /variants?path=` | Lists a path's variants, and the servers that have each |
+| `GET /explanations?limit=10&offset=0` | Ranks the explanations, up to 100 of each kind at a time |
+| `GET /ignores` | Lists the ignore rules |
+
+Only the commander may use these:
+
+| Route | Does |
+|-|-|
+| `POST /ignores`, `DELETE /ignores/:rule` | Adds or removes a rule. Its `path` and `line` each match in full, with `*` for any text, `?` for one character and `\` to escape those |
+| `PUT /responders/:name`, `DELETE /responders/:name` | Lets someone in, or shuts them out |
+| `PUT /commander` | Hands command to the responder with that `name` |
+| `DELETE` | Deletes the incident and its files |
+
+A list that has a `next` goes on at `?from=` that value. A write that repeats an `Idempotency-Key` header gets its first reply. Retry a 429 or a 503, which means that the service is busy.
+
+A request may upload 40 MiB, and a server may have 10,000 files and 128 MiB. An incident may have 2,000 servers, 2 million files (200,000 distinct in path or content), 1 GiB of distinct contents, 200 ignore rules and 1,000 responders. On four cores, ranking 500 servers of 1,000 files takes 0.2 s, and 2,000 servers about 1 s. A ranking that would take over 30 s is refused.
+
+## What's proved, and what's only tested
+
+Proved:
+- When servers are compared, a file that one hasn't sent counts as missing if its upload is finished, and as unknown if it isn't.
+- An explanation's counts are exact and add up to each side's servers, and it names exactly the servers that contradict it. Reading the servers and files out of the store, and writing the reply, are only tested.
+- No route lets anyone but the commander change the ignore rules, or anyone but a responder change the servers or the lists of files of an incident that hasn't been deleted.
+- No route changes a finished upload's list of files without deleting its server.
+- The check for reading an incident admits its responders and nobody else. That each route shows only that incident's data is tested.
+
+Checked on every write: a stored content is never edited.
+
+Only tested:
+- The scores, and that the ranking has the best explanations in order, against a model that tries them all.
+- Ignoring lines, choosing representatives and reading tar archives.
+- That a repeated file is stored once, and that a download is byte for byte what was uploaded.
+- That an upload is saved whole or not at all through races, crashes, power loss and a failing disk.
+- Size: test/load.py runs 500 servers through the built program, and slow/limits.py fills an incident's quotas for servers, files and bytes.
