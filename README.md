@@ -89,17 +89,17 @@ A request may upload 40 MiB, and a server may have 10,000 files and 128 MiB. An 
 ## What's proved, and what's only tested
 
 Proved:
-- When servers are compared, a file that one hasn't sent counts as missing if its upload is finished, and as unknown if it isn't.
+- In an explanation's counts, a file that a server hasn't sent is missing if its upload is finished, and unknown if it isn't.
 - An explanation's counts are exact and add up to each side's servers, and it names exactly the servers that contradict it. Reading the servers and files out of the store, and writing the reply, are only tested.
 - No route lets anyone but the commander change the ignore rules, or anyone but a responder change the servers or the lists of files of an incident that hasn't been deleted.
-- No route changes a finished upload's list of files without deleting its server.
+- No route reopens a finished upload, or changes its list of files without deleting its server.
 - The check for reading an incident admits its responders and nobody else. That each route shows only that incident's data is tested.
 
 Checked on every write: a stored content is never edited.
 
 Only tested:
 - The scores, and that the ranking has the best explanations in order, against a model that tries them all.
-- Ignoring lines, choosing representatives and reading tar archives.
+- Ignoring lines, grouping each path's variants, choosing representatives and reading tar archives.
 - That a repeated file is stored once, and that a download is byte for byte what was uploaded.
 - That an upload is saved whole or not at all through races, crashes, power loss and a failing disk.
 - Size: test/load.py runs 500 servers through the built program, and slow/limits.py fills an incident's quotas for servers, files and bytes.

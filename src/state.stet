@@ -86,6 +86,9 @@ pub State is saved_state.Stored {
     stays_finished = files.all_changes(before.files, ((incident, server, _), _, _) => {
       not before.has_finished(incident, server) or not servers.has((incident, server))
     })
+      and servers.all_changes(before.servers, (_, was, now) => {
+        not (was?.is_finished == true and now?.is_finished == false)
+      })
 
     kept_stays_finished =
       tx.keeps_rule("a finished upload's files last as long as it does", stays_finished)

@@ -60,6 +60,7 @@ test "only its responders change an incident's uploads" {
 test "a finished upload's files last as long as it does" {
   expect not is_allowed("bo", state => state.files.remove(("outage", "done", "a")))
   expect not is_allowed("bo", state => state.add_file("outage", "done", "b", [0; 32], "2"))
+  expect not is_allowed("bo", state => state.servers.put(("outage", "done"), Status {}))
   expect is_allowed("bo", state => state.remove_server(Responder { incident: "outage" }, "done"))
 }
 
