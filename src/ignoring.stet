@@ -1,6 +1,6 @@
 // Which lines are naturally different, and what a file amounts to without them.
 import glob
-import sha256 { Sha256 }
+import sha256 { Sha256, sha256_of }
 import ./folder { Digest, FilePath }
 
 pub type LinePattern = Text
@@ -9,12 +9,32 @@ pub type LinePattern = Text
 // Ignores the lines that match `line`, in the files whose paths match `path`. Both are wildcards.
 pub data Rule { path: FilePath, line: LinePattern }
 
+// ## The rule, as NOTES.md gives it
+
+spec fn is_ignored(line: [u8], patterns: [Text]) -> Bool {
+  any pattern in patterns { glob.matches_wildcard(pattern.trim(), line.trim()) }
+}
+
+// The lines that aren't ignored, in order and with their endings.
+spec fn other_lines(content: [u8], patterns: [Text]) -> [u8] {
+  decreases content.size
+
+  if content.size == 0 { return [] }
+  size = if content.find('\n') is some(end) { end + 1 } else { content.size }
+  rest = other_lines(content[size..], patterns)
+  if is_ignored(content[..size], patterns) { rest } else { content[..size] + rest }
+}
+
+// ## The code
+
 pub fn patterns_for(rules: [Rule], path: Str) -> List<Text> {
   rules.filter(rule => glob.matches_wildcard(rule.path, path)).map(rule => rule.line)
 }
 
 // The hash of the lines that aren't ignored, with their endings.
 pub fn fingerprint(content: [u8], patterns: [Text]) -> Digest {
+  claim result == sha256_of(if content.has(0) { content } else { other_lines(content, patterns) })
+
   // A binary file has no lines, and a chance match in one would hide a real difference.
   if content.has(0) { return sha256.sha256(content) }
 
@@ -22,31 +42,75 @@ pub fn fingerprint(content: [u8], patterns: [Text]) -> Digest {
 
   // The lines from `kept_from` to `at` are kept, and are hashed together when their run ends.
   var hash = Sha256.new(), kept_from = 0, at = 0
+  spec var hashed: [u8] = []
   while at < content.size {
+    invariant 0 <= kept_from <= at <= content.size
+    invariant hash.has_input(hashed) and hashed.size <= kept_from
+    invariant hashed + content[kept_from..at] + other_lines(content[at..], patterns)
+      == other_lines(content, patterns)
+
     end = if content[at..].find('\n') is some(size) { at + size + 1 } else { content.size }
     words = content[at..end].trim()
-    if matchers.any(matcher => matcher.matches(words)) {
-      hash.add(content[kept_from..at])
+    is_match = matchers.any(matcher => matcher.matches(words))
+    prove is_match == is_ignored(content[at..end], patterns)
+    if is_match {
+      add(edit hash, content[kept_from..at], proof_only(hashed))
+      spec hashed = hashed + content[kept_from..at]
       kept_from = end
     }
 
     at = end
   }
 
-  hash.add(content[kept_from..])
+  add(edit hash, content[kept_from..], proof_only(hashed))
+  proof hash.digest_matches_spec(hashed + content[kept_from..])
   hash.digest()
 }
 
-// A pattern, and the plain text that it starts with. Comparing that rules out most lines, in a
-// small part of the time that matching them would take.
-type Matcher { pattern: Str, start: [u8] }
+inline fn add(edit hash: Sha256, more: [u8], hashed: ProofOnly<[u8]>) {
+  proved require hash.has_input(hashed) and hashed.size + more.size < 1 << 60
+  claim hash.has_input(hashed + more)
+
+  spec was = hash
+  hash.add(more)
+  proof hash.add_appends_input(was, hashed, more)
+}
+
+// A pattern, and the size of the plain text that it starts with. Comparing that rules out most
+// lines, in a small part of the time that matching them would take.
+type Matcher { pattern: Str, plain: Size, counts_characters: Bool }
+  claim @plain <= @pattern.size and every i in 0..@plain { is_plain(@pattern[i]) }
+  claim @counts_characters == @pattern.has('?')
+
+spec fn is_plain(byte: u8) -> Bool { byte != '*' and byte != '?' and byte != '\\' }
 
 const special = ascii_set(`*?\`)
 
 fn Matcher.new(pattern: Str) -> Matcher {
-  Matcher { pattern, start: pattern.bytes[..pattern.bytes.find_in_or_end(special)] }
+  claim result.pattern == pattern
+
+  Matcher {
+    pattern,
+    plain: pattern.bytes.find_in_or_end(special),
+    counts_characters: pattern.has('?'),
+  }
 }
 
 inline fn Matcher.matches(self, words: [u8]) -> Bool {
-  words.starts_with(@start) and glob.matches_wildcard(@pattern, words)
+  claim result == glob.matches_wildcard(@pattern, words)
+
+  proof a_match_has_the_plain_start(@pattern.bytes, words, @plain)
+
+  // The library only says what `?` does in ASCII, so any other line is left to it.
+  (words.starts_with(@pattern.bytes[..@plain]) or (@counts_characters and not words.is_ascii()))
+    and glob.matches_wildcard(@pattern, words)
+}
+
+proof fn a_match_has_the_plain_start(pattern: [u8], text: [u8], plain: Int) {
+  require 0 <= plain <= pattern.size, every i in 0..plain { is_plain(pattern[i]) }
+  claim if glob.matches_bytewise(pattern, text) { text.starts_with(pattern[..plain]) }
+
+  if plain > 0 and text.size > 0 {
+    a_match_has_the_plain_start(pattern[1..], text[1..], plain - 1)
+  }
 }
