@@ -47,9 +47,26 @@ pub fn State.finish_upload(edit self, by: Responder, name: Str) {
 }
 
 pub fn State.remove_server(edit self, by: Responder, name: Str) {
+  claim succeeds == (old self).servers.has((by.incident, name))
+
+  // Its files go, and every other file stays as it was.
+  claim if succeeds {
+    every key: (Text, Text, Text) {
+      is_its_own = key.0 == by.incident and key.1 == name
+      @files.row(key) == if is_its_own { none } else { (old self).files.row(key) }
+    }
+  }
+
   if not @servers.has((by.incident, name)) { fail error.not_found() }
   @servers.remove((by.incident, name))
-  for (_, _, path) in @files.all().under((by.incident, name)).keys() {
+  keys = @files.all().under((by.incident, name)).keys()
+  for done, (_, _, path) in keys {
+    invariant every i in 0..done { @files.row(keys[i]) is none }
+    invariant every key: (Text, Text, Text) {
+      @files.row(key) == (old self).files.row(key)
+        or (@files.row(key) is none and key.0 == by.incident and key.1 == name)
+    }
+
     @remove_file(by.incident, name, path)
   }
 }

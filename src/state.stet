@@ -94,6 +94,17 @@ pub State is saved_state.Stored {
       tx.keeps_rule("a finished upload's files last as long as it does", stays_finished)
     proved require kept_stays_finished
 
+    with_its_server = files.all_changes(before.files, ((incident, server, _), _, now) => {
+      (now is not none) == servers.has((incident, server))
+    })
+      and servers.all_changes(before.servers, (key, _, now) => {
+        now is not none or files.count_under(key) == 0
+      })
+
+    kept_with_its_server =
+      tx.keeps_rule("a file is removed when its server is, and only then", with_its_server)
+    proved require kept_with_its_server
+
     never_edited =
       contents.all_changes(before.contents, (_, was, now) => was is none or now is none)
     tx.guard_rule("a stored content is never edited", never_edited)

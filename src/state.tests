@@ -25,12 +25,19 @@ fn one_file(path: Str, content: Str) -> Folder {
   one
 }
 
-fn is_allowed(user_id: Str, make_edit: fn(edit State)) -> Bool {
+fn responder() -> Responder { Responder { incident: "outage" } }
+
+// Returns the name of the first rule that the edit breaks, or "" if it's allowed.
+fn broken_by(user_id: Str, make_edit: fn(edit State)) -> Text {
   before = example()
   var after = copy before, tx = saved_state.fake_tx(user_id, Moment.epoch())
   make_edit(edit after)
   saved_state.run_rules(before, after, edit tx)
-  tx.broken_rule is none
+  if tx.broken_rule is some(name) { "{name}" } else { "" }
+}
+
+fn is_allowed(user_id: Str, make_edit: fn(edit State)) -> Bool {
+  broken_by(user_id, make_edit) == ""
 }
 
 test "only its commander can change an incident" {
@@ -54,14 +61,24 @@ test "only its responders change an incident's uploads" {
   user = each("ann", "bo", "cy")
   expect is_allowed(user, state => state.servers.put(("outage", "new"), Status {}))
     == (user != "cy")
-  expect is_allowed(user, state => state.files.remove(("outage", "open", "a"))) == (user != "cy")
+  expect is_allowed(user, state => state.upload(responder(), "open", one_file("a", "2")))
+    == (user != "cy")
+  expect is_allowed(user, state => state.remove_server(responder(), "open")) == (user != "cy")
 }
 
 test "a finished upload's files last as long as it does" {
-  expect not is_allowed("bo", state => state.files.remove(("outage", "done", "a")))
-  expect not is_allowed("bo", state => state.add_file("outage", "done", "b", [0; 32], "2"))
-  expect not is_allowed("bo", state => state.servers.put(("outage", "done"), Status {}))
-  expect is_allowed("bo", state => state.remove_server(Responder { incident: "outage" }, "done"))
+  rule = "a finished upload's files last as long as it does"
+  expect broken_by("bo", state => state.files.remove(("outage", "done", "a"))) == rule
+  expect broken_by("bo", state => state.add_file("outage", "done", "b", [0; 32], "2")) == rule
+  expect broken_by("bo", state => state.servers.put(("outage", "done"), Status {})) == rule
+  expect is_allowed("bo", state => state.remove_server(responder(), "done"))
+}
+
+test "a file is removed when its server is, and only then" {
+  rule = "a file is removed when its server is, and only then"
+  expect broken_by("bo", state => state.remove_file("outage", "open", "a")) == rule
+  expect broken_by("bo", state => state.servers.remove(("outage", each("open", "done")))) == rule
+  expect broken_by("bo", state => state.add_file("outage", "none", "a", [0; 32], "2")) == rule
 }
 
 test "a stored content is never edited" {
