@@ -48,6 +48,8 @@ fn State.content(self, incident: Str, digest: Digest) -> List<u8> {
 
 // Adds the folder's files to an unfinished upload, in place of any at the same paths.
 pub fn State.upload(edit self, by: Responder, server: ServerName, folder: Folder) {
+  claim if (old self).is_intact() { @is_intact() }
+
   incident = by.incident
   @note_server(by, server, label: none)
   if @has_finished(incident, server) {
@@ -64,6 +66,8 @@ pub fn State.upload(edit self, by: Responder, server: ServerName, folder: Folder
   }
 
   for path, digest in folder.files {
+    invariant if (old self).is_intact() { @is_intact() }
+
     @remove_file(incident, server, path)
     @add_file(incident, server, path, digest, folder.content(digest))
   }
@@ -91,6 +95,8 @@ fn State.check_quotas(self, incident: Str, server: Str) {
 }
 
 fn State.add_file(edit self, incident: Str, server: Str, path: Str, digest: Digest, content: [u8]) {
+  claim if (old self).is_intact() and sha256_of(content) == digest { @is_intact() }
+
   @files.insert((incident, server, path), File { digest, size: content.size })
   @versions.put((incident, digest, path), (@versions.get((incident, digest, path)) else 0) + 1)
   if not @contents.has((incident, digest)) { @contents.insert((incident, digest), content) }
@@ -98,6 +104,8 @@ fn State.add_file(edit self, incident: Str, server: Str, path: Str, digest: Dige
 
 // Does nothing if there's no such file.
 fn State.remove_file(edit self, incident: Str, server: Str, path: Str) {
+  claim if (old self).is_intact() { @is_intact() }
+
   File { digest, .. } = @files.get((incident, server, path)) else return
   @files.remove((incident, server, path))
   copies = @versions.get((incident, digest, path)) else panic("every file is counted")

@@ -1,7 +1,7 @@
 // The files that one request uploads. They're hashed here, before the change that saves them, since
 // other writers wait for that.
 import error
-import sha256
+import sha256 { sha256_of }
 import ./archive
 
 pub type Digest = [u8; 32]
@@ -19,17 +19,23 @@ pub type Folder {
   pub readonly files: Map<FilePath, Digest> = Map(),
   contents: Map<Digest, List<u8>> = Map(),
 }
+  claim every digest, content in @contents { sha256_of(content) == digest }
+  claim every _, digest in @files { @contents.has(digest) }
 
 pub fn Folder.new() -> Folder { Folder {} }
 
 // Adds a file, or replaces the one at this path.
 pub fn Folder.put(edit self, path: FilePath, content: [u8]) {
+  claim @files.get(path) is some(digest) and sha256_of(content) == digest
+
   digest = sha256.sha256(content)
   @files[path] = digest
   if not @contents.has(digest) { @contents[digest] = content }
 }
 
 pub fn Folder.content(self, digest: Digest) -> [u8] {
+  claim sha256_of(result) == digest
+
   @contents.get(digest) else panic("a folder has the content of each of its files")
 }
 

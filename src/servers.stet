@@ -48,6 +48,7 @@ pub fn State.finish_upload(edit self, by: Responder, name: Str) {
 
 pub fn State.remove_server(edit self, by: Responder, name: Str) {
   claim succeeds == (old self).servers.has((by.incident, name))
+  claim if (old self).is_intact() { @is_intact() }
 
   // Its files go, and every other file stays as it was.
   claim if succeeds {
@@ -61,6 +62,7 @@ pub fn State.remove_server(edit self, by: Responder, name: Str) {
   @servers.remove((by.incident, name))
   keys = @files.all().under((by.incident, name)).keys()
   for done, (_, _, path) in keys {
+    invariant if (old self).is_intact() { @is_intact() }
     invariant every i in 0..done { @files.row(keys[i]) is none }
     invariant every key: (Text, Text, Text) {
       @files.row(key) == (old self).files.row(key)

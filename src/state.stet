@@ -1,10 +1,11 @@
 // The stored data, and the rules that every change to it follows. The tables are private, so routes
 // reach them through this module's parts, which ask for a Responder or a Commander.
-part access, deleting, files, ignore_rules, incidents, servers, snapshot
+part access, deleting, files, ignore_rules, incidents, integrity, servers, snapshot
 
 import codec
 import error
 import json { Json }
+import sha256 { sha256_of }
 import server/http { SignedIn }
 import server/jobs
 import server/members { Member }
@@ -108,6 +109,11 @@ pub State is saved_state.Stored {
     never_edited =
       contents.all_changes(before.contents, (_, was, now) => was is none or now is none)
     tx.guard_rule("a stored content is never edited", never_edited)
+
+    // This never runs, so no change has to hash a content again while other writers wait.
+    if not tx.skips_proof {
+      proved require if before.is_intact() { after.is_intact() }
+    }
   }
 }
 
