@@ -39,6 +39,11 @@ pub fn State.files_of(self, by: Responder, server: Str) -> List<FileView> {
 }
 
 pub fn State.download(self, by: Responder, server: Str, path: Str) -> List<u8> {
+  claim match @files.row((by.incident, server, path)) {
+    some(file) => succeeds and if @is_intact() { sha256_of(result) == file.digest }
+    none => fails
+  }
+
   @content(by.incident, error.found(@files.get((by.incident, server, path))).digest)
 }
 
@@ -46,9 +51,24 @@ fn State.content(self, incident: Str, digest: Digest) -> List<u8> {
   @contents.get((incident, digest)) else panic("a content is kept while any file has it")
 }
 
+fn State.stores_just_if_needed(self, incident: Str, digest: Digest) -> Bool {
+  @contents.has((incident, digest)) == (@versions.count_under((incident, digest)) > 0)
+}
+
 // Adds the folder's files to an unfinished upload, in place of any at the same paths.
 pub fn State.upload(edit self, by: Responder, server: ServerName, folder: Folder) {
   claim if (old self).is_intact() { @is_intact() }
+
+  // Each of the folder's files is saved, and every other file stays as it was.
+  claim if succeeds {
+    every key: (Text, Text, Text) {
+      if key.0 == by.incident and key.1 == server and folder.files.get(key.2) is some(digest) {
+        @files.row(key)?.digest == digest
+      } else {
+        @files.row(key) == (old self).files.row(key)
+      }
+    }
+  }
 
   incident = by.incident
   @note_server(by, server, label: none)
@@ -67,6 +87,16 @@ pub fn State.upload(edit self, by: Responder, server: ServerName, folder: Folder
 
   for path, digest in folder.files {
     invariant if (old self).is_intact() { @is_intact() }
+    invariant every key: (Text, Text, Text) {
+      if key.0 == incident
+          and key.1 == server
+          and folder.files.get(key.2) is some(sent)
+          and not _rest.has(key.2) {
+        @files.row(key)?.digest == sent
+      } else {
+        @files.row(key) == (old self).files.row(key)
+      }
+    }
 
     @remove_file(incident, server, path)
     @add_file(incident, server, path, digest, folder.content(digest))

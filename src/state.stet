@@ -49,7 +49,7 @@ pub State is saved_state.Stored {
 
   fn rules(before: State, after: State, edit tx: Tx) {
     // A new table won't compile until it's listed here.
-    State { incidents, responders, ignore_rules, servers, files, versions: _, contents, deleted } =
+    State { incidents, responders, ignore_rules, servers, files, versions, contents, deleted } =
       after
     user = tx.user_id
 
@@ -105,6 +105,15 @@ pub State is saved_state.Stored {
     kept_with_its_server =
       tx.keeps_rule("a file is removed when its server is, and only then", with_its_server)
     proved require kept_with_its_server
+
+    while_needed = versions.all_changes(before.versions, ((incident, digest, _), was, now) => {
+      (was is not none and now is not none) or after.stores_just_if_needed(incident, digest)
+    })
+      and contents.all_changes(before.contents, ((incident, digest), _, _) => {
+        after.stores_just_if_needed(incident, digest)
+      })
+
+    tx.guard_rule("a content is stored for just as long as a file has it", while_needed)
 
     never_edited =
       contents.all_changes(before.contents, (_, was, now) => was is none or now is none)

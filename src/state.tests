@@ -81,34 +81,78 @@ test "a file is removed when its server is, and only then" {
   expect broken_by("bo", state => state.add_file("outage", "none", "a", [0; 32], "2")) == rule
 }
 
-test "a stored content is never edited" {
-  expect not is_allowed("bo", state => state.contents.put(state.contents.all().keys()[0], []))
+test "a content is stored for just as long as a file has it" {
+  rule = "a content is stored for just as long as a file has it"
+  (stored, other) = (sha256.sha256("1"), sha256.sha256("2"))
+  expect broken_by("bo", state => state.contents.remove(("outage", stored))) == rule
+  expect broken_by("bo", state => state.contents.put(("outage", other), copy "2".bytes)) == rule
+  expect broken_by("bo", state => state.versions.put(("outage", other, "a"), 1)) == rule
+  expect broken_by("bo", state => state.versions.remove(("outage", stored, "a"))) == rule
 }
 
+test "a stored content is never edited" {
+  expect broken_by("bo", state => state.contents.put(state.contents.all().keys()[0], []))
+    == "a stored content is never edited"
+}
+
+// Each name starts with the one before it, so that a walk of one's rows could stray into another's.
+const names: List<Text> = ["a", "ab", "ab.c"]
+
 type Few = Int where 0 <= it < 3
-type Step = put(server: Few, path: Few, content: Few) | remove(server: Few)
+type Two = Int where 0 <= it < 2
+type Batch = List<(Few, Few)> where it.size <= 4  // paths and contents
+
+type Step =
+  | send(incident: Two, server: Few, files: Batch)
+  | remove(incident: Two, server: Few)
+  | delete_incident(incident: Two)
+
+// The first is empty.
+fn content_of(size: Few) -> Text { "x".repeat(size) }
+
+fn folder_of(files: Batch) -> Folder {
+  var batch = Folder()
+  for (path, content) in files { batch.put(names[path], content_of(content)) }
+  batch
+}
 
 test "the tables agree with a plain map of files, and hold each content once" (steps: List<Step>) {
-  var state = State {}, model = Map<(Few, Few), Few>()
-  by = Responder { incident: "outage" }
+  var state = State {}, model = Map<(Two, Few, Few), Few>()
+  var tx = saved_state.fake_tx("", Moment.epoch())
   for step in steps {
     match step {
-      :put(server, path, content) => {
-        state.upload(by, "{server}", one_file("{path}", "{content}"))
-        model[(server, path)] = content
+      :send(incident, server, files) => {
+        state.upload(Responder { incident: names[incident] }, names[server], folder_of(files))
+        for (path, content) in files { model[(incident, server, path)] = content }
       }
-      :remove(server) => if model.any((key, _) => key.0 == server) {
-        state.remove_server(by, "{server}")
-        model.retain((key, _) => key.0 != server)
+      :remove(incident, server) => if state.servers.has((names[incident], names[server])) {
+        state.remove_server(Responder { incident: names[incident] }, names[server])
+        model.retain((key, _) => key.0 != incident or key.1 != server)
+      }
+      :delete_incident(incident) => {
+        state.delete_incident(Commander { incident: names[incident] }, tx.now)
+        while state.deleted.has(names[incident]) {
+          state.clear_one_server(edit tx, names[incident])
+        }
+
+        model.retain((key, _) => key.0 != incident)
       }
     }
 
-    distinct = Set.of(model.values()).size
-    expect state.usage("outage")
-      == Usage { files: model.size, stored_files: distinct, stored_bytes: distinct }
-    for (server, path), content in model {
-      expect state.download(by, "{server}", "{path}") == "{content}".bytes
-    }
+    for incident in 0..2 { expect_files(state, incident, model) }
+  }
+}
+
+fn expect_files(state: State, incident: Two, model: Map<(Two, Few, Few), Few>) {
+  by = Responder { incident: names[incident] }
+  files = model.entry_list().filter(file => file.key.0 == incident)
+  sizes = Set.of(files.map(file => file.value)).keys()
+  expect state.usage(by.incident)
+    == Usage { files: files.size, stored_files: sizes.size, stored_bytes: sizes.sum() }
+  expect state.versions.count_under(by.incident)
+    == Set.of(files.map(file => (file.key.2, file.value))).size
+  for file in files {
+    expect state.download(by, names[file.key.1], names[file.key.2]) == content_of(file.value).bytes
   }
 }
 
