@@ -1,5 +1,5 @@
-import random
-import ./sketches { sketch }
+import ./plain_ranking
+import ./sketches { random_sketch, sketch }
 
 // As in "failing 0a 2-", for content a at path 0 and nothing at path 2.
 fn describe(explanation: Explanation) -> Text {
@@ -46,82 +46,6 @@ test "a search that's cut short says so" {
   expect not best_pairs(sketch(["F aa", "H ab", "H ba"]), 1, max_tries: 0).is_complete
 }
 
-// ## A model, which tries every explanation on every pairing of the sketch's rows
-
-// A path's position and a letter.
-type Mark = (Int, u8)
-
-// Whether the server has all of these, or none if that's unknown.
-fn model_has(row: Str, marks: [Mark]) -> Bool? {
-  known = marks.filter(((file, _)) => row[0] is 'A'..='Z' or row[2 + file] != '-')
-  if known.any(((file, letter)) => row[2 + file] != letter) { return false }
-  if known.size == marks.size { true } else { none }
-}
-
-fn rows_labeled(rows: [Text], label: u8) -> List<Text> {
-  rows.filter(row => row[0].lower_ascii() == label)
-}
-
-// Positive if the marks point to failing.
-fn model_lean(rows: [Text], marks: [Mark]) -> Int {
-  healthy = rows_labeled(rows, 'h').map(row => model_has(row, marks))
-  rows_labeled(rows, 'f').sum(row => match model_has(row, marks) {
-    some(true) => healthy.count(has => has == false)
-    some(false) => -healthy.count(has => has == true)
-    none => 0
-  })
-}
-
-fn model_marks(rows: [Text]) -> List<Mark> {
-  var marks = Set<Mark>()
-  for row in rows_labeled(rows, 'f') + rows_labeled(rows, 'h') {
-    for file, letter in row.bytes[2..] {
-      if model_has(row, [(file, letter)]) == true { marks.add((file, letter)) }
-    }
-  }
-
-  marks.keys().sorted()
-}
-
-fn model_name(lean: Int, marks: [Mark]) -> Text {
-  side = if lean > 0 { "failing" } else { "healthy" }
-  "{side} {marks.map(((file, letter)) => "{file}{Char(letter)}").join(" ")}"
-}
-
-fn model_singles(rows: [Text]) -> Map<Text, Int> {
-  marks = model_marks(rows)
-  var scores = Map<Text, Int>()
-  for mark in marks {
-    lean = model_lean(rows, [mark])
-    if lean > 0 or (lean < 0 and marks.count(other => other.0 == mark.0) > 2) {
-      scores[model_name(lean, [mark])] = lean.abs()
-    }
-  }
-
-  scores
-}
-
-fn model_pairs(rows: [Text]) -> Map<Text, Int> {
-  marks = model_marks(rows)
-  var scores = Map<Text, Int>()
-  for at, a in marks {
-    for b in marks[at + 1..] {
-      lean = model_lean(rows, [a, b])
-      opposite = rows_labeled(rows, if lean > 0 { 'h' } else { 'f' })
-      needs_both = [(a, b), (b, a)].all(((half, rest)) => {
-        lean.abs() > model_lean(rows, [half]).abs()
-          and opposite.any(
-            row => model_has(row, [half]) == true and model_has(row, [rest]) == false
-          )
-      })
-
-      if needs_both { scores[model_name(lean, [a, b])] = lean.abs() }
-    }
-  }
-
-  scores
-}
-
 fn expect_best(found: [Explanation], scores: Map<Text, Int>, wanted: Size) {
   names = found.map(describe)
   expect Set.of(names).size == names.size
@@ -130,29 +54,15 @@ fn expect_best(found: [Explanation], scores: Map<Text, Int>, wanted: Size) {
     == scores.values().sorted().reversed().first_items(wanted)
 }
 
-// Most are small, so that there are ties. Some have more servers than fit in a word of a BitSet.
-fn random_sketch(seed: u64) -> List<Text> {
-  var rng = random.new(seed), rows = List<Text>()
-  servers = if rng.below(10) == 0 { 70 } else { rng.below(12) }
-  (paths, letters) = (1 + rng.below(7), 2 + rng.below(4))
-  for _ in 0..servers {
-    var row = "{Char("FFFHHHfhUu"[rng.below(10)])} "
-    for _ in 0..paths { row.push_char(Char("ab-ac"[rng.below(letters)])) }
-    rows.push(row)
-  }
-
-  rows
-}
-
 test "the best singles are the model's" (seed: u64) {
   (rows, wanted) = (random_sketch(seed), each(1, 3, 1_000))
-  expect_best(best_singles(sketch(rows), wanted), model_singles(rows), wanted)
+  expect_best(best_singles(sketch(rows), wanted), plain_ranking.singles(rows), wanted)
 }
 
 test "the best pairs are the model's, in the same order however many are wanted" (seed: u64) {
   (rows, wanted) = (random_sketch(seed), each(1, 3, 1_000))
   found = best_pairs(sketch(rows), wanted)
   expect found.is_complete
-  expect_best(found.best, model_pairs(rows), wanted)
+  expect_best(found.best, plain_ranking.pairs(rows), wanted)
   expect found.best.map(describe) == pairs(rows).first_items(wanted)
 }

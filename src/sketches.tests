@@ -2,6 +2,7 @@
 // - A row starts with F, H or U for its label, in lower case if its upload is unfinished.
 // - After the space comes a letter for its content at each path, or - if it has sent none.
 // The servers are named s0, s1 and so on, and the paths p0, p1 and so on.
+import random
 import ./evidence { Clue }
 import ./fleet { Copies, Fleet, Label, Server }
 
@@ -26,4 +27,18 @@ pub fn sketch(rows: [Text]) -> Fleet {
 
 pub fn clue(file: Size, letter: u8) -> Clue {
   Clue { file, variant: if letter == '-' { :missing } else { :content([letter; 32]) } }
+}
+
+// Most are small, so that there are ties. Some have more servers than fit in a word of a BitSet.
+pub fn random_sketch(seed: u64) -> List<Text> {
+  var rng = random.new(seed), rows = List<Text>()
+  servers = if rng.below(10) == 0 { 70 } else { rng.below(12) }
+  (paths, letters) = (1 + rng.below(7), 2 + rng.below(4))
+  for _ in 0..servers {
+    var row = "{Char("FFFHHHfhUu"[rng.below(10)])} "
+    for _ in 0..paths { row.push_char(Char("ab-ac"[rng.below(letters)])) }
+    rows.push(row)
+  }
+
+  rows
 }
