@@ -71,6 +71,15 @@ spec fn witnesses_among(
   })
 }
 
+// The pairings of a failing and a healthy server in which both support the explanation, less those
+// in which both contradict it.
+pub spec fn true_separation(fleet: Fleet, explanation: Explanation) -> Int {
+  true_witnesses(fleet, explanation, :failing, :supports).size
+      * true_witnesses(fleet, explanation, :healthy, :supports).size
+    - true_witnesses(fleet, explanation, :failing, :contradicts).size
+      * true_witnesses(fleet, explanation, :healthy, :contradicts).size
+}
+
 pub proof fn each_server_has_one_verdict(
   fleet: Fleet,
   explanation: Explanation,

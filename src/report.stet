@@ -1,10 +1,10 @@
 // What responders are told about the best explanations.
 import json { Json }
 import ./differences { variant_name }
-import ./evidence { Explanation, Side, Tally, separation, true_witnesses }
+import ./evidence { Explanation, Side, Tally, separation, true_separation, true_witnesses }
 import ./fleet { Fleet, Label }
 import ./ranking
-import ./representatives { Locate, Representative }
+import ./representatives { Locate, Representative, shows_a_supporter }
 
 pub data Report is Json { servers: Totals, singles: Page, pairs: Page, searched_all_pairs: Bool }
 pub data Totals is Json { failing: Size, healthy: Size, unknown: Size }
@@ -58,8 +58,7 @@ fn page(fleet: Fleet, ranked: [Explanation], offset: Size, limit: Size, locate: 
 }
 
 fn finding(fleet: Fleet, explanation: Explanation, locate: Locate) -> Finding {
-  claim is_exact(result.failing, fleet, explanation, :failing)
-  claim is_exact(result.healthy, fleet, explanation, :healthy)
+  claim describes(result, fleet, explanation)
 
   failing = testimony(fleet, explanation, :failing)
   healthy = testimony(fleet, explanation, :healthy)
@@ -97,6 +96,29 @@ fn testimony(fleet: Fleet, explanation: Explanation, side: Side) -> Testimony {
 
 fn Testimony.tally(self) -> Tally {
   Tally { supporting: @supporting, contradicting: @contradicting }
+}
+
+spec fn describes(said: Finding, fleet: Fleet, explanation: Explanation) -> Bool {
+  said.points_to == explanation.points_to
+    and names_its_clues(said.variants, fleet, explanation)
+    and is_exact(said.failing, fleet, explanation, :failing)
+    and is_exact(said.healthy, fleet, explanation, :healthy)
+    and is_its_score(said.score, fleet, explanation)
+    and shows_a_supporter(said.representatives.failing, fleet, explanation, :failing)
+    and shows_a_supporter(said.representatives.healthy, fleet, explanation, :healthy)
+}
+
+spec fn names_its_clues(said: [NamedVariant], fleet: Fleet, explanation: Explanation) -> Bool {
+  said.size == explanation.clues.size and every i, clue in explanation.clues {
+    fleet.files.get(clue.file)?.path == said[i].path
+      and said[i].variant == variant_name(clue.variant)
+  }
+}
+
+spec fn is_its_score(said: F64, fleet: Fleet, explanation: Explanation) -> Bool {
+  pairings = fleet.servers.count(server => server.label is :failing)
+    * fleet.servers.count(server => server.label is :healthy)
+  identical(said, F64(true_separation(fleet, explanation)) / F64(pairings))
 }
 
 spec fn is_exact(said: Testimony, fleet: Fleet, explanation: Explanation, side: Side) -> Bool {

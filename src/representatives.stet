@@ -1,7 +1,7 @@
 // Chooses the server whose files a responder should download to see one side of an explanation.
 import json { Json }
 import ./differences { variant_name }
-import ./evidence { Explanation, Side }
+import ./evidence { Clue, Explanation, Side, true_witnesses }
 import ./fleet { Fleet, Variant }
 
 pub data Representative is Json { server: Text, files: List<Sample> }
@@ -12,12 +12,47 @@ pub data Sample is Json { path: Text, variant: Text, download: Text? }
 // Returns the address at which a server's file is downloaded, given their name and path.
 pub type Locate = fn(Str, Str) -> Text
 
+// Whether this is a server on `side` that supports the explanation, with what it has at each path.
+pub spec fn shows_a_supporter(
+  said: Representative,
+  fleet: Fleet,
+  explanation: Explanation,
+  side: Side,
+) -> Bool {
+  any at in true_witnesses(fleet, explanation, side, :supports) {
+    shows_server(said, fleet, explanation, at)
+  }
+}
+
+spec fn shows_server(
+  said: Representative,
+  fleet: Fleet,
+  explanation: Explanation,
+  at: Int,
+) -> Bool {
+  fleet.servers.get(at)?.name == said.server
+    and said.files.size == explanation.clues.size
+    and every i, clue in explanation.clues { shows_file(said.files[i], fleet, clue, at) }
+}
+
+spec fn shows_file(said: Sample, fleet: Fleet, clue: Clue, at: Int) -> Bool {
+  copies = fleet.files.get(clue.file) else return false
+  said.path == copies.path and match copies.fingerprints.get(at) {
+    some(found) => said.download is not none and said.variant == variant_name(:content(found))
+    none => said.download is none
+      and said.variant
+        == if fleet.servers.get(at)?.is_finished == true { "missing" } else { "unknown" }
+  }
+}
+
 pub fn choose(
   fleet: Fleet,
   explanation: Explanation,
   side: Side,
   locate: Locate,
 ) -> Representative {
+  claim shows_a_supporter(result, fleet, explanation, side)
+
   at = typical_supporter(fleet, explanation, side)
   server = fleet.servers[at].name
   files = explanation.clues.map(clue => {
@@ -35,6 +70,8 @@ pub fn choose(
 
 // Prefers a supporter whose files are all known, then the commonest variants, then the first name.
 fn typical_supporter(fleet: Fleet, explanation: Explanation, side: Side) -> Size {
+  claim true_witnesses(fleet, explanation, side, :supports).has(result)
+
   alike = explanation.witnesses(fleet, side, :supports).group_by(at => {
     explanation.clues.map(clue => fleet.files[clue.file].variant_on(fleet.servers, at))
   })
