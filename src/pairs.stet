@@ -5,7 +5,7 @@
 part of ranking
 
 // `is_complete` is false if the search was cut short, so that a better pair may have been missed.
-pub data Pairs { best: List<Explanation>, is_complete: Bool }
+pub data Pairs { best: List<Scored>, is_complete: Bool }
 
 // Clues that divide the servers in the same way, as the files of one upgrade do, are searched as
 // one. `own` is the side that the pair would point to.
@@ -23,6 +23,7 @@ data Match { first: Size, second: Size, separation: Int }
 // Returns the `wanted` best pairs, having tried at most `max_tries` for each side.
 pub fn best_pairs(fleet: Fleet, wanted: Size, max_tries: Int = 100_000_000) -> Pairs {
   require wanted > 0
+  claim is_best_first(result.best)
 
   classes = alike_divisions(fleet)
   var found = List<Scored>(), is_complete = true

@@ -1,5 +1,6 @@
 // Finds the explanations that best separate the failing servers from the healthy ones. This only
-// chooses and orders them. The counts that responders see come from evidence.stet.
+// chooses and orders them. The counts that responders see come from evidence.stet, and report.stet
+// checks that the two agree.
 part pairs
 
 import bitset { BitSet }
@@ -13,10 +14,16 @@ data Split { present: BitSet, absent: BitSet }
 // negative for one that points to healthy.
 data Division { clue: Clue, failing: Split, healthy: Split, lean: Int }
 
-data Scored { explanation: Explanation, separation: Int }
+pub data Scored { explanation: Explanation, separation: Int } where separation > 0
+
+pub spec fn is_best_first(ranked: [Scored]) -> Bool {
+  every i in 1..ranked.size { ranked[i - 1].separation >= ranked[i].separation }
+}
 
 // Returns the `wanted` best single variants. Ties are in the order of their paths.
-pub fn best_singles(fleet: Fleet, wanted: Size) -> List<Explanation> {
+pub fn best_singles(fleet: Fleet, wanted: Size) -> List<Scored> {
+  claim is_best_first(result)
+
   var found = List<Scored>()
   for file in 0..fleet.files.size {
     divisions = divisions_of(fleet, file)
@@ -34,9 +41,12 @@ pub fn best_singles(fleet: Fleet, wanted: Size) -> List<Explanation> {
   best_of(found, wanted)
 }
 
-fn best_of(take found: List<Scored>, wanted: Size) -> List<Explanation> {
+fn best_of(take found: List<Scored>, wanted: Size) -> List<Scored> {
+  claim is_best_first(result)
+
   found.sort_by(scored => -scored.separation)
-  found.first_items(wanted).map(scored => scored.explanation)
+  found.truncate(wanted)
+  found
 }
 
 // A Division for each of the file's variants that a failing or healthy server has.

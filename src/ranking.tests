@@ -2,7 +2,8 @@ import ./plain_ranking
 import ./sketches { random_sketch, sketch }
 
 // As in "failing 0a 2-", for content a at path 0 and nothing at path 2.
-fn describe(explanation: Explanation) -> Text {
+fn describe(scored: Scored) -> Text {
+  explanation = scored.explanation
   clues = explanation.clues.map(clue => match clue.variant {
     :missing => "{clue.file}-"
     :content(fingerprint) => "{clue.file}{Char(fingerprint[0])}"
@@ -46,10 +47,10 @@ test "a search that's cut short says so" {
   expect not best_pairs(sketch(["F aa", "H ab", "H ba"]), 1, max_tries: 0).is_complete
 }
 
-fn expect_best(found: [Explanation], scores: Map<Text, Int>, wanted: Size) {
+fn expect_best(found: [Scored], scores: Map<Text, Int>, wanted: Size) {
   names = found.map(describe)
   expect Set.of(names).size == names.size
-  expect names.all(name => scores.has(name))
+  expect found.all(scored => scores.get(describe(scored)) == scored.separation)
   expect names.filter_map(name => scores.get(name))
     == scores.values().sorted().reversed().first_items(wanted)
 }

@@ -3,7 +3,7 @@ import json { Json }
 import ./differences { variant_name }
 import ./evidence { Explanation, Side, Tally, separation, true_separation, true_witnesses }
 import ./fleet { Fleet, Label }
-import ./ranking
+import ./ranking { Scored, is_best_first }
 import ./representatives { Locate, Representative, shows_a_supporter }
 
 pub data Report is Json { servers: Totals, singles: Page, pairs: Page, searched_all_pairs: Bool }
@@ -31,6 +31,11 @@ pub data Testimony is Json {
 }
 
 pub fn report(fleet: Fleet, offset: Size, limit: Size, locate: Locate) -> Report {
+  claim is_ranked(result.singles, fleet) and is_ranked(result.pairs, fleet)
+  claim result.servers.failing == fleet.servers.count(server => server.label is :failing)
+  claim result.servers.healthy == fleet.servers.count(server => server.label is :healthy)
+  claim result.servers.unknown == fleet.servers.count(server => server.label is :unknown)
+
   wanted = offset + limit + 1  // The last shows whether there are more.
   pairs = ranking.best_pairs(fleet, wanted)
   Report {
@@ -49,22 +54,38 @@ fn total(fleet: Fleet, label: Label) -> Size {
   fleet.servers.count(server => server.label == label)
 }
 
-fn page(fleet: Fleet, ranked: [Explanation], offset: Size, limit: Size, locate: Locate) -> Page {
+fn page(fleet: Fleet, ranked: [Scored], offset: Size, limit: Size, locate: Locate) -> Page {
+  proved require is_best_first(ranked)
+  claim is_ranked(result, fleet)
+
+  // Pages neither overlap nor skip anything.
+  claim result.explanations.size == min(limit, max(ranked.size - offset, 0))
+  claim result.has_more == (ranked.size > offset + limit)
+  claim every i, said in result.explanations {
+    describes(said, fleet, ranked[offset + i].explanation)
+  }
+
   rest = ranked[min(offset, ranked.size)..]
   Page {
-    explanations: rest.first_items(limit).map(explanation => finding(fleet, explanation, locate)),
+    explanations: rest.first_items(limit).map(scored => finding(fleet, scored, locate)),
     has_more: rest.size > limit,
   }
 }
 
-fn finding(fleet: Fleet, explanation: Explanation, locate: Locate) -> Finding {
-  claim describes(result, fleet, explanation)
+fn finding(fleet: Fleet, scored: Scored, locate: Locate) -> Finding {
+  claim describes(result, fleet, scored.explanation)
+  claim shown_separation(result) == scored.separation
 
+  explanation = scored.explanation
   failing = testimony(fleet, explanation, :failing)
   healthy = testimony(fleet, explanation, :healthy)
+  if separation(failing.tally(), healthy.tally()) != scored.separation {
+    panic("the ranking's counts are the same as the evidence's")
+  }
+
   pairings = total(fleet, :failing) * total(fleet, :healthy)
   Finding {
-    score: F64(separation(failing.tally(), healthy.tally())) / F64(pairings),
+    score: F64(scored.separation) / F64(pairings),
     points_to: explanation.points_to,
     variants: explanation.clues.map(clue => {
       NamedVariant { path: fleet.files[clue.file].path, variant: variant_name(clue.variant) }
@@ -96,6 +117,20 @@ fn testimony(fleet: Fleet, explanation: Explanation, side: Side) -> Testimony {
 
 fn Testimony.tally(self) -> Tally {
   Tally { supporting: @supporting, contradicting: @contradicting }
+}
+
+// Each finding is true, explains something, and is no better than the one above it.
+spec fn is_ranked(page: Page, fleet: Fleet) -> Bool {
+  every i, said in page.explanations {
+    shown_separation(said) > 0
+      and (i == 0 or shown_separation(said) <= shown_separation(page.explanations[i - 1]))
+      and any explanation: Explanation { describes(said, fleet, explanation) }
+  }
+}
+
+spec fn shown_separation(said: Finding) -> Int {
+  said.failing.supporting * said.healthy.supporting
+    - said.failing.contradicting * said.healthy.contradicting
 }
 
 spec fn describes(said: Finding, fleet: Fleet, explanation: Explanation) -> Bool {

@@ -1,0 +1,12 @@
+import ./sketches { random_sketch, sketch }
+
+fn address(server: Str, path: Str) -> Text { "{server}/{path}" }
+
+// `finding` panics if they differ.
+test "the ranking's counts are the same as the evidence's" (seed: u64) {
+  found = report(sketch(random_sketch(seed)), 0, 100, address)
+  for page in [found.singles, found.pairs] {
+    expect page.explanations.is_sorted_by(said => -said.score)
+    expect page.explanations.all(said => 0.0 < said.score <= 1.0)
+  }
+}
