@@ -25,15 +25,39 @@ spec fn other_lines(content: [u8], patterns: [Text]) -> [u8] {
   if is_ignored(content[..size], patterns) { rest } else { content[..size] + rest }
 }
 
+// What's compared of a file. A binary one is compared whole.
+pub spec fn compared(content: [u8], patterns: [Text]) -> [u8] {
+  if content.has(0) { content } else { other_lines(content, patterns) }
+}
+
+pub proof fn with_no_patterns_all_is_compared(content: [u8], patterns: [Text]) {
+  require patterns.size == 0
+  claim compared(content, patterns) == content and other_lines(content, patterns) == content
+  decreases content.size
+
+  if content.size > 0 {
+    size = if content.find('\n') is some(end) { end + 1 } else { content.size }
+    with_no_patterns_all_is_compared(content[size..], patterns)
+  }
+}
+
 // ## The code
 
 pub fn patterns_for(rules: [Rule], path: Str) -> List<Text> {
+  claim every rule in rules {
+    if glob.matches_wildcard(rule.path, path) { result.has(rule.line) }
+  }
+
+  claim every line in result {
+    any rule in rules { rule.line == line and glob.matches_wildcard(rule.path, path) }
+  }
+
   rules.filter(rule => glob.matches_wildcard(rule.path, path)).map(rule => rule.line)
 }
 
 // The hash of the lines that aren't ignored, with their endings.
 pub fn fingerprint(content: [u8], patterns: [Text]) -> Digest {
-  claim result == sha256_of(if content.has(0) { content } else { other_lines(content, patterns) })
+  claim result == sha256_of(compared(content, patterns))
 
   // A binary file has no lines, and a chance match in one would hide a real difference.
   if content.has(0) { return sha256.sha256(content) }

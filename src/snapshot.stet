@@ -2,37 +2,169 @@
 // comparison is never out of date.
 part of state
 
+// ## What a true reading is
+
+// Whether these are the incident's servers, each once, and no other's.
+spec fn State.has_servers(self, by: Responder, servers: [Server]) -> Bool {
+  (every server in servers {
+    @servers.row((by.incident, server.name)) is some(status)
+      and status.label == server.label
+      and status.is_finished == server.is_finished
+  })
+    and (every name: Text {
+      @servers.row((by.incident, name)) is none or any server in servers { server.name == name }
+    })
+    and every i, server in servers {
+      every j in 0..i { servers[j].name != server.name }
+    }
+}
+
+// Whether this is the hash of what's compared of the stored content with that digest.
+spec fn State.is_fingerprint(
+  self,
+  by: Responder,
+  patterns: [Text],
+  digest: Digest,
+  found: Digest,
+) -> Bool {
+  if @names_contents_by_hash() and @contents.row((by.incident, digest)) is some(content) {
+    sha256_of(ignoring.compared(content, patterns)) == found
+  }
+}
+
+// Whether a server has a fingerprint just if it has a file at this path, and it's that file's.
+spec fn State.has_copies(
+  self,
+  by: Responder,
+  servers: [Server],
+  patterns: [Text],
+  copies: Copies,
+) -> Bool {
+  every at, server in servers {
+    match @files.row((by.incident, server.name, copies.path)) {
+      some(file) => copies.fingerprints.get(at) is some(found)
+        and @is_fingerprint(by, patterns, file.digest, found)
+      none => not copies.fingerprints.has(at)
+    }
+  }
+}
+
+// Whether `digests` has the files at this path on the first `size` servers, and no others.
+spec fn State.has_digests(
+  self,
+  by: Responder,
+  servers: [Server],
+  size: Int,
+  path: Text,
+  digests: Map<Size, Digest>,
+) -> Bool {
+  every at, server in servers {
+    digests.get(at)
+      == if at < size { @files.row((by.incident, server.name, path))?.digest } else { none }
+  }
+}
+
+// ## The code
+
 pub fn State.fleet(self, by: Responder) -> Fleet {
-  servers = @fleet_servers(by)
-  var by_path = Map<Text, Map<Size, Digest>>()
-  for at, server in servers {
-    for row in @files.all().under((by.incident, server.name)) {
-      by_path.get_or_insert(row.key().2, Map())[at] = row.value().digest
+  claim @has_servers(by, result.servers)
+  claim every copies in result.files {
+    @has_copies(by, result.servers, ignoring.patterns_for(@rules_of(by), copies.path), copies)
+  }
+
+  // No path is left out.
+  claim every server in result.servers {
+    every path: Text {
+      @files.row((by.incident, server.name, path)) is none
+        or any copies in result.files { copies.path == path }
     }
   }
 
-  rules = @ignore_rules.all().under(by.incident).values()
+  servers = @fleet_servers(by)
+  rules = @rules_of(by)
   var files = List<Copies>()
-  for path, digests in take by_path { files.push(@fingerprinted(by, rules, path, digests)) }
+  for path, digests in take @digests_by_path(by, servers) {
+    files.push(@fingerprinted(by, rules, path, digests))
+  }
+
   files.sort_by(copies => copies.path[..])
   Fleet { servers, files }
 }
 
+fn State.digests_by_path(self, by: Responder, servers: [Server]) -> Map<Text, Map<Size, Digest>> {
+  claim every path: Text {
+    every at, server in servers {
+      result.get(path)?.get(at) == @files.row((by.incident, server.name, path))?.digest
+    }
+  }
+
+  var by_path = Map<Text, Map<Size, Digest>>()
+  for at, server in servers {
+    invariant every path: Text {
+      every i, other in servers {
+        by_path.get(path)?.get(i)
+          == if i < at { @files.row((by.incident, other.name, path))?.digest } else { none }
+      }
+    }
+
+    for row in @files.all().under((by.incident, server.name)) {
+      invariant every path: Text {
+        every i, other in servers {
+          key = (by.incident, other.name, path)
+          by_path.get(path)?.get(i)
+            == if i < at or (i == at and not _rest.rows_left().has(key)) {
+              @files.row(key)?.digest
+            } else {
+              none
+            }
+        }
+      }
+
+      by_path.get_or_insert(row.key().2, Map())[at] = row.value().digest
+    }
+  }
+
+  by_path
+}
+
 // The copies of one path, on the servers that `fleet_servers` returned.
 pub fn State.copies(self, by: Responder, servers: [Server], path: Str) -> Copies {
+  claim succeeds
+    == any server in servers { @files.row((by.incident, server.name, path)) is not none }
+  claim if succeeds {
+    result.path == path
+      and @has_copies(by, servers, ignoring.patterns_for(@rules_of(by), path), result)
+  }
+
   var digests = Map<Size, Digest>()
   for at, server in servers {
+    invariant @has_digests(by, servers, at, path, digests)
+
     if @files.get((by.incident, server.name, path)) is some(file) { digests[at] = file.digest }
   }
 
   if digests.is_empty() { fail error.not_found("no server has that path") }
-  @fingerprinted(by, @ignore_rules.all().under(by.incident).values(), path, digests)
+  @fingerprinted(by, @rules_of(by), path, digests)
 }
 
 pub fn State.fleet_servers(self, by: Responder) -> List<Server> {
+  claim @has_servers(by, result)
+
   @servers.all().under(by.incident).to_list().map((((_, name), status)) => {
     Server { name, label: status.label, is_finished: status.is_finished }
   })
+}
+
+fn State.rules_of(self, by: Responder) -> List<Rule> {
+  claim every rule in result {
+    any (key, row) in @ignore_rules.entries() { key.0 == by.incident and row == rule }
+  }
+
+  claim every id: Text {
+    if @ignore_rules.row((by.incident, id)) is some(rule) { result.has(rule) }
+  }
+
+  @ignore_rules.all().under(by.incident).values()
 }
 
 // Reads each of the path's distinct contents once, and only if a rule applies to it.
@@ -43,11 +175,28 @@ fn State.fingerprinted(
   path: Str,
   take digests: Map<Size, Digest>,
 ) -> Copies {
+  claim result.path == path
+  claim every at: Size {
+    match (old digests).get(at) {
+      some(digest) => result.fingerprints.get(at) is some(found)
+        and @is_fingerprint(by, ignoring.patterns_for(rules, path), digest, found)
+      none => not result.fingerprints.has(at)
+    }
+  }
+
   patterns = ignoring.patterns_for(rules, path)
-  if patterns.is_empty() { return Copies { path, fingerprints: digests } }
+  if patterns.is_empty() {
+    prove every content: List<u8> { ignoring.compared(content, patterns) == content } by {
+      ignoring.with_no_patterns_all_is_compared(content, patterns)
+    }
+
+    return Copies { path, fingerprints: digests }
+  }
 
   var known = Map<Digest, Digest>()
   for _, edit digest in digests {
+    invariant every stored, found in known { @is_fingerprint(by, patterns, stored, found) }
+
     digest = known.get_or_insert_by(
       digest,
       () => ignoring.fingerprint(@content(by.incident, digest), patterns),
