@@ -1,7 +1,7 @@
 // What responders are told about each path's variants.
 import codec
 import json { Json }
-import ./fleet { Copies, Fleet, Server, Variant }
+import ./fleet { Copies, Fleet, Label, Server, Variant }
 
 pub fn variant_name(variant: Variant) -> Text {
   match variant {
@@ -17,12 +17,32 @@ pub data Names is Json {
   unknown: List<Text> = [],
 }
 
-fn Names.add(edit self, server: Server) {
-  match server.label {
-    :failing => @failing.push(server.name)
-    :healthy => @healthy.push(server.name)
-    :unknown => @unknown.push(server.name)
+spec fn Names.are_those_of(self, servers: [Server], positions: [Int]) -> Bool {
+  @failing == labeled(servers, positions, :failing)
+    and @healthy == labeled(servers, positions, :healthy)
+    and @unknown == labeled(servers, positions, :unknown)
+}
+
+spec fn labeled(servers: [Server], positions: [Int], label: Label) -> [Text] {
+  positions.filter(at => servers.get(at)?.label == label).map(at => servers.get(at)?.name else "")
+}
+
+fn Names.of(servers: [Server], positions: [Size]) -> Names {
+  claim result.are_those_of(servers, positions)
+
+  var names = Names {}
+  for done, at in positions {
+    invariant names.are_those_of(servers, positions[..done])
+
+    server = servers[at]
+    match server.label {
+      :failing => names.failing.push(server.name)
+      :healthy => names.healthy.push(server.name)
+      :unknown => names.unknown.push(server.name)
+    }
   }
+
+  names
 }
 
 pub data Group is Json { variant: Text, servers: Names }
@@ -32,18 +52,35 @@ pub data PathVariants is Json { path: Text, variants: List<Group>, pending: Name
 
 // The commonest variant comes first.
 pub fn variants_of(copies: Copies, servers: [Server]) -> PathVariants {
-  var variants = List<Group>(), pending = Names {}
-  for group in copies.groups(servers).entry_list().sorted_by(entry => -entry.value.size) {
-    var names = Names {}
-    for at in group.value { names.add(servers[at]) }
-    variants.push(Group { variant: variant_name(group.key), servers: names })
+  claim result.path == copies.path
+  claim result.pending.are_those_of(servers, copies.holders(servers, none))
+  claim every group in result.variants {
+    any variant: Variant { group.is_that_of(variant, copies, servers) }
   }
 
-  for at, server in servers {
-    if copies.variant_on(servers, at) is none { pending.add(server) }
+  claim every variant: Variant {
+    copies.holders(servers, variant).size == 0
+      or any group in result.variants { group.is_that_of(variant, copies, servers) }
   }
 
-  PathVariants { path: copies.path, variants, pending }
+  groups = copies.groups(servers).entry_list().sorted_by(entry => -entry.value.size)
+  variants = groups.map(group => {
+    Group { variant: variant_name(group.key), servers: Names.of(servers, group.value) }
+  })
+
+  var pending = List<Size>()
+  for at in 0..servers.size {
+    invariant pending == copies.holders_among(servers, none, at)
+
+    if copies.variant_on(servers, at) is none { pending.push(at) }
+  }
+
+  PathVariants { path: copies.path, variants, pending: Names.of(servers, pending) }
+}
+
+spec fn Group.is_that_of(self, variant: Variant, copies: Copies, servers: [Server]) -> Bool {
+  holders = copies.holders(servers, variant)
+  holders.size > 0 and @variant == variant_name(variant) and @servers.are_those_of(servers, holders)
 }
 
 pub data Difference is Json { path: Text, variants: Size }
@@ -51,8 +88,19 @@ pub data Differences is Json { paths: List<Difference>, next: Text? }
 
 // One page of the paths that have more than one variant, starting at the path `first`.
 pub fn page(fleet: Fleet, first: Str, limit: Size) -> Differences {
+  claim result.paths.map(found => found.path)
+    == differing(fleet, first, fleet.files.size).first_items(limit)
+  claim result.next == differing(fleet, first, fleet.files.size).get(limit)
+  claim every found in result.paths {
+    any copies in fleet.files {
+      found.path == copies.path and found.variants == copies.groups(fleet.servers).size
+    }
+  }
+
   var paths = List<Difference>()
-  for copies in fleet.files {
+  for at, copies in fleet.files {
+    invariant paths.size <= limit and paths.map(found => found.path) == differing(fleet, first, at)
+
     if copies.path < first { continue }
     variants = copies.groups(fleet.servers).size
     if variants < 2 { continue }
@@ -61,6 +109,13 @@ pub fn page(fleet: Fleet, first: Str, limit: Size) -> Differences {
   }
 
   Differences { paths, next: none }
+}
+
+// The paths from `first` on that have several variants, among the first `size`.
+spec fn differing(fleet: Fleet, first: Str, size: Int) -> [Text] {
+  fleet.files.first_items(size)
+    .filter(copies => copies.path >= first and copies.groups(fleet.servers).size > 1)
+    .map(copies => copies.path)
 }
 
 test "a page ends where the next one starts" {

@@ -28,10 +28,38 @@ pub fn Copies.variant_on(self, servers: [Server], at: Size) -> Variant? {
   if servers[at].is_finished { :missing } else { none }
 }
 
+// The positions of the servers that have this variant, or for none, whose variant is unknown.
+pub spec fn Copies.holders(self, servers: [Server], variant: Variant?) -> [Int] {
+  @holders_among(servers, variant, servers.size)
+}
+
+// The same, among just the first `size` servers.
+pub spec fn Copies.holders_among(self, servers: [Server], variant: Variant?, size: Int) -> [Int] {
+  range_list(0, size).filter(at => match variant {
+    some(:content(fingerprint)) => @fingerprints.get(at) == fingerprint
+    some(:missing) => not @fingerprints.has(at) and servers.get(at)?.is_finished == true
+    none => not @fingerprints.has(at) and servers.get(at)?.is_finished == false
+  })
+}
+
 // Returns the positions of the servers that have each variant.
 pub fn Copies.groups(self, servers: [Server]) -> Map<Variant, List<Size>> {
+  claim every variant: Variant {
+    match result.get(variant) {
+      some(group) => group.size > 0 and group == @holders(servers, variant)
+      none => @holders(servers, variant).size == 0
+    }
+  }
+
   var groups = Map<Variant, List<Size>>()
   for at in 0..servers.size {
+    invariant every variant: Variant {
+      match groups.get(variant) {
+        some(group) => group.size > 0 and group == @holders_among(servers, variant, at)
+        none => @holders_among(servers, variant, at).size == 0
+      }
+    }
+
     variant = @variant_on(servers, at) else continue
     groups.get_or_insert(variant, []).push(at)
   }
