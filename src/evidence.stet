@@ -97,7 +97,66 @@ pub proof fn each_server_has_one_verdict(
   }
 }
 
+// How many of the first `size` servers are on `side`, and are known to have some variant of the file.
+pub spec fn known_among(fleet: Fleet, file: Int, side: Side, size: Int) -> Int {
+  range_list(0, size).count(at => {
+    fleet.servers.get(at)?.label == side.label
+      and (has_finished(fleet, at) or fleet.files.get(file)?.fingerprints.has(at) == true)
+  })
+}
+
+// Those with a single's variant give one verdict, and those with another variant give the opposite.
+pub proof fn a_single_divides_the_known_servers(
+  fleet: Fleet,
+  single: Explanation,
+  side: Side,
+  size: Int,
+) {
+  require 0 <= size <= fleet.servers.size,
+    single.clues.size == 1,
+    single.clues[0].file < fleet.files.size
+
+  spec clue = single.clues[0]
+  spec having = fleet.files[clue.file].holders_among(fleet.servers, clue.variant, size)
+    .count(at => fleet.servers.get(at)?.label == side.label)
+  claim witnesses_among(
+    fleet,
+    single,
+    side,
+    if side == single.points_to { :supports } else { :contradicts },
+    size,
+  ).size == having
+  claim witnesses_among(
+    fleet,
+    single,
+    side,
+    if side == single.points_to { :contradicts } else { :supports },
+    size,
+  ).size == known_among(fleet, clue.file, side, size) - having
+
+  if size > 0 {
+    a_single_divides_the_known_servers(fleet, single, side, size - 1)
+  }
+}
+
 // ## The code
+
+// How many of the servers on `side` are known to have some variant of the file.
+pub fn known_on(fleet: Fleet, file: Size, side: Side) -> Size {
+  require file < fleet.files.size
+  claim result == known_among(fleet, file, side, fleet.servers.size)
+
+  var known = 0
+  for at, server in fleet.servers {
+    invariant known == known_among(fleet, file, side, at)
+
+    if server.label == side.label and fleet.files[file].variant_on(fleet.servers, at) is not none {
+      known += 1
+    }
+  }
+
+  known
+}
 
 // The positions of the servers on `side` that give this verdict.
 pub fn Explanation.witnesses(self, fleet: Fleet, side: Side, verdict: Verdict) -> List<Size> {

@@ -7,6 +7,13 @@ part of ranking
 // `is_complete` is false if the search was cut short, so that a better pair may have been missed.
 pub data Pairs { best: List<Scored>, is_complete: Bool }
 
+// The positions of one side's servers that are known to have a clue, and known not to.
+data Split { present: BitSet, absent: BitSet }
+
+// How a clue divides the labeled servers. `lean` is its separation if it points to failing, so it's
+// negative for one that points to healthy.
+data Division { clue: Clue, failing: Split, healthy: Split, lean: Int }
+
 // Clues that divide the servers in the same way, as the files of one upgrade do, are searched as
 // one. `own` is the side that the pair would point to.
 data Candidate { clues: List<Clue>, own: Counted, other: Counted, alone: Int }
@@ -56,6 +63,42 @@ fn alike_divisions(fleet: Fleet) -> List<Alike> {
   }
 
   classes.values()
+}
+
+// A Division for each of the file's variants that a failing or healthy server has.
+fn divisions_of(fleet: Fleet, file: Size) -> List<Division> {
+  groups = fleet.files[file].groups(fleet.servers)
+  failing = splits_of(fleet, groups.values(), :failing)
+  healthy = splits_of(fleet, groups.values(), :healthy)
+  var divisions = List<Division>()
+  for at, variant in groups.keys() {
+    if failing[at].present.is_empty() and healthy[at].present.is_empty() { continue }
+    lean = separation(
+      Tally { supporting: failing[at].present.count(), contradicting: failing[at].absent.count() },
+      Tally { supporting: healthy[at].absent.count(), contradicting: healthy[at].present.count() },
+    )
+    divisions.push(Division {
+      clue: Clue { file, variant },
+      failing: failing[at],
+      healthy: healthy[at],
+      lean,
+    })
+  }
+
+  divisions
+}
+
+// A server is known to lack a group's variant only if it's in another of the groups.
+fn splits_of(fleet: Fleet, groups: [List<Size>], side: Side) -> List<Split> {
+  members =
+    groups.map(group => BitSet.of(group.filter(at => fleet.servers[at].label == side.label)))
+  var known = BitSet.new()
+  for present in members { known.add_all(present) }
+  members.map(present => {
+    var absent = copy known
+    absent.remove_all(present)
+    Split { present, absent }
+  })
 }
 
 // Those that the most servers on `side` have come first.
