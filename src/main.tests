@@ -54,10 +54,40 @@ test "nobody else can tell that Ann has an incident" with scenarios {
   two_worlds.run(with_server, worlds => {
     (ann, bo) = (sign_up("ann"), sign_up("bo"))
     _ = open_incident(bo)
-    _ = worlds.secretly(
+    opened = worlds.secretly(
       owner: ann,
       outsiders: [bo, anonymous()],
       () => ann.post("/incidents", `{"title":"Checkout is down"}`),
     )
+
+    for outsider in [bo, anonymous()] {
+      _ = upload(outsider, "/incidents/{opened.text_at("id")}", "a", "", [("a", "a")])
+    }
+  })
+}
+
+// Bo was once a responder, so he knows the incident's address. His own incident has the same names
+// and contents, in case anything is shared between the two.
+test "nobody else can tell which servers, files and rules Ann's incident has" with scenarios {
+  set_time_limit(5m)
+  two_worlds.run(with_server, worlds => {
+    (ann, bo) = (sign_up("ann"), sign_up("bo"))
+    (hers, his) = (open_incident(ann), open_incident(bo))
+    _ = ann.put("{hers}/responders/bo", "")
+    _ = ann.delete("{hers}/responders/bo")
+    _ = upload(bo, his, "b", "label=healthy&finish=true", [("a", "b")])
+    _ = worlds.secretly(owner: ann, outsiders: [bo, anonymous()], () => {
+      _ = upload(ann, hers, "a", "label=failing&finish=true", [("a", "a"), ("b", "b")])
+      ann.post("{hers}/ignores", `{"path":"a","line":"a"}`)
+    })
+
+    for outsider in [bo, anonymous()] {
+      for incident in [hers, his] {
+        _ = upload(outsider, incident, "a", "label=failing", [("a", "a")])
+        for route in ["servers/a/files", "servers/a/file?path=b", "variants?path=b"] {
+          _ = outsider.get("{incident}/{route}")
+        }
+      }
+    }
   })
 }

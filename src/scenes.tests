@@ -33,5 +33,7 @@ pub fn upload(
   query: Str,
   files: [(Str, Str)],
 ) -> Reply {
-  client.call_with_bytes("POST", "{incident}/servers/{server}/files?{query}", tar_of_files(files))
+  // The tests in main.tests only copy a request whose body was given as text.
+  archive = tar_of_files(files).into_text() else panic("a tar of texts is a text")
+  client.post("{incident}/servers/{server}/files?{query}", archive, :bytes)
 }
