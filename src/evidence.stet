@@ -97,7 +97,8 @@ pub proof fn each_server_has_one_verdict(
   }
 }
 
-// How many of the first `size` servers are on `side`, and are known to have some variant of the file.
+// How many of the first `size` servers are on `side`, and are known to have some variant of the
+// file.
 pub spec fn known_among(fleet: Fleet, file: Int, side: Side, size: Int) -> Int {
   range_list(0, size).count(at => {
     fleet.servers.get(at)?.label == side.label
