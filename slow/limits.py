@@ -1,12 +1,13 @@
 #!/usr/bin/env python3
 """Fills each of an incident's quotas. It takes some minutes, and needs PROGRAM and PORT to be set.
 Its arguments, if there are any, name the cases to run."""
+import hashlib
 import pathlib
 import random
 import sys
 
 sys.path.insert(0, str(pathlib.Path(__file__).resolve().parent.parent / "test"))
-from support.harness import Service, entry, planted_outage, timed
+from support.harness import Service, entry, planted_outage, tar, timed
 
 
 def most_files(service):
@@ -15,6 +16,19 @@ def most_files(service):
     for route in ["servers", "differences", "variants?path=ca.pem"]:
         with timed(route):
             service.call("GET", f"{incident}/{route}")
+
+    # The planted outage is a few hundred files short of the quota, so one server is sent again.
+    web1 = f"{incident}/servers/web1"
+    service.call("DELETE", web1)
+    room = 2_000_000 - service.call("GET", incident)["usage"]["files"]
+    files = [entry(f"more/{n}", "") for n in range(room + 1)]
+    said = service.call("POST", f"{web1}/files", tar(files), refusal="over_quota")
+    assert "2000000 files" in said["message"]
+    service.call("GET", f"{web1}/files", refusal="not_found")
+    service.call("POST", f"{web1}/files", tar(files[:room]))
+    service.call("PUT", f"{web1}/file?path=a", b"1", refusal="over_quota")
+    service.call("PUT", f"{web1}/file?path=more/0", b"1")
+    assert service.call("GET", incident)["usage"]["files"] == 2_000_000
     service.call("DELETE", incident)
 
 
@@ -23,6 +37,13 @@ def most_paths(service):
     service.upload_all(incident, 2_000, lambda i: (i % 2, [entry(f"{i}/{n}", f"{i} {n}") for n in range(100)]))
     service.call("POST", f"{incident}/ignores", {"path": "*", "line": "host = *"})
     assert service.explain(incident)["searched_all_pairs"]
+
+    web0 = f"{incident}/servers/web0"
+    service.call("DELETE", web0)
+    service.call("POST", f"{web0}/files", tar(entry(f"new/{n}", "") for n in range(100)))
+    said = service.call("PUT", f"{web0}/file?path=a", b"1", refusal="over_quota")
+    assert "200000 files" in said["message"]
+    assert service.call("PUT", f"{web0}/file?path=1/0", b"1 0")["files"] == 101
 
 
 def most_pairs(service):
@@ -42,7 +63,12 @@ def most_bytes(service):
         assert limit in said["message"]
     for n in range(10):
         service.call("POST", f"{incident}/ignores", {"path": "*", "line": f"host{n} = *"})
+
+    # No line can be ruled out by how this pattern starts, and it matches all of the file named 7.
+    service.call("POST", f"{incident}/ignores", {"path": "*", "line": "*07"})
     service.explain(incident)
+    [ignored] = service.call("GET", f"{incident}/variants?path=7")["variants"]
+    assert ignored["variant"] == hashlib.sha256(b"").hexdigest()
     with timed("delete 1 GiB"):
         for n in range(8):
             service.call("DELETE", f"{incident}/servers/web{n}")

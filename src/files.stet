@@ -59,6 +59,10 @@ fn State.stores_just_if_needed(self, incident: Str, digest: Digest) -> Bool {
 pub fn State.upload(edit self, by: Responder, server: ServerName, folder: Folder) {
   claim if (old self).is_intact() { @is_intact() }
 
+  claim if succeeds {
+    @files.count_under(by.incident) <= 2_000_000 and @versions.count_under(by.incident) <= 200_000
+  }
+
   // Each of the folder's files is saved, and every other file stays as it was.
   claim if succeeds {
     every key: (Text, Text, Text) {

@@ -167,3 +167,63 @@ test "a deleted incident leaves no row behind" {
   expect incidents.size() + responders.size() + ignore_rules.size() + servers.size() == 0
   expect files.size() + versions.size() + contents.size() == 0
 }
+
+// ## Quotas. The routes' tests fill those for incidents and ignore rules, and slow/limits.py those
+// for an incident's files and bytes.
+
+// Whether the edit would be refused for a quota. A refused change saves nothing, so it's tried on a
+// copy.
+fn is_over_quota(state: State, make_edit: fn(edit State) fails error.Error) -> Bool {
+  var draft = copy state
+  make_edit(edit draft) catch refusal {
+    expect refusal.status == 409 and refusal.code == "over_quota"
+    return true
+  }
+
+  false
+}
+
+fn member(name: Str) -> Member { Member { id: name, name, role: 0 } }
+
+test "an incident has at most 1,000 responders" {
+  var state = example()
+  (by, by_other) = (Commander { incident: "outage" }, Commander { incident: "outage2" })
+  for i in 2..1_000 { state.add_responder(by, member("{i}")) }
+  expect is_over_quota(state, draft => draft.add_responder(by, member("cy")))
+  expect not is_over_quota(state, draft => draft.add_responder(by, member("bo")))
+  expect not is_over_quota(state, draft => draft.add_responder(by_other, member("cy")))
+}
+
+test "an incident has at most 2,000 servers" {
+  var state = example()
+  for i in 2..2_000 { state.note_server(responder(), "web{i}", none) }
+  expect is_over_quota(state, draft => draft.note_server(responder(), "extra", :failing))
+  expect is_over_quota(state, draft => draft.upload(responder(), "extra", one_file("a", "1")))
+  expect not is_over_quota(state, draft => draft.note_server(responder(), "open", :failing))
+  expect not is_over_quota(state, draft => draft.upload(elsewhere(), "extra", one_file("a", "1")))
+}
+
+fn elsewhere() -> Responder { Responder { incident: "outage2" } }
+
+test "a server has at most 10,000 files, and can still replace them" {
+  var state = example(), many = Folder()
+  for i in 1..10_000 { many.put("{i}", "") }
+  state.upload(responder(), "open", many)
+  expect is_over_quota(state, draft => draft.upload(responder(), "open", one_file("b", "1")))
+  expect not is_over_quota(state, draft => draft.upload(responder(), "open", one_file("a", "2")))
+  expect not is_over_quota(state, draft => draft.upload(responder(), "open2", one_file("b", "1")))
+}
+
+test "an incident has at most 200,000 distinct files, and can still take copies of them" {
+  set_time_limit(120s)
+  var state = example()
+  for i in 2..200_000 { state.versions.put(("outage", [0; 32], "{i}"), 1) }
+  state.upload(responder(), "open", one_file("b", "1"))
+  for (path, content) in [("c", "1"), ("a", "2")] {
+    expect is_over_quota(state, draft => draft.upload(responder(), "new", one_file(path, content)))
+  }
+
+  expect not is_over_quota(state, draft => draft.upload(responder(), "new", one_file("a", "1")))
+  expect not is_over_quota(state, draft => draft.upload(responder(), "open", one_file("b", "2")))
+  expect not is_over_quota(state, draft => draft.upload(elsewhere(), "new", one_file("c", "1")))
+}

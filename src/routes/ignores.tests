@@ -1,3 +1,4 @@
+import tasks
 import server/scenarios
 import /src/scenes { open_incident, sign_up, upload, with_server }
 
@@ -26,5 +27,23 @@ test "the commander's rule regroups earlier and later uploads, and leaves downlo
     expect bo.delete("{incident}/ignores/{id}").status() == 403
     expect ann.delete("{incident}/ignores/{id}").status() == 204
     expect bo.get("{incident}/variants?path=a").int_at("variants.size") == 3
+  })
+}
+
+test "an incident has at most 200 rules, even if several are sent at once" with scenarios {
+  with_server(() => {
+    ann = sign_up("ann")
+    (full, other) = ("{open_incident(ann)}/ignores", "{open_incident(ann)}/ignores")
+    rule = `{"path":"*","line":"host = *"}`
+    for _ in 0..199 { expect ann.post(full, rule).status() == 201 }
+    statuses = tasks.map_index(3, _ => ann.post(full, rule).status())
+    expect statuses.sorted() == [201, 409, 409]
+    expect ann.post(full, rule).text_at("error") == "over_quota"
+    expect ann.post(other, rule).status() == 201
+
+    listed = ann.get(full)
+    expect listed.int_at("ignores.size") == 200
+    _ = ann.delete("{full}/{listed.text_at("ignores.0.id")}")
+    expect ann.post(full, rule).status() == 201
   })
 }

@@ -55,3 +55,24 @@ test "the commander deletes an incident, and another keeps the file that they sh
     expect ann.get("{ongoing}/servers/web1/file?path=a").body == "shared"
   })
 }
+
+test "someone who commands 100 incidents can't open another until they give one up" {
+  with_server(() => {
+    (ann, bo) = (sign_up("ann"), sign_up("bo"))
+    incidents = List.filled_by(100, _ => open_incident(ann))
+    _ = ann.put("{incidents[0]}/responders/bo", "")
+    refused = ann.post("/incidents", `{"title":"One more"}`)
+    expect refused.status() == 409 and refused.text_at("error") == "over_quota"
+    expect not ann.get("/incidents").contains("One more")
+    expect bo.post("/incidents", `{"title":"His own"}`).status() == 201
+
+    if each(true, false) {
+      _ = ann.delete(incidents[0])
+    } else {
+      _ = ann.put("{incidents[0]}/commander", `{"name":"bo"}`)
+    }
+
+    expect ann.post("/incidents", `{"title":"One more"}`).status() == 201
+    expect ann.post("/incidents", `{"title":"Two more"}`).status() == 409
+  })
+}
