@@ -20,6 +20,21 @@ test "a long path is read in each format, and only applies to its own entry" {
   expect read(written).map(found => found.path.utf8_lossy()) == ["a/b", "next"]
 }
 
+// Otherwise two links that differ after their first 100 bytes would be one variant.
+test "a link's long target is read in each format" {
+  extension = each(entry('K', "@LongLink", "a/b"), entry('x', "pax", "16 linkpath=a/b\n"))
+  entries = read(tar([extension, entry('2', "first", link: "cut"), entry('2', "next", link: "c")]))
+  expect entries.size == 2
+  for at, target in ["a/b", "c"] {
+    expect entries[at].item is :symbolic_link(found) and found == target.bytes
+  }
+}
+
+test "a pax size takes the place of the header's" {
+  entries = read(tar([entry('x', "pax", "10 size=2\n"), entry('0', "a", "123")]))
+  expect entries.size == 1 and entries[0].item is :file(body) and body == "12".bytes
+}
+
 test "an archive that's cut short anywhere is refused" {
   written = tar([entry('0', "a", "1"), entry('0', "b", "2".repeat(512))])
   for size in 0..written.size { expect read(written[..size]) fails :cut_short }

@@ -214,6 +214,14 @@ test "a server has at most 10,000 files, and can still replace them" {
   expect not is_over_quota(state, draft => draft.upload(responder(), "open2", one_file("b", "1")))
 }
 
+test "a server has at most 128 MiB" {
+  var state = example()
+  state.files.put(("outage", "open", "large"), File { digest: [0; 32], size: (128 << 20) - 2 })
+  state.upload(responder(), "open", one_file("b", "1"))
+  expect is_over_quota(state, draft => draft.upload(responder(), "open", one_file("b", "12")))
+  expect not is_over_quota(state, draft => draft.upload(responder(), "open2", one_file("b", "12")))
+}
+
 test "an incident has at most 200,000 distinct files, and can still take copies of them" {
   set_time_limit(120s)
   var state = example()

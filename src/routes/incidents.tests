@@ -1,4 +1,4 @@
-import server/scenarios { kill, start, wait }
+import server/scenarios { count_files_containing, kill, start, wait }
 import /src/scenes { open_incident, sign_up, upload, with_server }
 
 with scenarios
@@ -53,6 +53,26 @@ test "the commander deletes an incident, and another keeps the file that they sh
     wait(1m)
     expect ann.get("/incidents").int_at("incidents.size") == 1
     expect ann.get("{ongoing}/servers/web1/file?path=a").body == "shared"
+  })
+}
+
+test "a deleted incident's bytes leave the disk within a day, even if the server crashes" {
+  with_server(() => {
+    ann = sign_up("ann")
+    incident = open_incident(ann)
+    for i in 0..3 {
+      _ = upload(ann, incident, "web{i}", "", [("a", "password = swordfish{i}")])
+    }
+
+    expect count_files_containing("swordfish") > 0
+    expect ann.delete(incident).status() == 204
+    if each(false, true) {
+      kill()
+      start([])
+    }
+
+    wait(24h + 1m)
+    expect count_files_containing("swordfish") == 0
   })
 }
 
