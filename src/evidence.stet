@@ -149,8 +149,6 @@ pub fn known_on(fleet: Fleet, file: Size, side: Side) -> Size {
 
   var known = 0
   for at, server in fleet.servers {
-    invariant known == known_among(fleet, file, side, at)
-
     if server.label == side.label and fleet.files[file].variant_on(fleet.servers, at) is not none {
       known += 1
     }

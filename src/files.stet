@@ -90,7 +90,6 @@ pub fn State.upload(edit self, by: Responder, server: ServerName, folder: Folder
   }
 
   for path, digest in folder.files {
-    invariant if (old self).is_intact() { @is_intact() }
     invariant every key: (Text, Text, Text) {
       if key.0 == incident
           and key.1 == server

@@ -78,7 +78,7 @@ pub fn fingerprint(content: [u8], patterns: [Text]) -> Digest {
     is_match = matchers.any(matcher => matcher.matches(words))
     prove is_match == is_ignored(content[at..end], patterns)
     if is_match {
-      add(edit hash, content[kept_from..at], proof_only(hashed))
+      hash.add(content[kept_from..at])
       spec hashed = hashed + content[kept_from..at]
       kept_from = end
     }
@@ -86,18 +86,9 @@ pub fn fingerprint(content: [u8], patterns: [Text]) -> Digest {
     at = end
   }
 
-  add(edit hash, content[kept_from..], proof_only(hashed))
+  hash.add(content[kept_from..])
   proof hash.digest_matches_spec(hashed + content[kept_from..])
   hash.digest()
-}
-
-inline fn add(edit hash: Sha256, more: [u8], hashed: ProofOnly<[u8]>) {
-  proved require hash.has_input(hashed) and hashed.size + more.size < 1 << 60
-  claim hash.has_input(hashed + more)
-
-  spec was = hash
-  hash.add(more)
-  proof hash.add_appends_input(was, hashed, more)
 }
 
 // A pattern, and the size of the plain text that it starts with. Comparing that rules out most

@@ -48,7 +48,6 @@ pub proof fn every_file_has_its_content(state: State, incident: Text, server: Te
 
   if state.files.row((incident, server, path)) is some(file) {
     prove state.holders((incident, file.digest, path)) > 0
-    prove state.versions.row((incident, file.digest, path)) is not none
   }
 }
 

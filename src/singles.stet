@@ -44,7 +44,6 @@ pub fn best_singles(fleet: Fleet, wanted: Size) -> List<Scored> {
 
   var found = List<Scored>()
   for file in 0..fleet.files.size {
-    invariant every scored in found { is_true_single(fleet, scored) }
     invariant every single: Explanation {
       if deserves_listing(fleet, single) and single.clues[0].file < file { lists(found, single) }
     }
@@ -70,7 +69,6 @@ fn singles_of(fleet: Fleet, file: Size) -> List<Scored> {
     groups.count((_, group) => group.any(at => fleet.servers[at].label != :unknown)) != 2
   var found = List<Scored>()
   for variant, group in groups {
-    invariant every scored in found { is_true_single(fleet, scored) }
     invariant every single: Explanation {
       if deserves_listing(fleet, single)
           and single.clues[0].file == file
