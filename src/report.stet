@@ -3,7 +3,7 @@ import json { Json }
 import ./differences { variant_name }
 import ./evidence { Explanation, Side, Tally, separation, true_separation, true_witnesses }
 import ./fleet { Fleet, Label }
-import ./ranking { Scored, is_best_first }
+import ./ranking { Scored, deserves_listing, is_best_first }
 import ./representatives { Locate, Representative, shows_a_supporter }
 
 pub data Report is Json { servers: Totals, singles: Page, pairs: Page, searched_all_pairs: Bool }
@@ -35,6 +35,13 @@ pub fn report(fleet: Fleet, offset: Size, limit: Size, locate: Locate) -> Report
   claim result.servers.failing == fleet.servers.count(server => server.label is :failing)
   claim result.servers.healthy == fleet.servers.count(server => server.label is :healthy)
   claim result.servers.unknown == fleet.servers.count(server => server.label is :unknown)
+
+  // A single is on the first page, unless that says there are more and is full of ones as good.
+  claim every single: Explanation {
+    if offset == 0 and deserves_listing(fleet, single) {
+      shows_or_outranks(result.singles, limit, fleet, single)
+    }
+  }
 
   wanted = offset + limit + 1  // The last shows whether there are more.
   pairs = ranking.best_pairs(fleet, wanted)
@@ -126,6 +133,13 @@ spec fn is_ranked(page: Page, fleet: Fleet) -> Bool {
       and (i == 0 or shown_separation(said) <= shown_separation(page.explanations[i - 1]))
       and any explanation: Explanation { describes(said, fleet, explanation) }
   }
+}
+
+spec fn shows_or_outranks(page: Page, limit: Int, fleet: Fleet, explanation: Explanation) -> Bool {
+  (any said in page.explanations { describes(said, fleet, explanation) })
+    or (page.has_more and page.explanations.size == limit and every said in page.explanations {
+      shown_separation(said) >= true_separation(fleet, explanation)
+    })
 }
 
 spec fn shown_separation(said: Finding) -> Int {

@@ -12,7 +12,7 @@ spec fn lists(ranked: [Scored], explanation: Explanation) -> Bool {
   any scored in ranked { scored.explanation == explanation }
 }
 
-spec fn deserves_listing(fleet: Fleet, single: Explanation) -> Bool {
+pub spec fn deserves_listing(fleet: Fleet, single: Explanation) -> Bool {
   single.clues.size == 1
     and single.clues[0].file < fleet.files.size
     and true_separation(fleet, single) > 0
