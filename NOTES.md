@@ -23,6 +23,7 @@
 - A tar that's cut short, or has a bad path or a sparse entry, is refused as a whole.
 - A symbolic link is stored as a file that reads "symbolic link to TARGET", and a hard link as a copy. Directories, devices, pipes, owners, modes and times aren't kept or compared.
 - An ignored line is left out altogether, so a file that has it and one that doesn't are the same variant. The other lines' order, spaces and endings all count.
+- A line ends at a line feed, so a carriage return alone doesn't end one.
 - Spaces around a line or its pattern don't affect a match, so an empty pattern ignores blank lines. In a path's pattern, `*` also matches `/`.
 - Ignore rules apply to earlier uploads too, but never to a file that has a NUL byte.
 - An empty file, or one whose lines are all ignored, isn't missing.
@@ -30,5 +31,5 @@
 - A server that's known to lack one half of a pair doesn't have the pair, even if the other half is unknown.
 - Singles that tie are in the order of their paths. Pairs that tie keep their order for as long as the incident doesn't change.
 - An outsider gets 404 for an incident, and a responder gets 403 for what only the commander may do. A write that would pass a quota gets 409 and saves nothing.
-- Someone who commands 100 incidents can't open another. A commander has to hand over command before they can be removed.
+- Someone who commands 100 incidents can't open another, but can still be handed one. A commander has to hand over command before they can be removed.
 - A deleted incident is out of reach at once, but its bytes may stay in the data folder for a day.
