@@ -72,6 +72,9 @@ pub fn State.fleet(self, by: Responder) -> Fleet {
     @has_copies(by, result.servers, ignoring.patterns_for(@rules_of(by), copies.path), copies)
   }
 
+  // The pages of differences rely on this order.
+  claim every i in 1..result.files.size { result.files[i - 1].path <= result.files[i].path }
+
   // No path is left out.
   claim every server in result.servers {
     every path: Text {
