@@ -20,6 +20,14 @@ test "a long path is read in each format, and only applies to its own entry" {
   expect read(written).map(found => found.path.utf8_lossy()) == ["a/b", "next"]
 }
 
+test "a long path outlasts a pax header that only gives a time" {
+  written = tar(["a/b", "a/c"].map(path => {
+    entry('L', "@LongLink", path) + entry('x', "pax", "13 mtime=1.5\n") + entry('0', "cut")
+  }))
+
+  expect read(written).map(found => found.path.utf8_lossy()) == ["a/b", "a/c"]
+}
+
 // Otherwise two links that differ after their first 100 bytes would be one variant.
 test "a link's long target is read in each format" {
   extension = each(entry('K', "@LongLink", "a/b"), entry('x', "pax", "16 linkpath=a/b\n"))
@@ -38,6 +46,11 @@ test "a pax size takes the place of the header's" {
 test "an archive that's cut short anywhere is refused" {
   written = tar([entry('0', "a", "1"), entry('0', "b", "2".repeat(512))])
   for size in 0..written.size { expect read(written[..size]) fails :cut_short }
+}
+
+test "an archive that names a file and then ends is refused" {
+  extension = each(entry('L', "@LongLink", "a/b"), entry('x', "pax", "12 path=a/b\n"))
+  expect read(tar([entry('0', "a"), extension])) fails :cut_short
 }
 
 test "what can't be read in full is refused" {
