@@ -14,6 +14,12 @@ fn write(edit header: List<u8>, at: Int, text: Str) {
   for i, byte in text.bytes { header[at + i] = byte }
 }
 
+// A record starts with its own size, which here has to have two digits.
+pub fn pax_record(key: Str, value: Str) -> Text {
+  rest = " {key}={value}\n"
+  "{rest.size + 2}{rest}"
+}
+
 pub fn tar(entries: [List<u8>]) -> List<u8> {
   entries.flat_map(bytes => bytes) + List.filled(1024, u8(0))
 }
