@@ -13,7 +13,8 @@ pub data Entry { path: List<u8>, item: Item }
 
 pub type Error = not_tar | cut_short | unsupported
 
-// What the extension headers before an entry say about it, in place of its own header.
+// What the extension headers before an entry say about it, in place of its own header. An entry may
+// have several, and each changes only what it gives.
 data Overrides { path: [u8]? = none, link: [u8]? = none, size: Int? = none }
 
 pub fn read(archive: [u8]) -> List<Entry> {
@@ -37,7 +38,7 @@ pub fn read(archive: [u8]) -> List<Entry> {
     match kind {
       'L' => overrides.path = before_nul(body)
       'K' => overrides.link = before_nul(body)
-      'x' => overrides = read_pax(body)
+      'x' => overrides = read_pax(body, overrides)
       'g' => {}  // about the whole archive, such as the commit that it came from
       else => {
         entries.push(entry_of(header, body, overrides))
@@ -46,7 +47,8 @@ pub fn read(archive: [u8]) -> List<Entry> {
     }
   }
 
-  if rest.size < 2 * block_size { fail Error.cut_short }
+  lacks_an_entry = overrides != Overrides {}
+  if lacks_an_entry or rest.size < 2 * block_size { fail Error.cut_short }
   if not is_zeros(rest) { fail Error.not_tar }
   entries
 }
@@ -69,8 +71,8 @@ fn entry_of(header: [u8], body: [u8], overrides: Overrides) -> Entry {
 }
 
 // Each record is "SIZE KEY=VALUE\n", where SIZE counts the whole record.
-fn read_pax(records: [u8]) -> Overrides {
-  var overrides = Overrides {}, rest = records
+fn read_pax(records: [u8], earlier: Overrides) -> Overrides {
+  var overrides = earlier, rest = records
   while not rest.is_empty() {
     digits = rest.cut(' ').0
     size = digits.parse_digits(10) else fail Error.not_tar
