@@ -18,6 +18,16 @@ test "an archive's paths get one spelling, and its links become files" {
     == ["a/b: new", "hard: new", "soft: symbolic link to ../c\n"]
 }
 
+test "a directory that's marked only by its last slash isn't a file" {
+  folder = Folder.from_tar(tar([entry('0', each("a/", "./")), entry('0', "a/b")]))
+  expect folder.files.keys() == ["a/b"]
+}
+
+test "a pipe's second name is left out, as its first is" {
+  folder = Folder.from_tar(tar([entry('6', "./a"), entry('1', "./b", link: "./a")]))
+  expect folder.files.is_empty()
+}
+
 test "a path that leaves the folder, or a hard link to nothing, refuses the archive" {
   bad = each(entry('0', "../a"), entry('1', "a", link: "b"))
   expect Folder.from_tar(tar([bad])) fails error.Error { status: 400, .. }
