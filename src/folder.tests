@@ -59,10 +59,13 @@ fn spelled(edit rng: random.Rng, kind: u8, path: Str, body: Str = "", link: Str 
 
 test "a folder arrives as it was packed, however its entries are written" (seed: u64) {
   var rng = random.new(seed), entries = List<List<u8>>(), packed = Map<Text, Text>()
-  for at in 0..rng.below(8) {
+  var specials = Set<Text>()  // the devices and pipes
+  for at in 0..rng.below(20) {
     (path, text) = ("etc/{at}", "text {rng.below(3)}")
     target = "etc/{rng.below(at + 1)}"
-    match rng.below(3) {
+    file_kind = "07\0"[rng.below(3)]
+    match rng.below(6) {
+      0 if specials.has(target) => entries.push(spelled(edit rng, '1', path, link: target))
       0 if packed.has(target) => {
         entries.push(spelled(edit rng, '1', path, link: target))
         packed[path] = packed[target]
@@ -71,8 +74,16 @@ test "a folder arrives as it was packed, however its entries are written" (seed:
         entries.push(spelled(edit rng, '2', path, link: text))
         packed[path] = "symbolic link to {text}\n"
       }
+      2 => {
+        kind = if rng.below(2) == 0 { '5' } else { file_kind }
+        entries.push(spelled(edit rng, kind, if at == 0 { "./" } else { "{path}/" }))
+      }
+      3 => {
+        entries.push(spelled(edit rng, "346"[rng.below(3)], path))
+        specials.add(path)
+      }
       else => {
-        entries.push(spelled(edit rng, "07\0"[rng.below(3)], path, text))
+        entries.push(spelled(edit rng, file_kind, path, text))
         packed[path] = text
       }
     }
