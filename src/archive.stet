@@ -54,20 +54,24 @@ pub fn read(archive: [u8]) -> List<Entry> {
 }
 
 fn entry_of(header: [u8], body: [u8], overrides: Overrides) -> Entry {
+  path = if overrides.path is some(long) { copy long } else { path_in(header) }
   link = overrides.link else before_nul(header[157..257])
   item: Item = match header[156] {
     '1' => :hard_link(link)
     '2' => :symbolic_link(link)
     '3'..='6' => :other
-    else => :file(body)
+    // Older tars mark a directory only by its last slash.
+    else => if body.is_empty() and path.ends_with("/") { :other } else { :file(body) }
   }
 
-  if overrides.path is some(path) { return Entry { path, item } }
+  Entry { path, item }
+}
 
+fn path_in(header: [u8]) -> List<u8> {
   // GNU's format has other fields where ustar has the start of a long path.
   (prefix, name) = (before_nul(header[345..500]), before_nul(header[..100]))
   has_prefix = before_nul(header[257..263]) == "ustar".bytes and not prefix.is_empty()
-  Entry { path: if has_prefix { concat([prefix, "/", name]) } else { copy name }, item }
+  if has_prefix { concat([prefix, "/", name]) } else { copy name }
 }
 
 // Each record is "SIZE KEY=VALUE\n", where SIZE counts the whole record.

@@ -41,7 +41,7 @@ pub fn Folder.content(self, digest: Digest) -> [u8] {
 
 pub fn Folder.from_tar(bytes: [u8]) -> Folder {
   entries = archive.read(bytes) catch problem { fail refusal(problem) }
-  var folder = Folder {}
+  var folder = Folder {}, left_out = Set<List<u8>>()
   for at, entry in entries {
     match entry.item {
       :file(content) => folder.put(path_in_entry(entry.path, at), content)
@@ -49,10 +49,13 @@ pub fn Folder.from_tar(bytes: [u8]) -> Folder {
         folder.put(path_in_entry(entry.path, at), concat(["symbolic link to ", target, "\n"]))
       }
       :hard_link(target) => {
-        digest = folder.files.get(path_in_entry(target, at)) else fail refusal(:not_tar)
-        folder.files[path_in_entry(entry.path, at)] = digest
+        if folder.files.get(path_in_entry(target, at)) is some(digest) {
+          folder.files[path_in_entry(entry.path, at)] = digest
+        } else if not left_out.has(target) {
+          fail refusal(:not_tar)
+        }
       }
-      :other => {}
+      :other => left_out.add(entry.path)
     }
   }
 
