@@ -1,6 +1,8 @@
 #!/usr/bin/env python3
 """Ignore rules mustn't keep an ordinary incident from being ranked."""
+import random
 import tarfile
+import time
 
 from support.harness import Service, entry
 
@@ -25,5 +27,34 @@ def a_bundle_in_every_pod(service):
     service.explain(incident)
 
 
+def expect_quick_under(service, incident, rules):
+    """These rules should add well under a second, so the limit leaves room for a busy machine."""
+    def seconds():
+        start = time.monotonic()
+        service.explain(incident)
+        return time.monotonic() - start
+
+    without_rules = seconds()
+    for path, line in rules:
+        service.call("POST", f"{incident}/ignores", {"path": path, "line": line})
+    with_rules = seconds()
+    assert with_rules < 3 * without_rules + 5, (without_rules, with_rules)
+
+
+def repeats_cost_nothing(service, rng, sharing):
+    """A few texts are repeated to 12 GB, and each path is on `sharing` of the servers."""
+    texts = ["".join(f"{rng.getrandbits(64)}\n" for _ in range(30_000)) for _ in range(4)]
+
+    def server(i):
+        paths = [f"{rng.choice('ab')}/{i // sharing}/{n}.{rng.choice('xy')}" for n in range(200)]
+        return i % 2, copies(paths, rng.choice(texts))
+
+    incident = service.open_incident()
+    service.upload_all(incident, 100, server)
+    expect_quick_under(service, incident, [("*", "#*"), ("a/*", "1*"), ("*.x", "*2")])
+
+
 with Service() as running:
+    for servers_per_path in [100, 10, 1]:
+        repeats_cost_nothing(running, random.Random(servers_per_path), servers_per_path)
     a_bundle_in_every_pod(running)
