@@ -2,6 +2,10 @@
 // comparison is never out of date.
 part of state
 
+// The fingerprints that one reading has worked out, by their patterns and their content's digest.
+// A content may be at thousands of paths, and this saves reading it again for each.
+type Known = Map<List<Text>, Map<Digest, Digest>>
+
 // ## What a true reading is
 
 // Whether these are the incident's servers, each once, and no other's.
@@ -29,6 +33,12 @@ spec fn State.is_fingerprint(
 ) -> Bool {
   if @names_contents_by_hash() and @contents.row((by.incident, digest)) is some(content) {
     sha256_of(ignoring.compared(content, patterns)) == found
+  }
+}
+
+spec fn State.are_fingerprints(self, by: Responder, known: Known) -> Bool {
+  every patterns, by_digest in known {
+    every digest, found in by_digest { @is_fingerprint(by, patterns, digest, found) }
   }
 }
 
@@ -85,9 +95,11 @@ pub fn State.fleet(self, by: Responder) -> Fleet {
 
   servers = @fleet_servers(by)
   rules = @rules_of(by)
-  var files = List<Copies>()
+  var files = List<Copies>(), known: Known = Map()
   for path, digests in take @digests_by_path(by, servers) {
-    files.push(@fingerprinted(by, rules, path, digests))
+    invariant @are_fingerprints(by, known)
+
+    files.push(@fingerprinted(by, rules, path, digests, edit known))
   }
 
   files.sort_by(copies => copies.path[..])
@@ -147,7 +159,8 @@ pub fn State.copies(self, by: Responder, servers: [Server], path: Str) -> Copies
   }
 
   if digests.is_empty() { fail error.not_found("no server has that path") }
-  @fingerprinted(by, @rules_of(by), path, digests)
+  var known: Known = Map()
+  @fingerprinted(by, @rules_of(by), path, digests, edit known)
 }
 
 pub fn State.fleet_servers(self, by: Responder) -> List<Server> {
@@ -170,14 +183,17 @@ fn State.rules_of(self, by: Responder) -> List<Rule> {
   @ignore_rules.all().under(by.incident).values()
 }
 
-// Reads each of the path's distinct contents once, and only if a rule applies to it.
+// Reads a content only if a rule applies to it, and its fingerprint isn't known yet.
 fn State.fingerprinted(
   self,
   by: Responder,
   rules: [Rule],
   path: Str,
   take digests: Map<Size, Digest>,
+  edit known: Known,
 ) -> Copies {
+  proved require @are_fingerprints(by, known)
+  claim @are_fingerprints(by, known)
   claim result.path == path
   claim every at: Size {
     match (old digests).get(at) {
@@ -196,11 +212,19 @@ fn State.fingerprinted(
     return Copies { path, fingerprints: digests }
   }
 
-  var known = Map<Digest, Digest>()
+  edit by_digest = known.get_or_insert(patterns, Map())
   for _, edit digest in digests {
-    invariant every stored, found in known { @is_fingerprint(by, patterns, stored, found) }
+    invariant every stored, found in by_digest { @is_fingerprint(by, patterns, stored, found) }
+    invariant every at, stored in old digests {
+      digests.get(at) is some(found)
+        and if _rest.has(at) {
+          found == stored
+        } else {
+          @is_fingerprint(by, patterns, stored, found)
+        }
+    }
 
-    digest = known.get_or_insert_by(
+    digest = by_digest.get_or_insert_by(
       digest,
       () => ignoring.fingerprint(@content(by.incident, digest), patterns),
     )
