@@ -27,6 +27,15 @@ def a_bundle_in_every_pod(service):
     service.explain(incident)
 
 
+def fifty_rules_that_start_with_a_star(service):
+    texts = [f"some_setting_{n} = a value\n" * 2_000 for n in range(10)]
+    incident = service.open_incident()
+    service.upload_all(incident, 500, lambda i: (i % 2, [entry(f"{n}", f"host = {i}\n{texts[n]}") for n in range(10)]))
+    for n in range(50):
+        service.call("POST", f"{incident}/ignores", {"path": "*", "line": f"*key{n} =*"})
+    service.explain(incident)
+
+
 def expect_quick_under(service, incident, rules):
     """These rules should add well under a second, so the limit leaves room for a busy machine."""
     def seconds():
@@ -58,3 +67,4 @@ with Service() as running:
     for servers_per_path in [100, 10, 1]:
         repeats_cost_nothing(running, random.Random(servers_per_path), servers_per_path)
     a_bundle_in_every_pod(running)
+    fifty_rules_that_start_with_a_star(running)
