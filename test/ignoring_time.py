@@ -1,6 +1,7 @@
 #!/usr/bin/env python3
 """Ignore rules mustn't keep an ordinary incident from being ranked."""
 import random
+import string
 import tarfile
 import time
 
@@ -63,7 +64,18 @@ def repeats_cost_nothing(service, rng, sharing):
     expect_quick_under(service, incident, [("*", "#*"), ("a/*", "1*"), ("*.x", "*2")])
 
 
+def more_rules_cost_little(service, rng, shape):
+    """The most rules that an incident may have, all of one shape, and each for a word that's in use."""
+    words = ["".join(rng.choices(string.ascii_lowercase, k=rng.randint(3, 10))) for _ in range(5_000)]
+    text = "".join(f"{rng.choice(words)} {rng.choice(words)} = {rng.choice(words)}\n" for _ in range(50_000))
+    incident = service.open_incident()
+    service.upload_all(incident, 40, lambda i: (i % 2, [entry("app.conf", f"{i}\n{text}")]))
+    expect_quick_under(service, incident, [("*", shape.format(word)) for word in words[:200]])
+
+
 with Service() as running:
+    for seed, line in enumerate(["{} *", "* = {}", "*{}*", "?{}*", "* {} = ??*", "*a*{}*", r"\*{}*"]):
+        more_rules_cost_little(running, random.Random(seed), line)
     for servers_per_path in [100, 10, 1]:
         repeats_cost_nothing(running, random.Random(servers_per_path), servers_per_path)
     a_bundle_in_every_pod(running)
