@@ -61,10 +61,10 @@ def most_bytes(service):
     for server, limit in [("web0", "128 MiB"), ("extra", "1024 MiB")]:
         said = service.call("PUT", f"{incident}/servers/{server}/file?path=a", b"1", refusal="over_quota")
         assert limit in said["message"]
-    for n in range(10):
-        service.call("POST", f"{incident}/ignores", {"path": "*", "line": f"host{n} = *"})
+    for n in range(199):
+        service.call("POST", f"{incident}/ignores", {"path": "*", "line": f"*host{n} = *"})
 
-    # No line can be ruled out by how this pattern starts, and it matches all of the file named 7.
+    # This matches all of the file named 7.
     service.call("POST", f"{incident}/ignores", {"path": "*", "line": "*07"})
     service.explain(incident)
     [ignored] = service.call("GET", f"{incident}/variants?path=7")["variants"]

@@ -2,6 +2,7 @@
 import glob
 import sha256 { Sha256, sha256_of }
 import ./folder { Digest, FilePath }
+import ./matching { Matcher }
 
 pub type LinePattern = Text
   where it.size <= 1_024 and not it.has('\n'), "must be one line of up to 1,024 bytes"
@@ -62,7 +63,7 @@ pub fn fingerprint(content: [u8], patterns: [Text]) -> Digest {
   // A binary file has no lines, and a chance match in one would hide a real difference.
   if content.has(0) { return sha256.sha256(content) }
 
-  matchers = patterns.map(pattern => Matcher(pattern.trim()))
+  matcher = Matcher(patterns)
 
   // The lines from `kept_from` to `at` are kept, and are hashed together when their run ends.
   var hash = Sha256.new(), kept_from = 0, at = 0
@@ -74,8 +75,7 @@ pub fn fingerprint(content: [u8], patterns: [Text]) -> Digest {
       == other_lines(content, patterns)
 
     end = if content[at..].find('\n') is some(size) { at + size + 1 } else { content.size }
-    words = content[at..end].trim()
-    is_match = matchers.any(matcher => matcher.matches(words))
+    is_match = matcher.matches(content[at..end].trim())
     prove is_match == is_ignored(content[at..end], patterns)
     if is_match {
       hash.add(content[kept_from..at])
@@ -89,43 +89,4 @@ pub fn fingerprint(content: [u8], patterns: [Text]) -> Digest {
   hash.add(content[kept_from..])
   proof hash.digest_matches_spec(hashed + content[kept_from..])
   hash.digest()
-}
-
-// A pattern, and the size of the plain text that it starts with. Comparing that rules out most
-// lines, in a small part of the time that matching them would take.
-type Matcher { pattern: Str, plain: Size, counts_characters: Bool }
-  claim @plain <= @pattern.size and every i in 0..@plain { is_plain(@pattern[i]) }
-  claim @counts_characters == @pattern.has('?')
-
-spec fn is_plain(byte: u8) -> Bool { byte != '*' and byte != '?' and byte != '\\' }
-
-const special = ascii_set(`*?\`)
-
-fn Matcher.new(pattern: Str) -> Matcher {
-  claim result.pattern == pattern
-
-  Matcher {
-    pattern,
-    plain: pattern.bytes.find_in_or_end(special),
-    counts_characters: pattern.has('?'),
-  }
-}
-
-inline fn Matcher.matches(self, words: [u8]) -> Bool {
-  claim result == glob.matches_wildcard(@pattern, words)
-
-  proof a_match_has_the_plain_start(@pattern.bytes, words, @plain)
-
-  // The library only says what `?` does in ASCII, so any other line is left to it.
-  (words.starts_with(@pattern.bytes[..@plain]) or (@counts_characters and not words.is_ascii()))
-    and glob.matches_wildcard(@pattern, words)
-}
-
-proof fn a_match_has_the_plain_start(pattern: [u8], text: [u8], plain: Int) {
-  require 0 <= plain <= pattern.size, every i in 0..plain { is_plain(pattern[i]) }
-  claim if glob.matches_bytewise(pattern, text) { text.starts_with(pattern[..plain]) }
-
-  if plain > 0 and text.size > 0 {
-    a_match_has_the_plain_start(pattern[1..], text[1..], plain - 1)
-  }
 }
