@@ -1,13 +1,13 @@
 #!/usr/bin/env python3
-"""Fills each of an incident's quotas. It takes some minutes, and needs PROGRAM and PORT to be set.
-Its arguments, if there are any, name the cases to run."""
+"""Fills each of an incident's quotas, and ranks large incidents under ignore rules. It takes some
+minutes, and needs PROGRAM and PORT to be set. Its arguments, if any, name the cases to run."""
 import hashlib
 import pathlib
 import random
 import sys
 
 sys.path.insert(0, str(pathlib.Path(__file__).resolve().parent.parent / "test"))
-from support.harness import Service, entry, planted_outage, tar, timed
+from support.harness import Service, copies, entry, planted_outage, tar, timed
 
 
 def most_files(service):
@@ -75,7 +75,26 @@ def most_bytes(service):
     assert service.call("GET", incident)["usage"]["stored_bytes"] == 0
 
 
-for case in [most_files, most_paths, most_pairs, most_bytes]:
+def a_bundle_in_every_pod(service):
+    bundle = "".join(f"{n:064}\n" for n in range(3_400))
+    incident = service.open_incident()
+    service.upload_all(incident, 300, lambda i: (i % 2, copies([f"pods/{i}-{n}/ca.crt" for n in range(500)], bundle)))
+    for line in ["#*", "*hostname*"]:
+        service.call("POST", f"{incident}/ignores", {"path": "*", "line": line})
+    assert service.call("GET", incident)["usage"]["stored_bytes"] == len(bundle)
+    service.explain(incident)
+
+
+def fifty_rules_that_start_with_a_star(service):
+    texts = [f"some_setting_{n} = a value\n" * 2_000 for n in range(10)]
+    incident = service.open_incident()
+    service.upload_all(incident, 500, lambda i: (i % 2, [entry(f"{n}", f"host = {i}\n{texts[n]}") for n in range(10)]))
+    for n in range(50):
+        service.call("POST", f"{incident}/ignores", {"path": "*", "line": f"*key{n} =*"})
+    service.explain(incident)
+
+
+for case in [most_files, most_paths, most_pairs, most_bytes, a_bundle_in_every_pod, fifty_rules_that_start_with_a_star]:
     if len(sys.argv) == 1 or case.__name__ in sys.argv:
         print(f"# {case.__name__}")
         with Service() as running:
