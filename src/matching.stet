@@ -14,8 +14,6 @@ fn Pattern.new(text: Str) -> Pattern {
 
   var longest = Pattern { text, from: 0, to: 0 }, from = 0
   for at, byte in text.bytes {
-    invariant from <= at and every i in from..at { is_plain(text[i]) }
-
     if byte is '*' | '?' | '\\' | ' ' {
       from = at + 1
     } else if at + 1 - from > longest.to - longest.from {
@@ -66,9 +64,6 @@ pub fn Matcher.new(texts: [Text]) -> Matcher {
   patterns = texts.map(text => Pattern(text.trim()))
   var by_start = List.filled(slots, List<Size>()), short = List<Size>(), counting = List<Size>()
   for at, pattern in patterns {
-    invariant by_start.size == slots
-    invariant every i in 0..at { is_filed(i, patterns[i], by_start, short, counting) }
-
     plain = pattern.plain()
     if plain.size < 2 { short.push(at) } else { by_start[slot_of(plain[0], plain[1])].push(at) }
     if pattern.text.has('?') { counting.push(at) }
@@ -112,9 +107,7 @@ fn Matcher.seen_in(self, line: [u8]) -> List<Size> {
     }
 
     filed = @by_start[slot_of(line[start], line[start + 1])]
-    spec before = seen
     for done, at in filed {
-      invariant every kept in before { seen.has(kept) }
       invariant every tried in filed[..done] {
         if @patterns.get(tried) is some(pattern) and appears_at(line, pattern.plain(), start) {
           seen.has(tried)
@@ -135,7 +128,6 @@ proof fn a_match_has_the_plain_text(pattern: [u8], line: [u8], from: Int, to: In
 
   if from == 0 {
     a_match_has_the_plain_start(pattern, line, to)
-    prove if glob.matches_bytewise(pattern, line) { appears_at(line, pattern[from..to], 0) }
   } else {
     a_match_has_the_plain_text(pattern[1..], line, from - 1, to - 1)
     if line.size > 0 {

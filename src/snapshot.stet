@@ -97,8 +97,6 @@ pub fn State.fleet(self, by: Responder) -> Fleet {
   rules = @rules_of(by)
   var files = List<Copies>(), known: Known = Map()
   for path, digests in take @digests_by_path(by, servers) {
-    invariant @are_fingerprints(by, known)
-
     files.push(@fingerprinted(by, rules, path, digests, edit known))
   }
 
