@@ -5,6 +5,11 @@
 - **What does separating well mean?** Here it's the share of all (failing, healthy) pairs of servers that an explanation tells apart correctly, less the share that it gets backward. So three failing servers weigh as much as three hundred healthy ones.
 - **Who is the commander, and who is a responder?** Here anyone who can reach the service may make an account. Whoever opens an incident commands it, and chooses its responders.
 - **Is a file that two incidents share stored once?** Here it's stored once in each, so that neither can learn anything about the other.
+- **What is a line?** Here it ends at a line feed. So a file whose lines end in a carriage return alone is one line, and if it starts with `host = a`, the rule `host = *` hides all of its differences. Ending a line there too would mend that, but would split a value that has one in it. A byte order mark is part of the first line, and a UTF-16 file counts as binary, so a rule misses those lines.
+- **Is a file's owner or mode a difference?** Here it isn't, and nor is an empty directory or what a link leads to outside the folder. So an outage that a `chmod` caused has no explanation.
+- **Should a repeated write outlast access?** Here a repeat of an `Idempotency-Key` gets its first reply even after its sender is shut out or the incident is deleted, and changes nothing. The reply may have a title, a rule or a server's name, which can then stay in the data folder for two days. If replies weren't kept, a client that lost one would get 409 and not its incident's id.
+- **How much may one person store?** Here the quotas are for each incident, so one account may store 100 GiB, and anyone who can reach the service may make more accounts.
+- **Must every incident within its quotas be ranked in time?** Here one with near 1 GiB of text can still get 504, under many rules that have no rare word, or if rules for different paths give one large file hundreds of different sets of patterns. Ranking in the background would end that, but its answers would lag behind the uploads.
 
 ## What must always hold
 1. A file that's missing from a finished upload counts as a variant. One that's missing from an unfinished upload is unknown, and is never evidence for or against anything.
@@ -19,9 +24,9 @@
 - A server is added by its first upload or label, and is `unknown` until it's labeled. Its label can change at any time.
 - A server's name is up to 253 letters, digits and any of `-_.:`, doesn't start with a dot, and is case-sensitive.
 - Sending a path again to an unfinished upload replaces that file.
-- A path is relative to the folder, and is up to 1,024 bytes of UTF-8 with no `..` part or control character. In a tar, a leading `/` or `./` is dropped.
+- A path is relative to the folder, and is up to 1,024 bytes of UTF-8 with no `..` part or ASCII control character. In a tar, a leading `/` or `./` is dropped.
 - A tar that's cut short, or has a bad path or a sparse entry, is refused as a whole.
-- A symbolic link is stored as a file that reads "symbolic link to TARGET", and a hard link as a copy. Directories, devices, pipes, owners, modes and times aren't kept or compared.
+- A symbolic link is stored as a file that reads "symbolic link to TARGET", and a hard link as a copy. Directories, devices, pipes, hard links to those, owners, modes and times aren't kept or compared. An empty entry whose name ends in `/` is a directory.
 - An ignored line is left out altogether, so a file that has it and one that doesn't are the same variant. The other lines' order, spaces and endings all count.
 - A line ends at a line feed, so a carriage return alone doesn't end one.
 - Spaces around a line or its pattern don't affect a match, so an empty pattern ignores blank lines. In a path's pattern, `*` also matches `/`.
@@ -32,4 +37,4 @@
 - Singles that tie are in the order of their paths. Pairs that tie keep their order for as long as the incident doesn't change.
 - An outsider gets 404 for an incident, and a responder gets 403 for what only the commander may do. A write that would pass a quota gets 409 and saves nothing.
 - Someone who commands 100 incidents can't open another, but can still be handed one. A commander has to hand over command before they can be removed.
-- A deleted incident is out of reach at once, but its bytes may stay in the data folder for a day.
+- A deleted incident is out of reach at once, but its files may stay in the data folder for a day.

@@ -82,9 +82,9 @@ Only the commander may use these:
 | `PUT /commander` | Hands command to the responder with that `name` |
 | `DELETE` | Deletes the incident and its files |
 
-A list that has a `next` goes on at `?from=` that value. A write that repeats an `Idempotency-Key` header gets its first reply. Retry a 429 or a 503, which means that the service is busy.
+A list that has a `next` goes on at `?from=` that value. A write that repeats an `Idempotency-Key` header gets its first reply for a day, even if the sender has since been shut out or the incident deleted. Retry a 429 or a 503, which means that the service is busy.
 
-A request may upload 40 MiB, and a server may have 10,000 files and 128 MiB. An incident may have 2,000 servers, 2 million files (200,000 distinct in path or content), 1 GiB of distinct contents, 200 ignore rules and 1,000 responders. On four cores, ranking 500 servers of 1,000 files takes 0.2 s, and 2,000 servers about 1 s. A full 1 GiB of text takes 4 s under ten ignore rules and 20 s under 200, and a rule whose `line` starts with a wildcard adds about 1 s. A ranking that would take over 30 s is refused.
+A request may upload 40 MiB, and a server may have 10,000 files and 128 MiB. An incident may have 2,000 servers, 2 million files (200,000 distinct in path or content), 1 GiB of distinct contents, 200 ignore rules and 1,000 responders. On four cores, ranking 500 servers of 1,000 files takes 0.2 s, and 2,000 servers about 1 s. A full 1 GiB of distinct text takes 5 s under ten ignore rules and 12 s under 200. A rule is only tried on the lines that have its longest word, so one whose word is in most lines, like the `=` of `* = ?`, adds a few seconds. So does one with a `?`, if most lines aren't ASCII. A ranking that would take over 30 s gets 504.
 
 ## What's proved, and what's only tested
 
@@ -99,15 +99,15 @@ Of every route and job:
 - Every file's content is stored, under its own SHA-256, and so only once in an incident. This holds of a new data folder and is kept by every change. Nothing rereads older data to confirm it.
 
 Of the functions that the routes call:
-- An upload saves each file under the SHA-256 of its bytes, and changes no other file. Deleting a server removes its files and no others. A download of a file that's there returns bytes with that SHA-256.
-- An upload that's accepted leaves the incident within its quotas for files and distinct files.
-- The checks for reading and changing an incident admit its responders and nobody else, and the commander's check admits just the commander. An outsider's refusal is the same whatever is stored.
+- An upload that's accepted saves each file under the SHA-256 of its bytes, changes no other file, and leaves the incident within its quotas for files and distinct files.
+- Deleting a server removes its files and no others. A download of a file that's there returns bytes with that file's SHA-256.
+- The checks for reading and changing an incident admit its responders and nobody else, and the commander's check admits just the commander. An outsider's refusal is the same whatever is stored. A repeat of an `Idempotency-Key` is answered before these checks.
 - A variant's hash covers exactly the lines that no pattern matches, or all of a file that has a NUL byte. What a pattern matches is left to the wildcard library, and is tested here.
 - The comparison reads all of that incident's servers, with their labels and finishes, and each of their files, under that incident's ignore rules and no other's.
 - A file that a server hasn't sent is missing if its upload is finished, and unknown if it isn't.
 - `/variants` has every variant of a path, each with exactly its servers, and names those that are pending. `/differences` has the paths with more than one, and says where the next page starts.
 - Each explanation's counts are exact and add up to each side's servers, and it names exactly the servers that contradict it. Its `score` comes from those counts, and they're the counts for its `variants` and `points_to`.
-- Each representative is a supporter on its own side, is shown with the variants that it has, and has a `download` for just the files that it sent.
+- Each representative is a supporter on its own side, is shown with the variants that it has, and has a `download` for just the files that it sent. That the address leads to the file is only tested.
 - Singles are ranked by those exact counts. One that separates the sides is on the first page, unless that page is full of others as good and says `has_more`, or it's the healthy one of just two variants.
 
 These stop at the handlers. That a handler passes on the right caller, names and bytes, saves the label and the finish that it was sent, and writes its reply as JSON, is only tested.
@@ -122,8 +122,9 @@ These stop at the handlers. That a handler passes on the right caller, names and
 - That the search finds the best pairs, against a model that tries them all. Also the order of ties, later pages, and that nothing is listed twice.
 - What `*`, `?`, `\`, spaces and empty patterns match, against a plain model.
 - The whole way from uploads, labels, finishes, deletions, ignore rules and restarts to the replies and downloads, against a model on random outages (src/whole_outage.tests).
-- That a representative is a typical one, the order of a path's variants, and reading tar archives.
+- That a representative is a typical one, and the order of a path's variants.
+- That a tar's files all arrive under their own paths, and nothing else does, on random folders and on archives from GNU tar.
 - That each route shows only that incident's data, and that no reply to an outsider depends on whether an incident exists, or on its servers, files or rules. How long a reply takes isn't compared.
-- That an upload is saved whole or not at all through races, crashes, power loss and a failing disk, and that a deleted incident's bytes leave the disk within a day.
+- That an upload is saved whole or not at all through races, crashes, power loss and a failing disk, and that a deleted incident's files leave the disk within a day.
 - That each quota admits what fits and refuses one more. An incident's 2 million files and 1 GiB are only filled by slow/limits.py, which isn't part of the gate.
-- Size: test/load.py runs 500 servers through the built program.
+- Size: test/load.py runs 500 servers through the built program, and test/ignoring_time.py checks that repeated files and more rules add little to a ranking's time.
