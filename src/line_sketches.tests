@@ -1,0 +1,57 @@
+// Makes up incidents whose servers share some lines, and reads them without a store.
+import random
+import sha256
+import ./fleet { Copies, Fleet, Label, Server }
+import ./folder { Digest }
+import ./ignoring { Rule }
+import ./plain_incident { Host, Ignore, Incident }
+
+const paths: List<Text> = ["b.conf", "a", "a.conf", "é", "B"]
+const texts: List<Text> = ["on", "id = 1", "", "on\r", " id = é", "é", "On", "o"]
+const ignores: List<(Text, Text)> = [("*.conf", "id = ?"), ("a*", ""), ("?", "on")]
+
+fn random_content(edit rng: random.Rng) -> Text {
+  picked = List.filled_by(rng.below(7), _ => texts[rng.below(texts.size)])
+  block = List.filled_by(if rng.below(5) == 0 { 18 + rng.below(6) } else { 0 }, n => "k{30 - n}\n")
+  block.join("") + picked.join("\n") + ["", "\n", "\n", "\n", "\n", "\n\0"][rng.below(6)]
+}
+
+// There are few contents, so that servers often agree, and paths often have the same ones.
+pub fn random_incident(seed: u64) -> Incident {
+  var rng = random.new(seed), incident = Incident {}
+  contents = List.filled_by(1 + rng.below(6), _ => random_content(edit rng))
+  for _ in 0..rng.below(12) {
+    label = [Label.failing, :failing, :healthy, :healthy, :unknown][rng.below(5)]
+    var host = Host { label, is_finished: rng.below(3) > 0 }
+    for path in paths {
+      if rng.below(5) > 0 { host.files[path] = contents[rng.below(contents.size)] }
+    }
+
+    incident.hosts["{["web", "Web"][rng.below(2)]}{rng.below(12)}"] = host
+  }
+
+  for (path, line) in ignores {
+    if rng.below(3) == 0 { incident.ignores.push(Ignore { id: "", path, line }) }
+  }
+
+  incident
+}
+
+pub data Stored { fleet: Fleet, rules: List<Rule>, contents: Map<Digest, List<u8>> }
+
+pub fn stored(incident: Incident) -> Stored {
+  var servers = List<Server>(), contents = Map<Digest, List<u8>>()
+  var files = incident.paths().map(path => Copies { path })
+  for at, name in incident.names() {
+    host = incident.hosts[name]
+    servers.push(Server { name, label: host.label, is_finished: host.is_finished })
+    for edit copies in files {
+      content = host.files.get(copies.path) else continue
+      copies.fingerprints[at] = sha256.sha256(content)
+      contents[sha256.sha256(content)] = content.bytes
+    }
+  }
+
+  rules = incident.ignores.map(rule => Rule { path: rule.path, line: rule.line })
+  Stored { fleet: Fleet { servers, files }, rules, contents }
+}
