@@ -46,14 +46,18 @@ pub fn report(fleet: Fleet, offset: Size, limit: Size, locate: Locate) -> Report
   wanted = offset + limit + 1  // The last shows whether there are more.
   pairs = ranking.best_pairs(fleet, wanted)
   Report {
-    servers: Totals {
-      failing: total(fleet, :failing),
-      healthy: total(fleet, :healthy),
-      unknown: total(fleet, :unknown),
-    },
+    servers: totals(fleet),
     singles: page(fleet, ranking.best_singles(fleet, wanted), offset, limit, locate),
     pairs: page(fleet, pairs.best, offset, limit, locate),
     searched_all_pairs: pairs.is_complete,
+  }
+}
+
+pub fn totals(fleet: Fleet) -> Totals {
+  Totals {
+    failing: total(fleet, :failing),
+    healthy: total(fleet, :healthy),
+    unknown: total(fleet, :unknown),
   }
 }
 
@@ -122,7 +126,7 @@ fn testimony(fleet: Fleet, explanation: Explanation, side: Side) -> Testimony {
   }
 }
 
-fn Testimony.tally(self) -> Tally {
+pub fn Testimony.tally(self) -> Tally {
   Tally { supporting: @supporting, contradicting: @contradicting }
 }
 
