@@ -149,6 +149,11 @@ pub fn State.copies(self, by: Responder, servers: [Server], path: Str) -> Copies
       and @has_copies(by, servers, ignoring.patterns_for(@rules_of(by), path), result)
   }
 
+  var known: Known = Map()
+  @fingerprinted(by, @rules_of(by), path, @digests_at(by, servers, path), edit known)
+}
+
+fn State.digests_at(self, by: Responder, servers: [Server], path: Str) -> Map<Size, Digest> {
   var digests = Map<Size, Digest>()
   for at, server in servers {
     invariant @has_digests(by, servers, at, path, digests)
@@ -157,8 +162,28 @@ pub fn State.copies(self, by: Responder, servers: [Server], path: Str) -> Copies
   }
 
   if digests.is_empty() { fail error.not_found("no server has that path") }
-  var known: Known = Map()
-  @fingerprinted(by, @rules_of(by), path, digests, edit known)
+  digests
+}
+
+// The fleet with no line ignored, so that each fingerprint is a digest for `content_of`. If there's
+// a path, it has just that one.
+pub fn State.as_uploaded(self, by: Responder, only: Text?) -> Fleet {
+  servers = @fleet_servers(by)
+  if only is some(path) {
+    return Fleet { servers, files: [Copies { path, fingerprints: @digests_at(by, servers, path) }] }
+  }
+
+  var files = List<Copies>()
+  for path, fingerprints in take @digests_by_path(by, servers) {
+    files.push(Copies { path, fingerprints })
+  }
+
+  files.sort_by(copies => copies.path[..])
+  Fleet { servers, files }
+}
+
+pub fn State.content_of(self, by: Responder, digest: Digest) -> List<u8> {
+  @content(by.incident, digest)
 }
 
 pub fn State.fleet_servers(self, by: Responder) -> List<Server> {
@@ -169,7 +194,7 @@ pub fn State.fleet_servers(self, by: Responder) -> List<Server> {
   })
 }
 
-fn State.rules_of(self, by: Responder) -> List<Rule> {
+pub fn State.rules_of(self, by: Responder) -> List<Rule> {
   claim every rule in result {
     any (key, row) in @ignore_rules.entries() { key.0 == by.incident and row == rule }
   }

@@ -2,6 +2,8 @@
 import server/http { Request, SignedIn }
 import server/verbs { Verbs }
 import /src/differences { Differences, PathVariants }
+import /src/folder { FilePath }
+import /src/line_report { LineReport }
 import /src/report { Report }
 import /src/state { database }
 import ./files { AtPath }
@@ -12,6 +14,7 @@ pub fn add_routes(edit router: http.Router<Text>) {
     group.read("GET /incidents/:id/differences", list_differences)
     group.read("GET /incidents/:id/variants", show_variants)
     group.read("GET /incidents/:id/explanations", explain)
+    group.read("GET /incidents/:id/lines", rank_lines)
   })
 }
 
@@ -47,6 +50,29 @@ fn explain(caller: SignedIn<Text>, request: Request, id: Str, window: Window) ->
     fleet = state.fleet(state.reader(caller, id))
     report.report(
       fleet,
+      window.offset,
+      window.limit,
+      (server, path) => files.download_address(id, server, path),
+    )
+  })
+}
+
+data OnlyPath { path: FilePath? }
+OnlyPath is http.Query { null_is_none = false }
+
+fn rank_lines(
+  caller: SignedIn<Text>,
+  request: Request,
+  id: Str,
+  only: OnlyPath,
+  window: Window,
+) -> LineReport {
+  database.read(request, state => {
+    responder = state.reader(caller, id)
+    line_report.line_report(
+      state.as_uploaded(responder, only.path),
+      state.rules_of(responder),
+      digest => state.content_of(responder, digest),
       window.offset,
       window.limit,
       (server, path) => files.download_address(id, server, path),
