@@ -19,6 +19,7 @@ fn set_up_customer(name: Str) -> Customer {
   _ = upload(responder, incident, "{name}-web1", "label=failing&finish=false", [("hosts", name)])
   _ = upload(responder, incident, "{name}-web2", "label=healthy&finish=true", [("hosts", name)])
   _ = responder.get("{incident}/variants?path=app.conf")
+  _ = responder.get("{incident}/lines?path=app.conf")
   _ = commander.post(
     "{incident}/ignores",
     json.object().put("path", "*").put("line", name).finish(),
@@ -84,7 +85,9 @@ test "nobody else can tell which servers, files and rules Ann's incident has" wi
     for outsider in [bo, anonymous()] {
       for incident in [hers, his] {
         _ = upload(outsider, incident, "a", "label=failing", [("a", "a")])
-        for route in ["servers/a/files", "servers/a/file?path=b", "variants?path=b"] {
+        for route in [
+          "servers/a/files", "servers/a/file?path=b", "variants?path=b", "lines?path=b",
+        ] {
           _ = outsider.get("{incident}/{route}")
         }
       }

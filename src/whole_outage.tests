@@ -8,7 +8,9 @@ import server/scenarios { TestClient, kill, start }
 import ./differences { Difference, Differences, Names, PathVariants }
 import ./evidence { Side }
 import ./fleet { Label }
+import ./line_report { LineReport }
 import ./plain_incident { Host, Ignore, Incident }
+import ./plain_lines
 import ./plain_ranking { Mark }
 import ./report { Finding, Page, Report, Testimony, Totals }
 import ./scenes { open_incident, put_file, sign_up, upload, with_server }
@@ -51,7 +53,9 @@ test "the server agrees with a model, whatever is done to an incident" (seed: u6
       for outage in outages {
         outage.expect_files()
         outage.expect_variants()
-        outage.expect_explanations(offset: rng.below(3), limit: 1 + rng.below(3))
+        (offset, limit) = (rng.below(3), 1 + rng.below(3))
+        outage.expect_explanations(offset, limit)
+        outage.expect_lines(offset, limit)
       }
     }
   })
@@ -174,14 +178,17 @@ fn Outage.expect_variants(self) {
   }
 }
 
-fn Outage.expect_explanations(self, offset: Size, limit: Size) {
-  (whole, rows) = (json.decode<Report>(@get("/explanations?limit=100").body), @model.sketch())
-  totals = Totals {
+fn Outage.totals(self) -> Totals {
+  Totals {
     failing: @model.hosts.count((_, host) => host.label is :failing),
     healthy: @model.hosts.count((_, host) => host.label is :healthy),
     unknown: @model.hosts.count((_, host) => host.label is :unknown),
   }
+}
 
+fn Outage.expect_explanations(self, offset: Size, limit: Size) {
+  (whole, rows) = (json.decode<Report>(@get("/explanations?limit=100").body), @model.sketch())
+  totals = @totals()
   expect whole.servers == totals and whole.searched_all_pairs
   window = json.decode<Report>(@get("/explanations?offset={offset}&limit={limit}").body)
   for (page, part, separations) in [
@@ -242,5 +249,36 @@ fn Outage.expect_side(self, finding: Finding, side: Side, rows: [Text]) {
     expect file.variant == @model.variant(chosen.server, file.path)
     expect file.download.map(address => @client.get(address).body)
       == @model.hosts[chosen.server].files.get(file.path)
+  }
+}
+
+fn Outage.expect_lines(self, offset: Size, limit: Size) {
+  all = plain_lines.shown_entries(@model, (server, path) => {
+    "{@address}/servers/{server}/file?path={path.percent_encode()}"
+  })
+
+  expect json.decode<LineReport>(@get("/lines?limit=100").body)
+    == LineReport { servers: @totals(), explanations: all, has_more: false }
+  for path in paths {
+    reply = @get("/lines?path={path.percent_encode()}&offset={offset}&limit={limit}")
+    expect reply.status() == if @model.paths().has(path) { 200 } else { 404 }
+    if reply.status() == 404 { continue }
+
+    own = all.filter(entry => entry.path == path)
+    rest = own[min(offset, own.size)..]
+    expect json.decode<LineReport>(reply.body) == LineReport {
+      servers: @totals(),
+      explanations: rest.first_items(limit),
+      has_more: rest.size > limit,
+    }
+  }
+
+  for entry in all {
+    sides = entry.representatives
+    address = (if entry.points_to is :failing { sides.failing } else { sides.healthy }).download
+    downloaded = @client.get(address else panic("a supporter sent the file")).body
+    for line in entry.lines {
+      expect downloaded.split('\n').get(line.number - 1) == line.text
+    }
   }
 }
