@@ -13,7 +13,7 @@ from support.harness import Service, copies, entry, planted_outage, tar, timed
 def most_files(service):
     incident = planted_outage(service, servers=2_000, files=1_000)
     service.call("PUT", f"{incident}/servers/extra", {"label": "unknown"}, refusal="over_quota")
-    for route in ["servers", "differences", "variants?path=ca.pem"]:
+    for route in ["servers", "differences", "variants?path=ca.pem", "lines"]:
         with timed(route):
             service.call("GET", f"{incident}/{route}")
 
@@ -37,6 +37,7 @@ def most_paths(service):
     service.upload_all(incident, 2_000, lambda i: (i % 2, [entry(f"{i}/{n}", f"{i} {n}") for n in range(100)]))
     service.call("POST", f"{incident}/ignores", {"path": "*", "line": "host = *"})
     assert service.explain(incident)["searched_all_pairs"]
+    assert service.rank_lines(incident)["has_more"]
 
     web0 = f"{incident}/servers/web0"
     service.call("DELETE", web0)
@@ -83,6 +84,7 @@ def a_bundle_in_every_pod(service):
         service.call("POST", f"{incident}/ignores", {"path": "*", "line": line})
     assert service.call("GET", incident)["usage"]["stored_bytes"] == len(bundle)
     service.explain(incident)
+    assert service.rank_lines(incident)["has_more"]
 
 
 def fifty_rules_that_start_with_a_star(service):
@@ -94,7 +96,40 @@ def fifty_rules_that_start_with_a_star(service):
     service.explain(incident)
 
 
-for case in [most_files, most_paths, most_pairs, most_bytes, a_bundle_in_every_pod, fifty_rules_that_start_with_a_star]:
+def most_lines(service):
+    """Nearly 1 GiB, in 35 million lines that are all different."""
+    def server(i):
+        texts = ["".join(f"some_setting_{k:06} = {i:03} {n:03}\n" for k in range(7_000)) for n in range(10)]
+        return i % 2, [entry(f"{n}", text) for n, text in enumerate(texts)]
+
+    incident = service.open_incident()
+    service.upload_all(incident, 500, server)
+    assert [found["line_count"] for found in service.rank_lines(incident)["explanations"]] == [7_000] * 100
+
+
+def too_many_lines(service):
+    """150 million short lines take over 30 s on four cores."""
+    text = "".join(f"{n:x}\n" for n in range(3_000_000))
+    incident = service.open_incident()
+    service.call("PUT", f"{incident}/servers/good", {"label": "healthy"})
+    service.call("POST", f"{incident}/servers/good/finish", b"")
+    for n in range(50):
+        service.call("POST", f"{incident}/servers/web{n}/files?label=failing", tar([entry(f"{n}", f"-{n}\n{text}")]))
+    said = service.call("GET", f"{incident}/lines?limit=100", refusal="unavailable")
+    assert "too long" in said["message"]
+    assert service.call("GET", f"{incident}/lines?path=3")["explanations"][0]["line_count"] == 3_000_001
+
+
+for case in [
+    most_files,
+    most_paths,
+    most_pairs,
+    most_bytes,
+    a_bundle_in_every_pod,
+    fifty_rules_that_start_with_a_star,
+    most_lines,
+    too_many_lines,
+]:
     if len(sys.argv) == 1 or case.__name__ in sys.argv:
         print(f"# {case.__name__}")
         with Service() as running:

@@ -32,6 +32,10 @@ send pax healthy 50
 send ustar healthy 50
 api "$incident" | jq -e '.usage.files == 15 and .usage.stored_files == 6'
 
+api "$incident/lines" | jq '.explanations[0]' >line.json
+jq -e '.score == 1 and (.lines | map(.text)) == ["host = gnu", "pool = 5"]' line.json
+api "$URL$(jq -r '.representatives.failing.download' line.json)" | cmp - gnu/app.conf
+
 api "$incident/ignores" --json '{"path":"*.conf","line":"host = *"}'
 api "$incident/differences" | jq -e '.paths == [{path: "app.conf", variants: 2}]'
 api "$incident/explanations" | jq '.singles.explanations[0]' >best.json

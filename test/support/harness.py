@@ -67,6 +67,10 @@ class Service:
         with timed("rank"):
             return self.call("GET", f"{incident}/explanations?limit=100")
 
+    def rank_lines(self, incident):
+        with timed("rank lines"):
+            return self.call("GET", f"{incident}/lines?limit=100")
+
 
 @contextlib.contextmanager
 def timed(what):

@@ -1,0 +1,68 @@
+#!/usr/bin/env python3
+"""Ranks the lines of an ordinary incident, of one that repeats a file, and of one that's too large."""
+import random
+import time
+from concurrent.futures import ThreadPoolExecutor
+
+from support.harness import Service, copies, entry
+
+
+def ordinary(service):
+    """500 servers of 1,000 files, where 20 files of 200 lines differ a little on every server."""
+    common = [entry(f"packages/{n}.conf", f"# {n}\n" * 50) for n in range(980)]
+
+    def server(i):
+        rng, entries = random.Random(i), []
+        for n in range(20):
+            lines = [f"setting_{k} = {rng.getrandbits(30) if k < 3 or rng.random() < 0.01 else 1}" for k in range(200)]
+            if n == 7:
+                lines[150] = "pool = 50" if i % 10 else "pool = 5"
+            entries.append(entry(f"app/{n}.conf", "\n".join(lines)))
+        return i % 10 == 0, common + entries
+
+    incident = service.open_incident()
+    service.upload_all(incident, 500, server)
+    start = time.monotonic()
+    report = service.rank_lines(incident)
+    assert time.monotonic() - start < 5
+    best = report["explanations"][0]
+    assert (best["path"], best["points_to"], best["score"]) == ("app/7.conf", "failing", 1), best
+    assert best["lines"] == [{"text": "pool = 5", "is_cut": False, "number": 151}]
+    assert service.call("GET", best["representatives"]["failing"]["download"]).split(b"\n")[150] == b"pool = 5"
+    assert len(report["explanations"]) == 100 and report["has_more"]
+    with ThreadPoolExecutor(4) as pool:
+        assert list(pool.map(service.rank_lines, [incident] * 4)) == [report] * 4
+
+
+def repeated(service):
+    """One text is repeated to 4 GB. Reading it for each path would take far longer than this allows."""
+    text = "".join(f"{n:019}\n" for n in range(30_000))
+    incident = service.open_incident()
+    service.upload_all(incident, 34, lambda i: (i % 2, copies([f"{i}/{n}" for n in range(200)], text)))
+    start = time.monotonic()
+    report = service.rank_lines(incident)
+    assert time.monotonic() - start < 5
+    assert [found["line_count"] for found in report["explanations"]] == [30_000] * 100
+
+
+def too_large(service):
+    """Ten million different lines at one path need more than a request's memory."""
+    incident = service.open_incident()
+
+    def server(i):
+        numbers = "".join(f"{n}\n" for n in range(i, 10_000_000, 4))
+        return i % 2, [entry("huge.log", numbers), entry("app.conf", "pool = 5" if i % 2 else "")]
+
+    service.upload_all(incident, 4, server)
+    service.call("GET", f"{incident}/lines", refusal="over_memory")
+
+    # The service is still up, and both of README.md's ways around the limit work.
+    narrowed = service.call("GET", f"{incident}/lines?path=app.conf")
+    assert narrowed["explanations"][0]["lines"][0]["text"] == "pool = 5"
+    service.call("POST", f"{incident}/ignores", {"path": "huge.log", "line": "*"})
+    assert service.rank_lines(incident) == narrowed
+
+
+with Service() as running:
+    for case in [ordinary, repeated, too_large]:
+        case(running)
