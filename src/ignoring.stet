@@ -12,7 +12,7 @@ pub data Rule { path: FilePath, line: LinePattern }
 
 // ## The rule, as NOTES.md gives it
 
-spec fn is_ignored(line: [u8], patterns: [Text]) -> Bool {
+pub spec fn is_ignored(line: [u8], patterns: [Text]) -> Bool {
   any pattern in patterns { glob.matches_wildcard(pattern.trim(), line.trim()) }
 }
 

@@ -1,12 +1,68 @@
 // Which of a path's contents have each line.
 import ./folder { Digest }
+import ./ignoring { is_ignored }
 import ./matching { Matcher }
 
 // Returns the stored content that has this digest.
 pub type Read = fn(Digest) -> List<u8>
 
+// ## The rules, as NOTES.md gives them
+
+// A file's lines in order, with its repeats and its ignored ones.
+pub spec fn lines_of(content: [u8]) -> [[u8]] {
+  if content.has(0) { return [] }
+  parts = content.parts('\n')
+  if content.size == 0 or content[content.size - 1] == '\n' {
+    parts[..parts.size - 1]
+  } else {
+    parts
+  }
+}
+
+pub spec fn is_rising(positions: [Int], size: Int) -> Bool {
+  every i, at in positions {
+    0 <= at < size and every j in 0..i { positions[j] < at }
+  }
+}
+
+// Whether these are just the lines that the first `size` contents have and that aren't ignored,
+// each with just the contents that have it.
+pub spec fn are_holders(
+  by_line: Holders,
+  digests: [Digest],
+  patterns: [Text],
+  read_content: Read,
+  size: Int,
+) -> Bool {
+  (every line: List<u8> {
+    if by_line.get(line) is some(holders) {
+      holders.size > 0 and is_rising(holders, size) and not is_ignored(line, patterns)
+    }
+  })
+    and every line: List<u8> {
+      every at, digest in digests {
+        if at < size and not is_ignored(line, patterns) {
+          (by_line.get(line) is some(holders) and holders.has(at))
+            == lines_of(read_content(digest)).has(line)
+        }
+      }
+    }
+}
+
+// ## The code
+
 // The part of a file that's split at line feeds to give its lines, or none if it has no lines.
 pub fn body_of(content: [u8]) -> [u8]? {
+  claim match result {
+    some(body) => body.parts('\n') == lines_of(content)
+    none => lines_of(content).size == 0
+  }
+
+  proof parts_one([], '\n')
+  if content.size > 0 {
+    proof parts_join(content[..content.size - 1], '\n', [])
+  }
+
   if content.is_empty() or content.has(0) { return none }
   content.strip_suffix("\n") else content
 }
@@ -17,16 +73,54 @@ pub type Holders = Map<List<u8>, List<Size>>
 
 // Only one content is in memory at a time, and a line that many have is kept once.
 pub fn holders_by_line(digests: [Digest], patterns: [Text], read_content: Read) -> Holders {
-  matcher = Matcher(patterns)
+  claim are_holders(result, digests, patterns, read_content, digests.size)
+
   var by_line: Holders = Map()
-  for at, digest in digests { add_lines(edit by_line, read_content(digest), at, matcher) }
+  for at, digest in digests {
+    invariant are_holders(by_line, digests, patterns, read_content, at)
+
+    add_lines(edit by_line, read_content(digest), at, patterns)
+  }
 
   by_line
 }
 
-fn add_lines(edit by_line: Holders, content: [u8], at: Size, matcher: Matcher) {
+spec fn has_added(
+  before: Holders,
+  after: Holders,
+  added: [[u8]],
+  at: Int,
+  patterns: [Text],
+) -> Bool {
+  every line: List<u8> {
+    match before.get(line) {
+      some(holders) => after.get(line) is some(now)
+        and now == if added.has(line) { holders + [at] } else { holders }
+      none => if added.has(line) and not is_ignored(line, patterns) {
+        after.get(line) is some(now) and now == [at]
+      } else {
+        not after.has(line)
+      }
+    }
+  }
+}
+
+fn add_lines(edit by_line: Holders, content: [u8], at: Size, patterns: [Text]) {
+  spec is_next = every line: List<u8> { (old by_line).get(line)?.last() != at }
+  claim if is_next {
+    has_added(old by_line, by_line, lines_of(content), at, patterns)
+  }
+
   body = body_of(content) else return
+  matcher = Matcher(patterns)
+  spec var done = 0
   for line in body.split('\n') {
+    invariant 0 <= done <= lines_of(content).size and _rest.remaining() == lines_of(content)[done..]
+    invariant if is_next {
+      has_added(old by_line, by_line, lines_of(content)[..done], at, patterns)
+    }
+
+    spec done += 1
     if edit by_line.get(line) is some(holders) {
       if holders.last() != at { holders.push(at) }
     } else if not matcher.matches(line.trim()) {
@@ -37,6 +131,11 @@ fn add_lines(edit by_line: Holders, content: [u8], at: Size, matcher: Matcher) {
 
 // Each set of contents that are the only ones to have some line, in the order of their least lines.
 pub fn blocks(by_line: Holders) -> List<List<Size>> {
+  claim every _, holders in by_line { result.has(holders) }
+  claim every holders in result {
+    any _, other in by_line { other == holders }
+  }
+
   var least = Map<List<Size>, [u8]>()
   for line, holders in by_line {
     edit so_far = least.get_or_insert(holders, line)
