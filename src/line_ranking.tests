@@ -4,11 +4,10 @@ import ./sketches { sketch }
 
 fn spelled_out(entry: Ranked, from: Stored) -> PlainEntry {
   path = from.fleet.files[entry.file].path
-  digests = digests_of(from.fleet, entry.file)
-  by_line =
-    lines.holders_by_line(digests, patterns_for(from.rules, path), digest => from.contents[digest])
-  own = by_line
-    .filter((_, holders) => holders == entry.holders)
+  batch = batches_of(from.fleet, from.rules, [entry.file])[0]
+  own = batch
+    .read_lines(from.fleet, from.rules, digest => from.contents[digest])
+    .filter((_, holders) => holders.map(at => batch.digests[at]) == entry.having)
     .keys()
     .map(line => line.utf8_lossy())
   PlainEntry { path, points_to: entry.points_to, separation: entry.separation, lines: own.sorted() }
@@ -26,9 +25,4 @@ test "a path that can't separate the sides isn't read" {
   rows: List<Text> =
     each(["F a", "H a", "h -", "U b"], ["F a", "F b"], ["F a", "F b", "H b", "H a"])
   expect best_entries(sketch(rows), [], _ => panic("it was read"), 10).is_empty()
-}
-
-test "paths are read together only if they have the same contents and patterns" {
-  fleet = sketch(["F abaa", "H baab", "U cdaa"])
-  expect batches(fleet, [Rule { path: "p3", line: "a" }], [0, 1, 2, 3]) == [[0, 1], [3], [2]]
 }

@@ -1,11 +1,12 @@
 // What responders are told about the lines that best separate the servers. The fleet here is as it
 // was uploaded, so its fingerprints are the digests of whole contents.
 import json { Json }
+import ./batches { batches_of }
 import ./evidence { Side, Verdict, separation }
 import ./fleet { Copies, Fleet, Server }
 import ./folder { Digest }
-import ./ignoring { Rule, patterns_for }
-import ./line_ranking { Ranked, digests_of }
+import ./ignoring { Rule }
+import ./line_ranking { Ranked }
 import ./lines { Holders, Read }
 import ./report { Testimony, Totals }
 import ./representatives { Locate }
@@ -57,12 +58,11 @@ fn entries(
   locate: Locate,
 ) -> List<Entry> {
   var by_place = Map<Size, Entry>()
-  for batch in line_ranking.batches(fleet, rules, page.map(ranked => ranked.file)) {
-    patterns = patterns_for(rules, fleet.files[batch[0]].path)
-    by_line = lines.holders_by_line(digests_of(fleet, batch[0]), patterns, read_content)
+  for batch in batches_of(fleet, rules, page.map(ranked => ranked.file)) {
+    by_line = batch.read_lines(fleet, rules, read_content)
     for place, ranked in page {
-      if batch.has(ranked.file) {
-        by_place[place] = entry(fleet, ranked, by_line, read_content, locate)
+      if batch.files.has(ranked.file) {
+        by_place[place] = entry(fleet, ranked, batch.digests, by_line, read_content, locate)
       }
     }
   }
@@ -73,13 +73,13 @@ fn entries(
 fn entry(
   fleet: Fleet,
   ranked: Ranked,
+  digests: [Digest],
   by_line: Holders,
   read_content: Read,
   locate: Locate,
 ) -> Entry {
   copies = fleet.files[ranked.file]
-  digests = digests_of(fleet, ranked.file)
-  having = Set.of(ranked.holders.map(at => digests[at]))
+  having = Set.of(ranked.having)
   (failing, first_failing) = hear(fleet.servers, copies, having, ranked.points_to, :failing)
   (healthy, first_healthy) = hear(fleet.servers, copies, having, ranked.points_to, :healthy)
   if separation(failing.tally(), healthy.tally()) != ranked.separation {
@@ -88,7 +88,8 @@ fn entry(
 
   totals = report.totals(fleet)
   shown_from = if ranked.points_to is :failing { first_failing } else { first_healthy }
-  line_count = by_line.count((_, holders) => holders == ranked.holders)
+  holders = List<Size>.filled_by(digests.size, at => at).filter(at => having.has(digests[at]))
+  line_count = by_line.count((_, of_line) => of_line == holders)
   Entry {
     path: copies.path,
     points_to: ranked.points_to,
@@ -103,7 +104,7 @@ fn entry(
     lines: first_lines(
       read_content(copies.fingerprints[shown_from]),
       by_line,
-      ranked.holders,
+      holders,
       min(line_count, max_shown_lines),
     ),
   }
