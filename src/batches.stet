@@ -2,33 +2,161 @@
 // this saves reading it again for each.
 import ./fleet { Fleet }
 import ./folder { Digest }
-import ./ignoring { Rule, patterns_for }
-import ./lines { Holders, Read }
+import ./ignoring { Rule, is_ignored, patterns_for }
+import ./line_evidence { has_line, is_ignored_in, sent }
+import ./lines { Contents, Holders, is_rising }
 
 // Files that have the same patterns, and the same contents on the failing and healthy servers.
 pub data Batch { files: List<Size>, digests: List<Digest> }
 
-pub fn batches_of(fleet: Fleet, rules: [Rule], files: [Size]) -> List<Batch> {
-  var found = List<Batch>()
-  for digests, same_contents in files.group_by(file => digests_of(fleet, file)) {
-    for _, alike in same_contents.group_by(file => patterns_for(rules, fleet.files[file].path)) {
-      found.push(Batch { files: alike, digests })
+// Whether reading the batch gives this file's lines.
+pub spec fn Batch.serves(self, fleet: Fleet, rules: [Rule], file: Int) -> Bool {
+  @files.size > 0 and are_its_contents(@digests, fleet, file) and every line: List<u8> {
+    is_ignored_in(fleet, rules, file, line) == is_ignored_in(fleet, rules, @files[0], line)
+  }
+}
+
+// Whether these include what each failing and healthy server sent, and have no repeats.
+pub spec fn are_its_contents(digests: [Digest], fleet: Fleet, file: Int) -> Bool {
+  (every at, server in fleet.servers {
+    if server.label != :unknown and sent(fleet, file, at) is some(digest) { digests.has(digest) }
+  })
+    and every i, digest in digests {
+      every j in 0..i { digests[j] != digest }
     }
+}
+
+// Whether a server has a line just if it sent the content at one of the line's holders, and no line
+// that counts is left out.
+pub spec fn are_its_lines(
+  by_line: Holders,
+  digests: [Digest],
+  fleet: Fleet,
+  rules: [Rule],
+  contents: any Contents,
+  file: Int,
+) -> Bool {
+  every line: List<u8> {
+    match by_line.get(line) {
+      some(holders) => not is_ignored_in(fleet, rules, file, line)
+        and is_rising(holders, digests.size)
+        and every at, server in fleet.servers {
+          server.label is :unknown
+            or has_line(fleet, contents, file, at, line)
+              == any i in holders { digests.get(i) == sent(fleet, file, at) }
+        }
+      none => is_ignored_in(fleet, rules, file, line) or every at, server in fleet.servers {
+        server.label is :unknown or not has_line(fleet, contents, file, at, line)
+      }
+    }
+  }
+}
+
+pub fn batches_of(fleet: Fleet, rules: [Rule], files: [Size]) -> List<Batch> {
+  claim every batch in result {
+    every file in batch.files { batch.serves(fleet, rules, file) }
+  }
+
+  claim every file in files {
+    any batch in result { batch.files.has(file) }
+  }
+
+  var groups = Map<List<Digest>, List<Size>>()
+  for done, file in files {
+    invariant every digests, group in groups {
+      every member in group { are_its_contents(digests, fleet, member) }
+    }
+
+    invariant every earlier in files[..done] {
+      any _, group in groups { group.has(earlier) }
+    }
+
+    groups.get_or_insert(digests_of(fleet, file), []).push(file)
+  }
+
+  var found = List<Batch>()
+  for digests, same_contents in groups {
+    invariant every batch in found {
+      every file in batch.files { batch.serves(fleet, rules, file) }
+    }
+
+    invariant every key, group in groups {
+      _rest.has(key) or every file in group {
+        any batch in found { batch.files.has(file) }
+      }
+    }
+
+    found.append(by_patterns(fleet, rules, same_contents, digests))
   }
 
   found
 }
 
+fn by_patterns(fleet: Fleet, rules: [Rule], files: [Size], digests: [Digest]) -> List<Batch> {
+  claim if every file in files { are_its_contents(digests, fleet, file) } {
+    every batch in result {
+      every file in batch.files { batch.serves(fleet, rules, file) }
+    }
+  }
+
+  claim every file in files {
+    any batch in result { batch.files.has(file) }
+  }
+
+  var groups = Map<List<Text>, List<Size>>()
+  for done, file in files {
+    invariant every patterns, group in groups {
+      group.size > 0 and every member in group {
+        files.has(member) and are_its_patterns(patterns, fleet, rules, member)
+      }
+    }
+
+    invariant every earlier in files[..done] {
+      any _, group in groups { group.has(earlier) }
+    }
+
+    groups.get_or_insert(patterns_of(fleet, rules, file), []).push(file)
+  }
+
+  groups.values().map(alike => Batch { files: alike, digests })
+}
+
+spec fn are_its_patterns(patterns: [Text], fleet: Fleet, rules: [Rule], file: Int) -> Bool {
+  every line: List<u8> {
+    is_ignored(line, patterns) == is_ignored_in(fleet, rules, file, line)
+  }
+}
+
+fn patterns_of(fleet: Fleet, rules: [Rule], file: Size) -> List<Text> {
+  claim are_its_patterns(result, fleet, rules, file)
+
+  patterns_for(rules, fleet.files[file].path)
+}
+
 fn digests_of(fleet: Fleet, file: Size) -> List<Digest> {
+  claim are_its_contents(result, fleet, file)
+
+  by_server = fleet.files[file].fingerprints
   var digests = Set<Digest>()
-  for at, digest in fleet.files[file].fingerprints {
+  for at, digest in by_server {
+    invariant every i, server in fleet.servers {
+      if server.label != :unknown and sent(fleet, file, i) is some(found) and not _rest.has(i) {
+        digests.has(found)
+      }
+    }
+
     if fleet.servers[at].label != :unknown { digests.add(digest) }
   }
 
   digests.keys().sorted()
 }
 
-pub fn Batch.read_lines(self, fleet: Fleet, rules: [Rule], read_content: Read) -> Holders {
-  patterns = patterns_for(rules, fleet.files[@files[0]].path)
-  lines.holders_by_line(@digests, patterns, read_content)
+pub fn Batch.read_lines(self, fleet: Fleet, rules: [Rule], contents: any Contents) -> Holders {
+  claim every file in @files {
+    if @serves(fleet, rules, file) {
+      are_its_lines(result, @digests, fleet, rules, contents, file)
+    }
+  }
+
+  lines.holders_by_line(@digests, patterns_of(fleet, rules, @files[0]), contents)
 }

@@ -7,14 +7,25 @@ import ./evidence { Side, known_on }
 import ./fleet { Fleet }
 import ./folder { Digest }
 import ./ignoring { Rule }
-import ./lines { Read }
+import ./lines { Contents }
 
 // The lines of one file that just the contents in `having` have.
 pub data Ranked { file: Size, having: List<Digest>, points_to: Side, separation: Int }
   where separation > 0
 
+pub spec fn is_best_first(ranked: [Ranked]) -> Bool {
+  every i in 1..ranked.size { ranked[i - 1].separation >= ranked[i].separation }
+}
+
 // Returns the `wanted` best entries.
-pub fn best_entries(fleet: Fleet, rules: [Rule], read_content: Read, wanted: Size) -> List<Ranked> {
+pub fn best_entries(
+  fleet: Fleet,
+  rules: [Rule],
+  contents: any Contents,
+  wanted: Size,
+) -> List<Ranked> {
+  claim is_best_first(result)
+
   var found = List<Ranked>()
   for batch in batches_of(fleet, rules, List.filled_by(fleet.files.size, file => file)) {
     leans = batch.files.map(file => leans_of(fleet, file, batch.digests))
@@ -22,7 +33,7 @@ pub fn best_entries(fleet: Fleet, rules: [Rule], read_content: Read, wanted: Siz
     // Most paths are the same everywhere, and needn't be read.
     if leans.all(of_file => of_file.all(lean => lean == 0)) { continue }
 
-    blocks = lines.blocks(batch.read_lines(fleet, rules, read_content))
+    blocks = lines.blocks(batch.read_lines(fleet, rules, contents))
     for at, file in batch.files {
       found.append(entries_of(file, batch.digests, leans[at], blocks))
       if found.size >= 2 * wanted { found = best_of(found, wanted) }
@@ -63,6 +74,8 @@ fn entries_of(file: Size, digests: [Digest], leans: [Int], blocks: [List<Size>])
 
 // The sort is stable, so a file's entries that tie stay in the order of their least lines.
 fn best_of(take found: List<Ranked>, wanted: Size) -> List<Ranked> {
+  claim is_best_first(result)
+
   found.sort_by(entry => (-entry.separation, entry.file, entry.points_to is :healthy))
   found.truncate(wanted)
   found

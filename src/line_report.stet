@@ -1,13 +1,16 @@
 // What responders are told about the lines that best separate the servers. The fleet here is as it
 // was uploaded, so its fingerprints are the digests of whole contents.
 import json { Json }
-import ./batches { batches_of }
+import ./batches { are_its_contents, are_its_lines, batches_of }
 import ./evidence { Side, Verdict, separation }
-import ./fleet { Copies, Fleet, Server }
+import ./fleet { Fleet }
 import ./folder { Digest }
 import ./ignoring { Rule }
+import ./line_evidence {
+  is_ignored_in, sent, stands_for, true_separation, true_witnesses, witnesses_by_content,
+}
 import ./line_ranking { Ranked }
-import ./lines { Holders, Read }
+import ./lines { Contents, Holders, lines_of }
 import ./report { Testimony, Totals }
 import ./representatives { Locate }
 
@@ -31,20 +34,139 @@ pub data Supporters is Json { failing: Supporter, healthy: Supporter }
 pub data Supporter is Json { server: Text, download: Text? }
 pub data ShownLine is Json { text: Text, is_cut: Bool, number: Size }
 
+// ## What a true entry is
+
+// Whether the entry's counts, score and representatives are those of this line.
+spec fn is_exact_for(
+  said: Entry,
+  fleet: Fleet,
+  contents: any Contents,
+  file: Int,
+  line: [u8],
+) -> Bool {
+  opaque
+  pairings = fleet.servers.count(server => server.label is :failing)
+    * fleet.servers.count(server => server.label is :healthy)
+  fleet.files.get(file)?.path == said.path
+    and is_side_exact(
+      said.failing, said.representatives.failing, fleet, contents, file, line, said.points_to,
+      :failing,
+    )
+    and is_side_exact(
+      said.healthy, said.representatives.healthy, fleet, contents, file, line, said.points_to,
+      :healthy,
+    )
+    and identical(said.score, F64(shown_separation(said)) / F64(pairings))
+}
+
+spec fn is_side_exact(
+  said: Testimony,
+  first: Supporter,
+  fleet: Fleet,
+  contents: any Contents,
+  file: Int,
+  line: [u8],
+  points_to: Side,
+  side: Side,
+) -> Bool {
+  supporting = true_witnesses(fleet, contents, file, line, points_to, side, :supports)
+  against = true_witnesses(fleet, contents, file, line, points_to, side, :contradicts)
+  pending = true_witnesses(fleet, contents, file, line, points_to, side, :pending)
+  counts(said, fleet, supporting, against, pending)
+    and supporting.first() is some(at)
+    and names(first, fleet, file, at)
+}
+
+spec fn counts(
+  said: Testimony,
+  fleet: Fleet,
+  supporting: [Int],
+  against: [Int],
+  pending: [Int],
+) -> Bool {
+  said.supporting == supporting.size
+    and said.pending == pending.size
+    and said.contradicting == against.size
+    and said.contradicting_servers.size == against.size
+    and every i, at in against { fleet.servers.get(at)?.name == said.contradicting_servers[i] }
+}
+
+spec fn names(said: Supporter, fleet: Fleet, file: Int, at: Int) -> Bool {
+  fleet.servers.get(at)?.name == said.server
+    and (said.download is none) == (sent(fleet, file, at) is none)
+}
+
+spec fn shown_separation(said: Entry) -> Int {
+  said.failing.supporting * said.healthy.supporting
+    - said.failing.contradicting * said.healthy.contradicting
+}
+
+// Whether each line that's shown is in the representative's file at its number, isn't ignored, and
+// has the entry's counts.
+spec fn is_true(said: Entry, fleet: Fleet, rules: [Rule], contents: any Contents) -> Bool {
+  opaque
+  any file: Size {
+    any at: Size { is_true_of(said, fleet, rules, contents, file, at) }
+  }
+}
+
+spec fn is_true_of(
+  said: Entry,
+  fleet: Fleet,
+  rules: [Rule],
+  contents: any Contents,
+  file: Int,
+  at: Int,
+) -> Bool {
+  sides = said.representatives
+  names(if said.points_to is :failing { sides.failing } else { sides.healthy }, fleet, file, at)
+    and sent(fleet, file, at) is some(digest)
+    and every shown in said.lines {
+      lines_of(contents.stored(digest)).get(shown.number - 1) is some(line)
+        and shows(shown, line)
+        and not is_ignored_in(fleet, rules, file, line)
+        and is_exact_for(said, fleet, contents, file, line)
+    }
+}
+
+spec fn shows(shown: ShownLine, line: [u8]) -> Bool {
+  line.size <= Size.max_items()
+    and shown.text == text_of(line).0
+    and shown.is_cut == text_of(line).1
+}
+
+spec fn describes(said: Entry, ranked: Ranked, fleet: Fleet, contents: any Contents) -> Bool {
+  said.points_to == ranked.points_to and every line: List<u8> {
+    if stands_for(ranked.having, fleet, contents, ranked.file, line) {
+      is_exact_for(said, fleet, contents, ranked.file, line)
+    }
+  }
+}
+
+// ## The code
+
 pub fn line_report(
   fleet: Fleet,
   rules: [Rule],
-  read_content: Read,
+  contents: any Contents,
   offset: Size,
   limit: Size,
   locate: Locate,
 ) -> LineReport {
+  claim every said in result.explanations {
+    is_true(said, fleet, rules, contents) and shown_separation(said) > 0
+  }
+
+  claim every i in 1..result.explanations.size {
+    shown_separation(result.explanations[i - 1]) >= shown_separation(result.explanations[i])
+  }
+
   wanted = offset + limit + 1  // The last shows whether there are more.
-  ranked = line_ranking.best_entries(fleet, rules, read_content, wanted)
+  ranked = line_ranking.best_entries(fleet, rules, contents, wanted)
   rest = ranked[min(offset, ranked.size)..]
   LineReport {
     servers: report.totals(fleet),
-    explanations: entries(fleet, rules, read_content, rest.first_items(limit), locate),
+    explanations: entries(fleet, rules, contents, rest.first_items(limit), locate),
     has_more: rest.size > limit,
   }
 }
@@ -53,16 +175,38 @@ pub fn line_report(
 fn entries(
   fleet: Fleet,
   rules: [Rule],
-  read_content: Read,
+  contents: any Contents,
   page: [Ranked],
   locate: Locate,
 ) -> List<Entry> {
+  claim result.size == page.size
+  claim every place, said in result { shown_separation(said) == page[place].separation }
+  claim every place, said in result {
+    is_true(said, fleet, rules, contents) and describes(said, page[place], fleet, contents)
+  }
+
   var by_place = Map<Size, Entry>()
   for batch in batches_of(fleet, rules, page.map(ranked => ranked.file)) {
-    by_line = batch.read_lines(fleet, rules, read_content)
+    invariant every i, said in by_place {
+      i < page.size and shown_separation(said) == page[i].separation
+    }
+
+    invariant every i, said in by_place {
+      is_true(said, fleet, rules, contents) and describes(said, page[i], fleet, contents)
+    }
+
+    by_line = batch.read_lines(fleet, rules, contents)
     for place, ranked in page {
+      invariant every i, said in by_place {
+        i < page.size and shown_separation(said) == page[i].separation
+      }
+
+      invariant every i, said in by_place {
+        is_true(said, fleet, rules, contents) and describes(said, page[i], fleet, contents)
+      }
+
       if batch.files.has(ranked.file) {
-        by_place[place] = entry(fleet, ranked, batch.digests, by_line, read_content, locate)
+        by_place[place] = entry(fleet, rules, ranked, batch.digests, by_line, contents, locate)
       }
     }
   }
@@ -72,82 +216,147 @@ fn entries(
 
 fn entry(
   fleet: Fleet,
+  rules: [Rule],
   ranked: Ranked,
   digests: [Digest],
   by_line: Holders,
-  read_content: Read,
+  contents: any Contents,
   locate: Locate,
 ) -> Entry {
-  copies = fleet.files[ranked.file]
-  having = Set.of(ranked.having)
-  (failing, first_failing) = hear(fleet.servers, copies, having, ranked.points_to, :failing)
-  (healthy, first_healthy) = hear(fleet.servers, copies, having, ranked.points_to, :healthy)
+  claim shown_separation(result) == ranked.separation
+  claim describes(result, ranked, fleet, contents)
+  claim if are_its_lines(by_line, digests, fleet, rules, contents, ranked.file)
+      and are_its_contents(digests, fleet, ranked.file) {
+    is_true(result, fleet, rules, contents)
+  }
+
+  (failing, first_failing) = hear(fleet, ranked, :failing)
+  (healthy, first_healthy) = hear(fleet, ranked, :healthy)
   if separation(failing.tally(), healthy.tally()) != ranked.separation {
     panic("the ranking's counts are the same as the evidence's")
   }
 
-  totals = report.totals(fleet)
+  copies = fleet.files[ranked.file]
   shown_from = if ranked.points_to is :failing { first_failing } else { first_healthy }
-  holders = List<Size>.filled_by(digests.size, at => at).filter(at => having.has(digests[at]))
+  holders = positions_of(ranked.having, digests)
   line_count = by_line.count((_, of_line) => of_line == holders)
-  Entry {
+  content = contents.content(copies.fingerprints[shown_from])
+  totals = report.totals(fleet)
+  said = Entry {
     path: copies.path,
     points_to: ranked.points_to,
     score: F64(ranked.separation) / F64(totals.failing * totals.healthy),
     failing,
     healthy,
     representatives: Supporters {
-      failing: supporter(fleet.servers, copies, first_failing, locate),
-      healthy: supporter(fleet.servers, copies, first_healthy, locate),
+      failing: supporter(fleet, ranked.file, first_failing, locate),
+      healthy: supporter(fleet, ranked.file, first_healthy, locate),
     },
     line_count,
-    lines: first_lines(
-      read_content(copies.fingerprints[shown_from]),
-      by_line,
-      holders,
-      min(line_count, max_shown_lines),
-    ),
+    lines: first_lines(content, by_line, holders, min(line_count, max_shown_lines)),
+  }
+
+  prove every line: List<u8> {
+    if stands_for(ranked.having, fleet, contents, ranked.file, line) {
+      is_exact_for(said, fleet, contents, ranked.file, line)
+    }
+  } by {
+    line_evidence.contents_give_the_true_witnesses(
+      fleet, contents, ranked.file, line, ranked.having, ranked.points_to, :failing,
+    )
+    line_evidence.contents_give_the_true_witnesses(
+      fleet, contents, ranked.file, line, ranked.having, ranked.points_to, :healthy,
+    )
+  }
+
+  prove if are_its_lines(by_line, digests, fleet, rules, contents, ranked.file)
+      and are_its_contents(digests, fleet, ranked.file) {
+    is_true_of(said, fleet, rules, contents, ranked.file, shown_from)
+  } by {
+    prove every line: List<u8> {
+      if by_line.get(line) is some(found) and found == holders {
+        stands_for(ranked.having, fleet, contents, ranked.file, line)
+      }
+    }
+  }
+
+  proof is_true_if_shown_from(said, fleet, rules, contents, ranked.file, shown_from)
+  said
+}
+
+proof fn is_true_if_shown_from(
+  said: Entry,
+  fleet: Fleet,
+  rules: [Rule],
+  contents: any Contents,
+  file: Size,
+  at: Size,
+) {
+  claim if is_true_of(said, fleet, rules, contents, file, at) {
+    is_true(said, fleet, rules, contents)
   }
 }
 
-// What one side says about the lines that the contents in `having` have, and the position of its
-// first supporter.
-fn hear(
-  servers: [Server],
-  copies: Copies,
-  having: Set<Digest>,
-  points_to: Side,
-  side: Side,
-) -> (Testimony, Size) {
-  supporting = witnesses(servers, copies, having, points_to, side, :supports)
-  against = witnesses(servers, copies, having, points_to, side, :contradicts)
+fn positions_of(some_digests: [Digest], digests: [Digest]) -> List<Size> {
+  claim every at, digest in digests { result.has(at) == some_digests.has(digest) }
+
+  wanted = Set.of(some_digests)
+  List<Size>.filled_by(digests.size, at => at).filter(at => wanted.has(digests[at]))
+}
+
+// What one side says about an entry, and the position of its first supporter.
+fn hear(fleet: Fleet, ranked: Ranked, side: Side) -> (Testimony, Size) {
+  claim counts(
+    result.0,
+    fleet,
+    witnesses_of(fleet, ranked, side, :supports),
+    witnesses_of(fleet, ranked, side, :contradicts),
+    witnesses_of(fleet, ranked, side, :pending),
+  )
+  claim witnesses_of(fleet, ranked, side, :supports).first() == result.1
+
+  supporting = witnesses(fleet, ranked, side, :supports)
+  against = witnesses(fleet, ranked, side, :contradicts)
   testimony = Testimony {
     supporting: supporting.size,
     contradicting: against.size,
-    pending: witnesses(servers, copies, having, points_to, side, :pending).size,
-    contradicting_servers: against.map(at => servers[at].name),
+    pending: witnesses(fleet, ranked, side, :pending).size,
+    contradicting_servers: against.map(at => fleet.servers[at].name),
   }
 
   (testimony, supporting.first() else panic("a ranked entry has a supporter on each side"))
 }
 
+spec fn witnesses_of(fleet: Fleet, ranked: Ranked, side: Side, verdict: Verdict) -> [Int] {
+  witnesses_by_content(
+    fleet, ranked.file, ranked.having, ranked.points_to, side, verdict, fleet.servers.size,
+  )
+}
+
 // The positions of the servers on `side` that give this verdict.
-fn witnesses(
-  servers: [Server],
-  copies: Copies,
-  having: Set<Digest>,
-  points_to: Side,
-  side: Side,
-  verdict: Verdict,
-) -> List<Size> {
+fn witnesses(fleet: Fleet, ranked: Ranked, side: Side, verdict: Verdict) -> List<Size> {
+  claim result == witnesses_of(fleet, ranked, side, verdict)
+
+  // No server is cited on the strength of a file that it just hasn't sent yet.
+  claim every at in result {
+    verdict is :pending
+      or fleet.servers[at].is_finished
+      or fleet.files[ranked.file].fingerprints.has(at)
+  }
+
+  having = Set.of(ranked.having)
   var found = List<Size>()
-  for at, server in servers {
+  for at, server in fleet.servers {
+    invariant found == witnesses_by_content(
+      fleet, ranked.file, ranked.having, ranked.points_to, side, verdict, at,
+    )
+
     if server.label != side.label { continue }
-    given: Verdict = match copies.variant_on(servers, at) {
+    given: Verdict = match fleet.files[ranked.file].variant_on(fleet.servers, at) {
       none => :pending
       some(variant) => {
         has_lines = variant is :content(digest) and having.has(digest)
-        if has_lines == (side == points_to) { :supports } else { :contradicts }
+        if has_lines == (side == ranked.points_to) { :supports } else { :contradicts }
       }
     }
 
@@ -157,33 +366,48 @@ fn witnesses(
   found
 }
 
-fn supporter(servers: [Server], copies: Copies, at: Size, locate: Locate) -> Supporter {
-  server = servers[at].name
+fn supporter(fleet: Fleet, file: Size, at: Size, locate: Locate) -> Supporter {
+  (server, copies) = (fleet.servers[at].name, fleet.files[file])
   Supporter {
     server,
     download: if copies.fingerprints.has(at) { locate(server, copies.path) } else { none },
   }
 }
 
+spec fn is_from(shown: ShownLine, content: [u8], by_line: Holders, holders: [Size]) -> Bool {
+  lines_of(content).get(shown.number - 1) is some(line)
+    and shows(shown, line)
+    and by_line.get(line) is some(found)
+    and found == holders
+}
+
 // The first `wanted` of the content's lines that have exactly these holders, each once.
 fn first_lines(content: [u8], by_line: Holders, holders: [Size], wanted: Size) -> List<ShownLine> {
+  claim every shown in result { is_from(shown, content, by_line, holders) }
+
   body = lines.body_of(content) else panic("a supporter's file has the entry's lines")
   var shown = List<ShownLine>(), seen = List<[u8]>(), number = 0
   for line in body.split('\n') {
+    invariant 0 <= number <= lines_of(content).size
+      and _rest.remaining() == lines_of(content)[number..]
+    invariant every earlier in shown { is_from(earlier, content, by_line, holders) }
+
     if shown.size == wanted { break }
     number += 1
     if by_line.get(line) is some(found) and found == holders and not seen.has(line) {
       seen.push(line)
-      shown.push(shown_line(line, number))
+      (text, is_cut) = text_of(line)
+      shown.push(ShownLine { text, is_cut, number })
     }
   }
 
   shown
 }
 
-fn shown_line(line: [u8], number: Size) -> ShownLine {
+// What's shown of a line, and whether there was more.
+fn text_of(line: [u8]) -> (Text, Bool) {
   // A character is at most four bytes, so this is enough to tell whether there's more.
   start = line.first_items(4 * (max_shown_chars + 1)).utf8_lossy()
   text = start.first_chars(max_shown_chars)
-  ShownLine { text, is_cut: text.size < start.size, number }
+  (text, text.size < start.size)
 }

@@ -8,8 +8,7 @@ test "each page is the model's" (seed: u64) {
   (offset, limit) = each((0, 100), (0, 1), (2, 3), (1_000, 1))
   incident = random_incident(seed)
   from = stored(incident)
-  said =
-    line_report(from.fleet, from.rules, digest => from.contents[digest], offset, limit, address)
+  said = line_report(from.fleet, from.rules, from, offset, limit, address)
   all = plain_lines.shown_entries(incident, address)
   expect said.explanations == all[min(offset, all.size)..].first_items(limit)
   expect said.has_more == (all.size > offset + limit)
@@ -18,9 +17,8 @@ test "each page is the model's" (seed: u64) {
 test "a line is cut after 500 characters, however many bytes they take" {
   char = each("a", "é", "€", "🐛")
   text = char.repeat(500)
-  expect shown_line(text, 1) == ShownLine { text, is_cut: false, number: 1 }
-  expect shown_line(text + each("a", "🐛", "🐛🐛"), 1)
-    == ShownLine { text, is_cut: true, number: 1 }
+  expect text_of(text) == (text, false)
+  expect text_of(text + each("a", "🐛", "🐛🐛")) == (text, true)
 }
 
 test "a line that isn't UTF-8 is shown as if all of it had been decoded" (seed: u64) {
@@ -30,6 +28,6 @@ test "a line that isn't UTF-8 is shown as if all of it had been decoded" (seed: 
     .filled_by(495 + rng.below(12), _ => pieces[min(rng.below(200), 3)])
     .flat_map(piece => piece)
   chars = line.utf8_lossy().char_list()
-  expect shown_line(line, 1).text.char_list() == chars.first_items(500)
-  expect shown_line(line, 1).is_cut == (chars.size > 500)
+  (text, is_cut) = text_of(line)
+  expect text.char_list() == chars.first_items(500) and is_cut == (chars.size > 500)
 }

@@ -4,6 +4,7 @@ import sha256
 import ./fleet { Copies, Fleet, Label, Server }
 import ./folder { Digest }
 import ./ignoring { Rule }
+import ./lines { Contents }
 import ./plain_incident { Host, Ignore, Incident }
 
 const paths: List<Text> = ["b.conf", "a", "a.conf", "é", "B"]
@@ -38,6 +39,11 @@ pub fn random_incident(seed: u64) -> Incident {
 }
 
 pub data Stored { fleet: Fleet, rules: List<Rule>, contents: Map<Digest, List<u8>> }
+
+pub Stored is Contents {
+  spec fn stored(self, digest: Digest) -> [u8] { @contents.get(digest) else [] }
+  fn content(self, digest: Digest) -> List<u8> { @contents[digest] }
+}
 
 pub fn stored(incident: Incident) -> Stored {
   var servers = List<Server>(), contents = Map<Digest, List<u8>>()

@@ -3,8 +3,13 @@ import ./folder { Digest }
 import ./ignoring { is_ignored }
 import ./matching { Matcher }
 
-// Returns the stored content that has this digest.
-pub type Read = fn(Digest) -> List<u8>
+// Where contents are read from. A closure won't do, since a claim can't call one that reads the
+// disk.
+pub trait Contents {
+  spec stored(self, digest: Digest) -> [u8]
+  content(self, digest: Digest) -> List<u8>
+    claim result == @stored(digest)
+}
 
 // ## The rules, as NOTES.md gives them
 
@@ -31,7 +36,7 @@ pub spec fn are_holders(
   by_line: Holders,
   digests: [Digest],
   patterns: [Text],
-  read_content: Read,
+  contents: any Contents,
   size: Int,
 ) -> Bool {
   (every line: List<u8> {
@@ -43,7 +48,7 @@ pub spec fn are_holders(
       every at, digest in digests {
         if at < size and not is_ignored(line, patterns) {
           (by_line.get(line) is some(holders) and holders.has(at))
-            == lines_of(read_content(digest)).has(line)
+            == lines_of(contents.stored(digest)).has(line)
         }
       }
     }
@@ -72,14 +77,14 @@ pub fn body_of(content: [u8]) -> [u8]? {
 pub type Holders = Map<List<u8>, List<Size>>
 
 // Only one content is in memory at a time, and a line that many have is kept once.
-pub fn holders_by_line(digests: [Digest], patterns: [Text], read_content: Read) -> Holders {
-  claim are_holders(result, digests, patterns, read_content, digests.size)
+pub fn holders_by_line(digests: [Digest], patterns: [Text], contents: any Contents) -> Holders {
+  claim are_holders(result, digests, patterns, contents, digests.size)
 
   var by_line: Holders = Map()
   for at, digest in digests {
-    invariant are_holders(by_line, digests, patterns, read_content, at)
+    invariant are_holders(by_line, digests, patterns, contents, at)
 
-    add_lines(edit by_line, read_content(digest), at, patterns)
+    add_lines(edit by_line, contents.content(digest), at, patterns)
   }
 
   by_line

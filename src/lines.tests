@@ -1,6 +1,14 @@
+// A digest's first byte is its content's position.
+data Listed { texts: List<Text> }
+
+Listed is Contents {
+  spec fn stored(self, digest: Digest) -> [u8] { (@texts.get(digest[0]) else "").bytes }
+  fn content(self, digest: Digest) -> List<u8> { @texts[digest[0]].bytes }
+}
+
 fn holders_in(contents: [Text], patterns: [Text] = []) -> Holders {
   digests = List.filled_by(contents.size, at => [u8(at); 32])
-  holders_by_line(digests, patterns, digest => copy contents[digest[0]].bytes)
+  holders_by_line(digests, patterns, Listed { texts: contents })
 }
 
 fn lines_in(content: Str, patterns: [Text] = []) -> List<Text> {

@@ -165,8 +165,8 @@ fn State.digests_at(self, by: Responder, servers: [Server], path: Str) -> Map<Si
   digests
 }
 
-// The fleet with no line ignored, so that each fingerprint is a digest for `content_of`. If there's
-// a path, it has just that one.
+// The fleet with no line ignored, so that each fingerprint is a digest for `contents_of`. If
+// there's a path, it has just that one.
 pub fn State.as_uploaded(self, by: Responder, only: Text?) -> Fleet {
   servers = @fleet_servers(by)
   if only is some(path) {
@@ -182,8 +182,15 @@ pub fn State.as_uploaded(self, by: Responder, only: Text?) -> Fleet {
   Fleet { servers, files }
 }
 
-pub fn State.content_of(self, by: Responder, digest: Digest) -> List<u8> {
-  @content(by.incident, digest)
+pub type IncidentContents { state: read State, incident: Text }
+
+pub IncidentContents is Contents {
+  spec fn stored(self, digest: Digest) -> [u8] { @state.contents.row((@incident, digest)) else [] }
+  fn content(self, digest: Digest) -> List<u8> { @state.content(@incident, digest) }
+}
+
+pub fn State.contents_of(self, by: Responder) -> IncidentContents {
+  IncidentContents { state: self, incident: by.incident }
 }
 
 pub fn State.fleet_servers(self, by: Responder) -> List<Server> {

@@ -14,6 +14,7 @@ import server/store
 import ./fleet { Copies, Fleet, Label, Server }
 import ./folder { Digest, Folder }
 import ./ignoring { Rule }
+import ./lines { Contents }
 
 pub type State {
   incidents: store.Table<Text, Incident, store.InMemory, IncidentIndexes> = store.Table(),

@@ -72,7 +72,7 @@ fn rank_lines(
     line_report.line_report(
       state.as_uploaded(responder, only.path),
       state.rules_of(responder),
-      digest => state.content_of(responder, digest),
+      state.contents_of(responder),
       window.offset,
       window.limit,
       (server, path) => files.download_address(id, server, path),
