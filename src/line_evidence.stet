@@ -2,7 +2,7 @@
 //
 // The fleet here is as it was uploaded, so its fingerprints are the digests of whole contents.
 import glob
-import ./evidence { Side, Verdict }
+import ./evidence { Side, Verdict, known_among }
 import ./fleet { Fleet }
 import ./folder { Digest }
 import ./ignoring { Rule }
@@ -115,4 +115,88 @@ pub proof fn contents_give_the_true_witnesses(
     true_witnesses(fleet, contents, file, line, points_to, side, verdict)
       == witnesses_by_content(fleet, file, having, points_to, side, verdict, fleet.servers.size)
   }
+}
+
+// ## A line's separation is a sum over the contents that have it
+
+// How many of the first `size` servers are on `side` and sent one of these contents.
+pub spec fn senders(fleet: Fleet, file: Int, having: [Digest], side: Side, size: Int) -> Int {
+  range_list(0, size).count(
+    at => fleet.servers.get(at)?.label == side.label and sent_one_of(fleet, file, at, having)
+  )
+}
+
+// The separation of a line that just these contents have, if it points to failing.
+pub spec fn lean(fleet: Fleet, file: Int, having: [Digest]) -> Int {
+  size = fleet.servers.size
+  senders(fleet, file, having, :failing, size) * known_among(fleet, file, :healthy, size)
+    - senders(fleet, file, having, :healthy, size) * known_among(fleet, file, :failing, size)
+}
+
+pub proof fn the_lean_is_the_separation(
+  fleet: Fleet,
+  contents: any Contents,
+  file: Int,
+  line: [u8],
+  having: [Digest],
+  points_to: Side,
+) {
+  require stands_for(having, fleet, contents, file, line)
+  claim true_separation(fleet, contents, file, line, points_to)
+    == if points_to is :failing { lean(fleet, file, having) } else { -lean(fleet, file, having) }
+
+  contents_give_the_true_witnesses(fleet, contents, file, line, having, points_to, :failing)
+  contents_give_the_true_witnesses(fleet, contents, file, line, having, points_to, :healthy)
+  contents_divide_the_known_servers(fleet, file, having, points_to, :failing, fleet.servers.size)
+  contents_divide_the_known_servers(fleet, file, having, points_to, :healthy, fleet.servers.size)
+}
+
+proof fn contents_divide_the_known_servers(
+  fleet: Fleet,
+  file: Int,
+  having: [Digest],
+  points_to: Side,
+  side: Side,
+  size: Int,
+) {
+  require 0 <= size <= fleet.servers.size
+
+  spec with_it = senders(fleet, file, having, side, size)
+  spec without = known_among(fleet, file, side, size) - with_it
+  claim witnesses_by_content(fleet, file, having, points_to, side, :supports, size).size
+    == if side == points_to { with_it } else { without }
+  claim witnesses_by_content(fleet, file, having, points_to, side, :contradicts, size).size
+    == if side == points_to { without } else { with_it }
+
+  if size > 0 {
+    contents_divide_the_known_servers(fleet, file, having, points_to, side, size - 1)
+  }
+}
+
+pub proof fn leans_add_up(fleet: Fleet, file: Int, having: [Digest]) {
+  require every i, digest in having {
+    every j in 0..i { having[j] != digest }
+  }
+
+  claim lean(fleet, file, having) == having.sum(digest => lean(fleet, file, [digest]))
+  decreases having.size
+
+  senders_add_up(fleet, file, having, :failing, fleet.servers.size)
+  senders_add_up(fleet, file, having, :healthy, fleet.servers.size)
+  if having.size > 0 { leans_add_up(fleet, file, having[..having.size - 1]) }
+}
+
+proof fn senders_add_up(fleet: Fleet, file: Int, having: [Digest], side: Side, size: Int) {
+  require 0 <= size,
+    every i, digest in having {
+      every j in 0..i { having[j] != digest }
+    }
+
+  claim senders(fleet, file, having, side, size) == match having.last() {
+    some(last) => senders(fleet, file, having[..having.size - 1], side, size)
+      + senders(fleet, file, [last], side, size)
+    none => 0
+  }
+
+  if size > 0 { senders_add_up(fleet, file, having, side, size - 1) }
 }

@@ -2,20 +2,90 @@
 // and orders them. line_report.stet counts the servers again, and checks that the two agree.
 //
 // The fleet here is as it was uploaded, so its fingerprints are the digests of whole contents.
-import ./batches { batches_of }
+part proofs/line_ranking
+
+import ./batches { Batch, are_its_contents, are_its_lines, batches_of }
 import ./evidence { Side, known_on }
 import ./fleet { Fleet }
 import ./folder { Digest }
 import ./ignoring { Rule }
-import ./lines { Contents }
+import ./line_evidence { is_ignored_in, lean, senders, stands_for, true_separation }
+import ./lines { Contents, Holders, is_rising, lines_of }
 
 // The lines of one file that just the contents in `having` have.
 pub data Ranked { file: Size, having: List<Digest>, points_to: Side, separation: Int }
   where separation > 0
 
+// ## What should be listed
+
 pub spec fn is_best_first(ranked: [Ranked]) -> Bool {
   every i in 1..ranked.size { ranked[i - 1].separation >= ranked[i].separation }
 }
+
+pub spec fn deserves_listing(
+  fleet: Fleet,
+  rules: [Rule],
+  contents: any Contents,
+  file: Int,
+  line: [u8],
+  points_to: Side,
+) -> Bool {
+  not is_ignored_in(fleet, rules, file, line)
+    and true_separation(fleet, contents, file, line, points_to) > 0
+}
+
+pub spec fn Ranked.is_for(
+  self,
+  fleet: Fleet,
+  contents: any Contents,
+  file: Int,
+  line: [u8],
+  points_to: Side,
+) -> Bool {
+  @file == file
+    and @points_to == points_to
+    and stands_for(@having, fleet, contents, file, line)
+    and @separation == true_separation(fleet, contents, file, line, points_to)
+}
+
+// Whether the entry is in the list, or that starts with `wanted` others that are at least as good.
+pub spec fn keeps(found: [Ranked], wanted: Int, entry: Ranked) -> Bool {
+  found.has(entry)
+    or (found.size >= wanted and every i in 0..wanted { found[i].separation >= entry.separation })
+}
+
+pub spec fn keeps_line(
+  found: [Ranked],
+  wanted: Int,
+  fleet: Fleet,
+  contents: any Contents,
+  file: Int,
+  line: [u8],
+  points_to: Side,
+) -> Bool {
+  any entry: Ranked {
+    entry.is_for(fleet, contents, file, line, points_to) and keeps(found, wanted, entry)
+  }
+}
+
+pub spec fn accounts_for(
+  found: [Ranked],
+  wanted: Int,
+  fleet: Fleet,
+  rules: [Rule],
+  contents: any Contents,
+  file: Int,
+) -> Bool {
+  every line: List<u8> {
+    every points_to: Side {
+      if deserves_listing(fleet, rules, contents, file, line, points_to) {
+        keeps_line(found, wanted, fleet, contents, file, line, points_to)
+      }
+    }
+  }
+}
+
+// ## The code
 
 // Returns the `wanted` best entries.
 pub fn best_entries(
@@ -24,32 +94,124 @@ pub fn best_entries(
   contents: any Contents,
   wanted: Size,
 ) -> List<Ranked> {
-  claim is_best_first(result)
+  claim is_best_first(result) and result.size <= wanted
+  claim every file in 0..fleet.files.size {
+    accounts_for(result, wanted, fleet, rules, contents, file)
+  }
 
+  batches = batches_of(fleet, rules, List.filled_by(fleet.files.size, file => file))
   var found = List<Ranked>()
-  for batch in batches_of(fleet, rules, List.filled_by(fleet.files.size, file => file)) {
-    leans = batch.files.map(file => leans_of(fleet, file, batch.digests))
+  for done, batch in batches {
+    invariant every earlier in batches[..done] {
+      every file in earlier.files { accounts_for(found, wanted, fleet, rules, contents, file) }
+    }
 
-    // Most paths are the same everywhere, and needn't be read.
-    if leans.all(of_file => of_file.all(lean => lean == 0)) { continue }
+    add_batch(edit found, wanted, fleet, rules, contents, batch)
+  }
 
-    blocks = lines.blocks(batch.read_lines(fleet, rules, contents))
-    for at, file in batch.files {
-      found.append(entries_of(file, batch.digests, leans[at], blocks))
-      if found.size >= 2 * wanted { found = best_of(found, wanted) }
+  keep_best(edit found, wanted)
+  found
+}
+
+fn add_batch(
+  edit found: List<Ranked>,
+  wanted: Size,
+  fleet: Fleet,
+  rules: [Rule],
+  contents: any Contents,
+  batch: Batch,
+) {
+  claim every entry: Ranked {
+    if keeps(old found, wanted, entry) { keeps(found, wanted, entry) }
+  }
+
+  claim every file in batch.files {
+    if batch.serves(fleet, rules, file) {
+      accounts_for(found, wanted, fleet, rules, contents, file)
     }
   }
 
-  best_of(found, wanted)
+  var leans = List<List<Int>>()
+  for done, file in batch.files {
+    invariant leans.size == done
+      and every at, of_file in leans { are_leans(of_file, fleet, batch.files[at], batch.digests) }
+
+    leans.push(leans_of(fleet, file, batch.digests))
+  }
+
+  // Most paths are the same everywhere, and needn't be read.
+  if leans.all(of_file => of_file.all(of_content => of_content == 0)) {
+    prove every at, file in batch.files {
+      if batch.serves(fleet, rules, file) {
+        accounts_for(found, wanted, fleet, rules, contents, file)
+      }
+    } by {
+      without_leans_nothing_is_listed(
+        found,
+        wanted,
+        fleet,
+        rules,
+        contents,
+        file,
+        batch.digests,
+        leans[at],
+      )
+    }
+
+    return
+  }
+
+  by_line = batch.read_lines(fleet, rules, contents)
+  blocks = lines.blocks(by_line)
+  for at, file in batch.files {
+    invariant every entry: Ranked {
+      if keeps(old found, wanted, entry) { keeps(found, wanted, entry) }
+    }
+
+    invariant every earlier in batch.files[..at] {
+      if batch.serves(fleet, rules, earlier) {
+        accounts_for(found, wanted, fleet, rules, contents, earlier)
+      }
+    }
+
+    add_file(edit found, wanted, file, batch.digests, leans[at], blocks)
+    proof if batch.serves(fleet, rules, file) {
+      its_blocks_account_for_a_file(
+        found,
+        wanted,
+        fleet,
+        rules,
+        contents,
+        file,
+        batch.digests,
+        leans[at],
+        by_line,
+      )
+    }
+  }
+}
+
+spec fn are_leans(leans: [Int], fleet: Fleet, file: Int, digests: [Digest]) -> Bool {
+  leans.size == digests.size
+    and every at, digest in digests { leans[at] == lean(fleet, file, [digest]) }
 }
 
 // The separation of a line that only one content has, if it points to failing, for each content. A
 // line's own is the sum of its holders', since the pairings in which both servers have it cancel.
 fn leans_of(fleet: Fleet, file: Size, digests: [Digest]) -> List<Int> {
+  claim are_leans(result, fleet, file, digests)
+
   (failing, healthy) = (known_on(fleet, file, :failing), known_on(fleet, file, :healthy))
   var leans = Map<Digest, Int>()
-  for at, digest in fleet.files[file].fingerprints {
-    match fleet.servers[at].label {
+  for at, server in fleet.servers {
+    invariant every digest: Digest {
+      (leans.get(digest) else 0)
+        == senders(fleet, file, [digest], :failing, at) * healthy
+          - senders(fleet, file, [digest], :healthy, at) * failing
+    }
+
+    digest = fleet.files[file].fingerprints.get(at) else continue
+    match server.label {
       :failing => leans.get_or_insert(digest, 0) += healthy
       :healthy => leans.get_or_insert(digest, 0) -= failing
       :unknown => {}
@@ -59,24 +221,89 @@ fn leans_of(fleet: Fleet, file: Size, digests: [Digest]) -> List<Int> {
   digests.map(digest => leans[digest])
 }
 
-fn entries_of(file: Size, digests: [Digest], leans: [Int], blocks: [List<Size>]) -> List<Ranked> {
-  blocks.filter_map(holders => {
-    lean = holders.sum(at => leans[at])
-    if lean == 0 { return none }
-    Ranked {
+// Whether the entry for the lines with these holders is kept, if there should be one.
+spec fn keeps_block(
+  found: [Ranked],
+  wanted: Int,
+  file: Int,
+  digests: [Digest],
+  leans: [Int],
+  holders: [Size],
+) -> Bool {
+  total = holders.sum(at => leans.get(at) else 0)
+  total == 0 or any entry: Ranked {
+    is_block(entry, file, digests, holders, total) and keeps(found, wanted, entry)
+  }
+}
+
+spec fn is_block(entry: Ranked, file: Int, digests: [Digest], holders: [Size], total: Int) -> Bool {
+  entry.file == file
+    and total == (if entry.points_to is :failing { entry.separation } else { -entry.separation })
+    and entry.having.size == holders.size
+    and every i, at in holders { digests.get(at) == entry.having[i] }
+}
+
+fn add_file(
+  edit found: List<Ranked>,
+  wanted: Size,
+  file: Size,
+  digests: [Digest],
+  leans: [Int],
+  blocks: [List<Size>],
+) {
+  claim every entry: Ranked {
+    if keeps(old found, wanted, entry) { keeps(found, wanted, entry) }
+  }
+
+  claim every holders in blocks { keeps_block(found, wanted, file, digests, leans, holders) }
+
+  for done, holders in blocks {
+    invariant every entry: Ranked {
+      if keeps(old found, wanted, entry) { keeps(found, wanted, entry) }
+    }
+
+    invariant every earlier in blocks[..done] {
+      keeps_block(found, wanted, file, digests, leans, earlier)
+    }
+
+    total = holders.sum(at => leans[at])
+    if total == 0 { continue }
+    points_to: Side = if total > 0 { :failing } else { :healthy }
+    entry = Ranked {
       file,
       having: holders.map(at => digests[at]),
-      points_to: if lean > 0 { :failing } else { :healthy },
-      separation: lean.abs(),
+      points_to,
+      separation: total.abs(),
     }
-  })
+
+    prove is_block(entry, file, digests, holders, holders.sum(at => leans.get(at) else 0))
+    add_entry(edit found, wanted, entry)
+  }
+}
+
+fn add_entry(edit found: List<Ranked>, wanted: Size, entry: Ranked) {
+  claim keeps(found, wanted, entry)
+  claim every other: Ranked {
+    if keeps(old found, wanted, other) { keeps(found, wanted, other) }
+  }
+
+  found.push(entry)
+  if found.size >= 2 * wanted { keep_best(edit found, wanted) }
 }
 
 // The sort is stable, so a file's entries that tie stay in the order of their least lines.
-fn best_of(take found: List<Ranked>, wanted: Size) -> List<Ranked> {
-  claim is_best_first(result)
+fn keep_best(edit found: List<Ranked>, wanted: Size) {
+  claim is_best_first(found) and found.size <= wanted
+  claim every entry: Ranked {
+    if keeps(old found, wanted, entry) { keeps(found, wanted, entry) }
+  }
 
   found.sort_by(entry => (-entry.separation, entry.file, entry.points_to is :healthy))
+  prove every entry: Ranked {
+    if keeps(old found, wanted, entry) { keeps(found, wanted, entry) }
+  } by {
+    sorting_keeps_the_leaders(old found, found, wanted, entry.separation)
+  }
+
   found.truncate(wanted)
-  found
 }

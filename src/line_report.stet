@@ -9,7 +9,7 @@ import ./ignoring { Rule }
 import ./line_evidence {
   is_ignored_in, sent, stands_for, true_separation, true_witnesses, witnesses_by_content,
 }
-import ./line_ranking { Ranked }
+import ./line_ranking { Ranked, deserves_listing, keeps }
 import ./lines { Contents, Holders, lines_of }
 import ./report { Testimony, Totals }
 import ./representatives { Locate }
@@ -143,6 +143,15 @@ spec fn describes(said: Entry, ranked: Ranked, fleet: Fleet, contents: any Conte
   }
 }
 
+// Whether an entry with this separation belongs after a page that says there are more, or before
+// it.
+spec fn is_for_another_page(page: LineReport, offset: Int, limit: Int, its_own: Int) -> Bool {
+  (page.has_more
+      and page.explanations.size == limit
+      and every said in page.explanations { shown_separation(said) >= its_own })
+    or (offset > 0 and every said in page.explanations { shown_separation(said) <= its_own })
+}
+
 // ## The code
 
 pub fn line_report(
@@ -161,14 +170,52 @@ pub fn line_report(
     shown_separation(result.explanations[i - 1]) >= shown_separation(result.explanations[i])
   }
 
+  // A line that separates the sides has its entry here, unless that belongs on another page.
+  claim every file in 0..fleet.files.size {
+    every line: List<u8> {
+      every points_to: Side {
+        if deserves_listing(fleet, rules, contents, file, line, points_to) {
+          (any said in result.explanations {
+            said.points_to == points_to and is_exact_for(said, fleet, contents, file, line)
+          })
+            or is_for_another_page(
+              result,
+              offset,
+              limit,
+              true_separation(fleet, contents, file, line, points_to),
+            )
+        }
+      }
+    }
+  }
+
   wanted = offset + limit + 1  // The last shows whether there are more.
   ranked = line_ranking.best_entries(fleet, rules, contents, wanted)
   rest = ranked[min(offset, ranked.size)..]
-  LineReport {
+  page = LineReport {
     servers: report.totals(fleet),
     explanations: entries(fleet, rules, contents, rest.first_items(limit), locate),
     has_more: rest.size > limit,
   }
+
+  prove every kept: Ranked {
+    if keeps(ranked, wanted, kept) {
+      (any said in page.explanations { describes(said, kept, fleet, contents) })
+        or is_for_another_page(page, offset, limit, kept.separation)
+    }
+  } by {
+    if ranked.find(kept) is some(at) and offset <= at < offset + limit {
+      prove describes(page.explanations[at - offset], kept, fleet, contents)
+    } else {
+      prove every i, said in page.explanations {
+        shown_separation(said) == ranked[offset + i].separation
+      }
+
+      prove is_for_another_page(page, offset, limit, kept.separation)
+    }
+  }
+
+  page
 }
 
 // The ranking keeps no lines, since they could fill the memory. So the page's paths are read again.

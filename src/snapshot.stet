@@ -168,6 +168,31 @@ fn State.digests_at(self, by: Responder, servers: [Server], path: Str) -> Map<Si
 // The fleet with no line ignored, so that each fingerprint is a digest for `contents_of`. If
 // there's a path, it has just that one.
 pub fn State.as_uploaded(self, by: Responder, only: Text?) -> Fleet {
+  claim fails
+    == (only is some(path) and every name: Text {
+      @servers.row((by.incident, name)) is none or @files.row((by.incident, name, path)) is none
+    })
+
+  claim if succeeds { @has_servers(by, result.servers) }
+  claim if succeeds {
+    every copies in result.files {
+      @has_digests(by, result.servers, result.servers.size, copies.path, copies.fingerprints)
+        and (only is none or only == copies.path)
+    }
+  }
+
+  // No path that's asked for is left out.
+  claim if succeeds {
+    every server in result.servers {
+      every path: Text {
+        if @files.row((by.incident, server.name, path)) is not none
+            and (only is none or only == path) {
+          any copies in result.files { copies.path == path }
+        }
+      }
+    }
+  }
+
   servers = @fleet_servers(by)
   if only is some(path) {
     return Fleet { servers, files: [Copies { path, fingerprints: @digests_at(by, servers, path) }] }
