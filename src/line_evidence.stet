@@ -182,6 +182,8 @@ pub proof fn leans_add_up(fleet: Fleet, file: Int, having: [Digest]) {
   decreases having.size
 
   senders_add_up(fleet, file, having, :failing, fleet.servers.size)
+
+  // A lean counts the senders on both sides.
   senders_add_up(fleet, file, having, :healthy, fleet.servers.size)
   if having.size > 0 { leans_add_up(fleet, file, having[..having.size - 1]) }
 }

@@ -164,10 +164,6 @@ fn add_batch(
   by_line = batch.read_lines(fleet, rules, contents)
   blocks = lines.blocks(by_line)
   for at, file in batch.files {
-    invariant every entry: Ranked {
-      if keeps(old found, wanted, entry) { keeps(found, wanted, entry) }
-    }
-
     invariant every earlier in batch.files[..at] {
       if batch.serves(fleet, rules, earlier) {
         accounts_for(found, wanted, fleet, rules, contents, earlier)
@@ -257,15 +253,7 @@ fn add_file(
 
   claim every holders in blocks { keeps_block(found, wanted, file, digests, leans, holders) }
 
-  for done, holders in blocks {
-    invariant every entry: Ranked {
-      if keeps(old found, wanted, entry) { keeps(found, wanted, entry) }
-    }
-
-    invariant every earlier in blocks[..done] {
-      keeps_block(found, wanted, file, digests, leans, earlier)
-    }
-
+  for holders in blocks {
     total = holders.sum(at => leans[at])
     if total == 0 { continue }
     points_to: Side = if total > 0 { :failing } else { :healthy }
@@ -276,7 +264,6 @@ fn add_file(
       separation: total.abs(),
     }
 
-    prove is_block(entry, file, digests, holders, holders.sum(at => leans.get(at) else 0))
     add_entry(edit found, wanted, entry)
   }
 }

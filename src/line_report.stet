@@ -205,6 +205,7 @@ pub fn line_report(
     }
   } by {
     if ranked.find(kept) is some(at) and offset <= at < offset + limit {
+      // This page shows it.
       prove describes(page.explanations[at - offset], kept, fleet, contents)
     } else {
       prove every i, said in page.explanations {
@@ -238,16 +239,8 @@ fn entries(
       i < page.size and shown_separation(said) == page[i].separation
     }
 
-    invariant every i, said in by_place {
-      is_true(said, fleet, rules, contents) and describes(said, page[i], fleet, contents)
-    }
-
     by_line = batch.read_lines(fleet, rules, contents)
     for place, ranked in page {
-      invariant every i, said in by_place {
-        i < page.size and shown_separation(said) == page[i].separation
-      }
-
       invariant every i, said in by_place {
         is_true(said, fleet, rules, contents) and describes(said, page[i], fleet, contents)
       }
@@ -437,7 +430,6 @@ fn first_lines(content: [u8], by_line: Holders, holders: [Size], wanted: Size) -
   for line in body.split('\n') {
     invariant 0 <= number <= lines_of(content).size
       and _rest.remaining() == lines_of(content)[number..]
-    invariant every earlier in shown { is_from(earlier, content, by_line, holders) }
 
     if shown.size == wanted { break }
     number += 1

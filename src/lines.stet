@@ -63,7 +63,6 @@ pub fn body_of(content: [u8]) -> [u8]? {
     none => lines_of(content).size == 0
   }
 
-  proof parts_one([], '\n')
   if content.size > 0 {
     proof parts_join(content[..content.size - 1], '\n', [])
   }

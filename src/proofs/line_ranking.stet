@@ -9,8 +9,6 @@ proof fn sorting_keeps_the_leaders(before: [Ranked], after: [Ranked], wanted: In
 
   if wanted > 0 and before.size >= wanted and every i in 0..wanted { before[i].separation >= bar } {
     prove before[..wanted].count(entry => entry.separation >= bar) == wanted
-    prove before.count(entry => entry.separation >= bar) >= wanted
-    prove after.count(entry => entry.separation >= bar) >= wanted
     if after[wanted - 1].separation < bar {
       prove after[wanted - 1..].count(entry => entry.separation >= bar) == 0
     }
@@ -55,7 +53,6 @@ proof fn without_leans_nothing_separates(
   having = digests.filter(digest => lines_of(contents.stored(digest)).has(line))
   line_evidence.leans_add_up(fleet, file, having)
   prove every digest in digests { lean(fleet, file, [digest]) == 0 }
-  prove every digest in having { lean(fleet, file, [digest]) == 0 }
   prove lean(fleet, file, having) == 0
   line_evidence.the_lean_is_the_separation(fleet, contents, file, line, having, points_to)
 }
