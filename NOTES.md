@@ -43,7 +43,7 @@ None.
 - An entry is the lines of one path, apart from ignored ones, that exactly the same failing and healthy servers have. Each side's representative is its supporter whose name sorts first.
 - Entries that tie go by path, then failing before healthy, then by their least line, even one that isn't shown. Names, paths and lines sort by their bytes.
 - `/lines?path=` gets 400 for an empty or invalid path, as `/variants` does. A path that only `unknown` servers have gives an empty list, and not 404.
-- An incident that's too large for `/lines` to finish gets an error, and never a partial list.
+- An incident that's too large for `/lines` to finish gets an error, and never a partial list. README.md gives the limit, which is on time and memory, so where it falls depends on the machine.
 - An outsider gets 404 for an incident, and a responder gets 403 for what only the commander may do. A write that would pass a quota gets 409 and saves nothing.
 - Someone who commands 100 incidents can't open another, but can still be handed one. A commander has to hand over command before they can be removed.
 - A deleted incident is out of reach at once, but its files may stay in the data folder for a day.

@@ -1,6 +1,6 @@
 # Files the Sick Hosts Share
 
-An HTTP drop box that collects configuration folders from many servers during an outage, and ranks the file differences that separate failing servers from healthy ones.
+An HTTP drop box that collects configuration folders from many servers during an outage, and ranks the files and lines that separate failing servers from healthy ones.
 
     stet build && tmp/main
 
@@ -17,23 +17,30 @@ api() { curl -sS --fail-with-body -H "Authorization: Bearer $token" "$@"; }
 incident=$site/incidents/$(api $site/incidents --json '{"title": "Checkout is down"}' | jq -r .id)
 ```
 
-Send each server's folder as an uncompressed tar. Here three made-up folders stand in for /etc.
+Send each server's folder as an uncompressed tar. Here four made-up folders stand in for /etc.
 
 ```sh
-mkdir web1 web2 web3
+mkdir web1 web2 web3 web4
 printf 'host = web1\npool = 5\n' >web1/app.conf
-printf 'host = web2\npool = 50\n' >web2/app.conf
+printf 'host = web2\npool = 5\n' >web2/app.conf
 printf 'host = web3\npool = 50\n' >web3/app.conf
+printf 'host = web4\npool = 50\n' >web4/app.conf
 
 # The && matters. A file that tar couldn't read would count as missing from a finished upload.
 send() {
   tar -C "$1" -cf "$1.tar" . &&
     api "$incident/servers/$1/files?label=$2&finish=true" --data-binary "@$1.tar"
 }
-send web1 failing; send web2 healthy; send web3 healthy
+send web1 failing; send web2 failing; send web3 healthy; send web4 healthy
 ```
 
-Mark the lines that naturally differ, read the ranking, and compare a representative of each side.
+Ask for the guilty line. It's `pool = 5`, at line 2 of app.conf, and finding it takes no ignore rule.
+
+```sh
+api $incident/lines | jq '.explanations[0] | {path, points_to, score, lines}'
+```
+
+To rank whole files and pairs of them, mark the lines that naturally differ, read the ranking, and compare a representative of each side.
 
 ```sh
 api $incident/ignores --json '{"path": "*.conf", "line": "host = *"}'
@@ -54,6 +61,22 @@ A *variant* is one path's content without its ignored lines, named by the SHA-25
 
 A pair is listed only if it beats both of its variants alone, and each has been seen without the other on the opposite side. The search stops after 100 million pairs for each side, which takes over 14,000 variants that all divide the servers differently. `searched_all_pairs` is then false.
 
+## Reading the lines
+
+`/lines` replies with `servers`, a list of entries as `explanations`, and `has_more`. An entry is the lines of one path that exactly the same failing and healthy servers have, wherever they are in the file. Spaces and carriage returns count. Ignored lines are never listed, and a file with a NUL byte has no lines.
+
+| Field | Meaning |
+|-|-|
+| `path`, `points_to` | Where the lines are, and the side that having them points to |
+| `score`, `failing`, `healthy` | As in an explanation. A server lacks the lines if its file does, or if that's missing from its finished upload |
+| `representatives` | Each side's supporter whose name sorts first, as `server`, with a `download` if it sent the file |
+| `line_count` | How many different lines the entry has |
+| `lines` | The first 20, in the order of the file of the representative on the `points_to` side. `number` is where one first comes in that download, counting from 1. `text` shows bytes that aren't UTF-8 as U+FFFD, and stops after 500 characters, with `is_cut` true if there was more |
+
+The best score comes first. Ties go by path, then `failing` before `healthy`, then by the entry's least line.
+
+**The limit is 30 s and 1 GiB of memory for each request.** Past the first it gets 504, and past the second 507, and never a partial list. The memory holds one path's different lines at a time, and has room for about 5 million of 40 bytes, or fewer if they're longer or the machine is short of memory. On four cores, 500 servers of 1,000 files, where 20 files of 200 lines differ on every server, take 0.3 s. A full 1 GiB in 35 million different lines takes 10 s, and one in 150 million runs out of time. A path that's the same on every server isn't read. If an incident is too large, ask for one `path` at a time. After a 507, you can also ignore `*` in the file that has so many lines.
+
 ## Routes
 
 `POST /join` and `POST /login` take a `name` and a `password`, and return a bearer `token`, which `POST /logout` ends. `GET /healthz` needs no token. `POST /incidents` takes a `title`, and `GET /incidents` lists yours. The rest are under `/incidents/:id`:
@@ -71,6 +94,7 @@ A pair is listed only if it beats both of its variants alone, and each has been 
 | `GET /differences` | Lists the paths that have more than one variant |
 | `GET /variants?path=` | Lists a path's variants, and the servers that have each |
 | `GET /explanations?limit=10&offset=0` | Ranks the explanations, up to 100 of each kind at a time |
+| `GET /lines?path=&limit=10&offset=0` | Ranks the lines, up to 100 entries at a time. Leave out `path` for all paths. One that no server has gets 404 |
 | `GET /ignores` | Lists the ignore rules |
 
 Only the commander may use these:
@@ -109,17 +133,22 @@ Of the functions that the routes call:
 - Each explanation's counts are exact and add up to each side's servers, and it names exactly the servers that contradict it. Its `score` comes from those counts, and they're the counts for its `variants` and `points_to`.
 - Each representative is a supporter on its own side, is shown with the variants that it has, and has a `download` for just the files that it sent. That the address leads to the file is only tested.
 - Singles are ranked by those exact counts. One that separates the sides is on the first page, unless that page is full of others as good and says `has_more`, or it's the healthy one of just two variants.
+- `/lines` reads all of that incident's servers, and each of their files or those at the path that's asked for. It's refused just if no server has that path.
+- Each line that's shown is at its `number` in the stored file of the representative on the `points_to` side, and no rule ignores it. How its `text` is decoded and cut is only tested.
+- An entry's counts, score and contradicting servers are exact for each line that it shows, and for any other at that path that the same failing and healthy servers have. A server whose unfinished upload hasn't sent the path is pending. Each representative is its side's first supporter in the order that the servers were read, and has a `download` just if it sent the file.
+- A page of entries has the best first, and each scores above 0. A line that separates the sides and isn't ignored has an entry with its counts on the first page, unless that page is full of others as good and says `has_more`. A later page can also leave it out if it's as good as all that are there.
 
 These stop at the handlers. That a handler passes on the right caller, names and bytes, saves the label and the finish that it was sent, and writes its reply as JSON, is only tested.
 
 ### Checked as it runs
 
 - On every write: a stored content is never edited, and is removed with the last file that has it.
-- On every ranking: each explanation that's shown was ranked by its exact counts, or the request fails. So no page has a pair below a worse one.
+- On every ranking: each explanation that's shown was ranked by its exact counts, or the request fails. So no page has a pair below a worse one. The same check is made of each entry of lines.
 
 ### Only tested
 
 - That the search finds the best pairs, against a model that tries them all. Also the order of ties, later pages, and that nothing is listed twice.
+- Of an entry of lines: its `line_count`, that it shows its first 20 lines and where each first comes, that its representatives' names sort first, and their addresses. Also the order of ties, that no entry is listed twice or skipped between later pages, and that the last page doesn't say `has_more`. A model that asks every server about every line checks these.
 - What `*`, `?`, `\`, spaces and empty patterns match, against a plain model.
 - The whole way from uploads, labels, finishes, deletions, ignore rules and restarts to the replies and downloads, against a model on random outages (src/whole_outage.tests).
 - That a representative is a typical one, and the order of a path's variants.
@@ -127,4 +156,4 @@ These stop at the handlers. That a handler passes on the right caller, names and
 - That each route shows only that incident's data, and that no reply to an outsider depends on whether an incident exists, or on its servers, files or rules. How long a reply takes isn't compared.
 - That an upload is saved whole or not at all through races, crashes, power loss and a failing disk, and that a deleted incident's files leave the disk within a day.
 - That each quota admits what fits and refuses one more. An incident's 2 million files and 1 GiB are only filled by slow/limits.py, which isn't part of the gate.
-- Size: test/load.py runs 500 servers through the built program, and test/ignoring_time.py checks that repeated files and more rules add little to a ranking's time.
+- Size: test/load.py runs 500 servers through the built program, and test/ignoring_time.py checks that repeated files and more rules add little to a ranking's time. test/lines.py ranks the lines of 500 servers, and checks that the service outlasts a request that runs out of memory. Only slow/limits.py runs one out of time.
