@@ -133,7 +133,7 @@ Of the functions that the routes call:
 - Each explanation's counts are exact and add up to each side's servers, and it names exactly the servers that contradict it. Its `score` comes from those counts, and they're the counts for its `variants` and `points_to`.
 - Each representative is a supporter on its own side, is shown with the variants that it has, and has a `download` for just the files that it sent. That the address leads to the file is only tested.
 - Singles are ranked by those exact counts. One that separates the sides is on the first page, unless that page is full of others as good and says `has_more`, or it's the healthy one of just two variants.
-- `/lines` reads all of that incident's servers, and each of their files or those at the path that's asked for. It's refused just if no server has that path.
+- `/lines` reads all of that incident's servers, and each of their files or those at the path that's asked for. A valid path is refused just if no server has it.
 - Each line that's shown is at its `number` in the stored file of the representative on the `points_to` side, and no rule ignores it. How its `text` is decoded and cut is only tested.
 - An entry's counts, score and contradicting servers are exact for each line that it shows, and for any other at that path that the same failing and healthy servers have. A server whose unfinished upload hasn't sent the path is pending. Each representative is its side's first supporter in the order that the servers were read, and has a `download` just if it sent the file.
 - A page of entries has the best first, and each scores above 0. A line that separates the sides and isn't ignored has an entry with its counts on the first page, unless that page is full of others as good and says `has_more`. A later page can also leave it out if it's as good as all that are there.
