@@ -1,7 +1,7 @@
 # Notes
 
 ## Open questions about the spec
-None.
+- Should `context` show ignored lines? Its ticket asks for the nearest lines and doesn't mention ignored ones, but rule 8 says that a line I'm shown is never an ignored one. Rule 8 is kept: an ignored line is passed over, even a blank one, and the next nearest takes its place. The gap shows in the neighbors' numbers.
 
 ## What must always hold
 1. A file that's missing from a finished upload counts as a variant. One that's missing from an unfinished upload is unknown, and is never evidence for or against anything.
@@ -14,6 +14,8 @@ None.
 8. A line that I'm shown is in its representative's download at that number, and isn't an ignored one.
 9. An entry's counts are exact for every line in it, and a file that an unfinished upload hasn't sent is never evidence.
 10. A better entry is never ranked below a worse one, or left out without a word.
+11. Each neighbor of a shown line is in that line's download at its number.
+12. Asking for context never changes which entries are listed, their order, their counts or their own lines.
 
 ## Other rules
 - A pair is two variants that a server has together. An explanation may point to either side, so "the healthy servers have both" covers an outage with two separate causes.
@@ -42,6 +44,7 @@ None.
 - A server has a line if it's anywhere in its file at that path. It lacks the line if that file doesn't have it or is missing from its finished upload, and is otherwise pending.
 - An entry is the lines of one path, apart from ignored ones, that exactly the same failing and healthy servers have. Each side's representative is its supporter whose name sorts first.
 - Entries that tie go by path, then failing before healthy, then by their least line, even one that isn't shown. Names, paths and lines sort by their bytes.
+- A shown line's neighbors are the `context` nearest lines on each side that aren't ignored, or as many as there are. Blank lines, repeats and the entry's other lines all count. An empty `context=` gets 400.
 - `/lines?path=` gets 400 for an empty or invalid path, as `/variants` does. A path that only `unknown` servers have gives an empty list, and not 404.
 - An incident that's too large for `/lines` to finish gets an error, and never a partial list. README.md gives the limit, which is on time and memory, so where it falls depends on the machine.
 - An outsider gets 404 for an incident, and a responder gets 403 for what only the commander may do. A write that would pass a quota gets 409 and saves nothing.
