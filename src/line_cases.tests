@@ -1,7 +1,7 @@
 // Worked examples of `GET /incidents/:id/lines`.
 import json
 import server/scenarios { TestClient, kill, start }
-import ./line_report { Entry, LineReport, ShownLine, Supporter }
+import ./line_report { Entry, LineReport, Neighbor, ShownLine, Supporter }
 import ./report { Testimony, Totals }
 import ./scenes { open_incident, put_file, sign_up, upload, with_server }
 
@@ -179,5 +179,129 @@ test "any responder may rank lines, and a bad request is refused" {
     }
 
     expect ranked(ann, incident_with(ann, "x", [("f1", "a"), ("f2", "b")])).explanations.is_empty()
+  })
+}
+
+// ## The lines around a shown one
+
+fn timeout_incident(client: TestClient) -> Text {
+  failing = "[web]\ntimeout = 30\n\n[db]\nhost = db1\ntimeout = 5\nretries = 3\n"
+  healthy = failing.replace("timeout = 5", "timeout = 50")
+  incident_with(client, "app.conf", [
+    ("f1", failing),
+    ("f2", failing),
+    ("h1", healthy),
+    ("h2", healthy),
+  ])
+}
+
+fn listed(side: List<Neighbor>?) -> Text {
+  (side else panic("context was asked for")).map(near => "{near.number} {near.text}").join(", ")
+}
+
+// As in "1 a, 2 b <3 c> 4 d", for each of the entry's lines.
+fn Entry.in_context(self) -> List<Text> {
+  @lines.map(line => "{listed(line.before)} <{line.number} {line.text}> {listed(line.after)}")
+}
+
+test "context shows the section that a line is in" {
+  with_server(() => {
+    ann = sign_up("ann")
+    incident = timeout_incident(ann)
+    expect ranked(ann, incident, "context=2").explanations[0].in_context()
+      == ["4 [db], 5 host = db1 <6 timeout = 5> 7 retries = 3"]
+    expect ranked(ann, incident, "context=10").explanations[0].in_context()
+      == ["1 [web], 2 timeout = 30, 3 , 4 [db], 5 host = db1 <6 timeout = 5> 7 retries = 3"]
+
+    last = ranked(ann, incident, "path=app.conf&limit=1&offset=1&context=1")
+    expect last.explanations.map(entry => entry.in_context())
+      == [["5 host = db1 <6 timeout = 50> 7 retries = 3"]]
+    expect not last.has_more
+  })
+}
+
+test "context is from 0 to 10, and 0 changes nothing" {
+  with_server(() => {
+    ann = sign_up("ann")
+    incident = timeout_incident(ann)
+    plain = ann.get("{incident}/lines")
+    expect ann.get("{incident}/lines?context=0").body == plain.body
+    expect plain.json_at("explanations.0.lines")
+      == `[{"text":"timeout = 5","is_cut":false,"number":6}]`
+    for value in ["11", "-1", "two", "1.5", "", "99999999999999999999"] {
+      expect ann.get("{incident}/lines?context={value}").status() == 400
+    }
+
+    // No other route has the option.
+    expect ann.get("{incident}/explanations?context=11").body
+      == ann.get("{incident}/explanations").body
+  })
+}
+
+test "each of an entry's lines has its own lists, even if one is empty" {
+  with_server(() => {
+    ann = sign_up("ann")
+    incident = incident_with(ann, "x", [("f1", "a\nb\nc"), ("h1", "c\n")])
+    [entry] = ranked(ann, incident, "context=1").explanations else panic("there should be one")
+    expect entry.line_count == 2 and entry.in_context() == [" <1 a> 2 b", "1 a <2 b> 3 c"]
+    expect ann.get("{incident}/lines?context=1").json_at("explanations.0.lines.0")
+      == `{"text":"a","is_cut":false,"number":1,"before":[],`
+        + `"after":[{"text":"b","is_cut":false,"number":2}]}`
+  })
+}
+
+test "a neighbor has its own number, even if its text comes earlier" {
+  with_server(() => {
+    ann = sign_up("ann")
+    incident = incident_with(ann, "x", [("f1", "}\n}\nbad\n}\nbad\nend\n"), ("h1", "}\nend\n")])
+    expect ranked(ann, incident, "context=2").explanations.map(entry => entry.in_context())
+      == [["1 }, 2 } <3 bad> 4 }, 5 bad"]]
+  })
+}
+
+test "neighbors come from the representative's file" {
+  with_server(() => {
+    ann = sign_up("ann")
+    incident = incident_with(ann, "x", [("h1", "one\nkey\n"), ("h2", "two\nkey\n")])
+    _ = upload(ann, incident, "f1", "label=failing&finish=true", [])
+    said = ranked(ann, incident, "context=1")
+    expect said.summary()[0] == "key @2: healthy 1.00"
+    expect said.explanations[0].in_context() == ["1 one <2 key> "]
+  })
+}
+
+test "a neighbor is decoded and cut as a shown line is" {
+  with_server(() => {
+    ann = sign_up("ann")
+    (first, last) = ("é".repeat(600), [u8(0xe9), '\r'])
+    incident = incident_with(ann, "x", [
+      ("f1", concat([first, "\nbad\n", last])),
+      ("h1", concat([first, "\n", last])),
+    ])
+
+    expect ranked(ann, incident, "context=1").explanations.map(entry => entry.lines) == [
+      [
+        ShownLine {
+          text: "bad",
+          is_cut: false,
+          number: 2,
+          before: [Neighbor { text: "é".repeat(500), is_cut: true, number: 1 }],
+          after: [Neighbor { text: "\u{fffd}\r", is_cut: false, number: 3 }],
+        },
+      ],
+    ]
+  })
+}
+
+test "an ignored line is never a neighbor" {
+  with_server(() => {
+    ann = sign_up("ann")
+    incident = timeout_incident(ann)
+    for line in ["host = *", "", "retries = ?"] {
+      _ = ann.post("{incident}/ignores", json.object().put("path", "*").put("line", line).finish())
+    }
+
+    expect ranked(ann, incident, "context=2").explanations[0].in_context()
+      == ["2 timeout = 30, 4 [db] <6 timeout = 5> "]
   })
 }

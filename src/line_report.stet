@@ -11,6 +11,7 @@ import ./line_evidence {
 }
 import ./line_ranking { Ranked, deserves_listing, keeps }
 import ./lines { Contents, Holders, lines_of }
+import ./neighbors { Context, Numbered }
 import ./report { Testimony, Totals }
 import ./representatives { Locate }
 
@@ -32,7 +33,17 @@ pub data Entry is Json {
 
 pub data Supporters is Json { failing: Supporter, healthy: Supporter }
 pub data Supporter is Json { server: Text, download: Text? }
-pub data ShownLine is Json { text: Text, is_cut: Bool, number: Size }
+
+// The lists are left out unless context was asked for.
+pub data ShownLine is Json {
+  text: Text,
+  is_cut: Bool,
+  number: Size,
+  before: List<Neighbor>? = none,
+  after: List<Neighbor>? = none,
+}
+
+pub data Neighbor is Json { text: Text, is_cut: Bool, number: Size }
 
 // ## What a true entry is
 
@@ -160,6 +171,7 @@ pub fn line_report(
   contents: any Contents,
   offset: Size,
   limit: Size,
+  context: Context,
   locate: Locate,
 ) -> LineReport {
   claim every said in result.explanations {
@@ -194,7 +206,7 @@ pub fn line_report(
   rest = ranked[min(offset, ranked.size)..]
   page = LineReport {
     servers: report.totals(fleet),
-    explanations: entries(fleet, rules, contents, rest.first_items(limit), locate),
+    explanations: entries(fleet, rules, contents, rest.first_items(limit), context, locate),
     has_more: rest.size > limit,
   }
 
@@ -225,6 +237,7 @@ fn entries(
   rules: [Rule],
   contents: any Contents,
   page: [Ranked],
+  context: Context,
   locate: Locate,
 ) -> List<Entry> {
   claim result.size == page.size
@@ -246,7 +259,8 @@ fn entries(
       }
 
       if batch.files.has(ranked.file) {
-        by_place[place] = entry(fleet, rules, ranked, batch.digests, by_line, contents, locate)
+        by_place[place] =
+          entry(fleet, rules, ranked, batch.digests, by_line, contents, context, locate)
       }
     }
   }
@@ -261,6 +275,7 @@ fn entry(
   digests: [Digest],
   by_line: Holders,
   contents: any Contents,
+  context: Context,
   locate: Locate,
 ) -> Entry {
   claim shown_separation(result) == ranked.separation
@@ -281,6 +296,7 @@ fn entry(
   holders = positions_of(ranked.having, digests)
   line_count = by_line.count((_, of_line) => of_line == holders)
   content = contents.content(copies.fingerprints[shown_from])
+  own_lines = first_lines(content, by_line, holders, min(line_count, max_shown_lines))
   totals = report.totals(fleet)
   said = Entry {
     path: copies.path,
@@ -293,7 +309,7 @@ fn entry(
       healthy: supporter(fleet, ranked.file, first_healthy, locate),
     },
     line_count,
-    lines: first_lines(content, by_line, holders, min(line_count, max_shown_lines)),
+    lines: with_context(own_lines, content, by_line, context),
   }
 
   prove every line: List<u8> {
@@ -441,6 +457,26 @@ fn first_lines(content: [u8], by_line: Holders, holders: [Size], wanted: Size) -
   }
 
   shown
+}
+
+fn with_context(
+  take shown: List<ShownLine>,
+  content: [u8],
+  by_line: Holders,
+  context: Context,
+) -> List<ShownLine> {
+  if context == 0 { return shown }
+  found = neighbors.around(content, by_line, shown.map(own => own.number), context)
+  List.filled_by(shown.size, at => ShownLine {
+    ..shown[at],
+    before: found[at].before.map(neighbor),
+    after: found[at].after.map(neighbor),
+  })
+}
+
+fn neighbor(near: Numbered) -> Neighbor {
+  (text, is_cut) = text_of(near.line)
+  Neighbor { text, is_cut, number: near.number }
 }
 
 // What's shown of a line, and whether there was more.

@@ -8,7 +8,7 @@ test "each page is the model's" (seed: u64) {
   (offset, limit) = each((0, 100), (0, 1), (2, 3), (1_000, 1))
   incident = random_incident(seed)
   from = stored(incident)
-  said = line_report(from.fleet, from.rules, from, offset, limit, address)
+  said = line_report(from.fleet, from.rules, from, offset, limit, 0, address)
   all = plain_lines.shown_entries(incident, address)
   expect said.explanations == all[min(offset, all.size)..].first_items(limit)
   expect said.has_more == (all.size > offset + limit)

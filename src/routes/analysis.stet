@@ -4,6 +4,7 @@ import server/verbs { Verbs }
 import /src/differences { Differences, PathVariants }
 import /src/folder { FilePath }
 import /src/line_report { LineReport }
+import /src/neighbors { Context }
 import /src/report { Report }
 import /src/state { database }
 import ./files { AtPath }
@@ -60,12 +61,15 @@ fn explain(caller: SignedIn<Text>, request: Request, id: Str, window: Window) ->
 data OnlyPath { path: FilePath? }
 OnlyPath is http.Query { null_is_none = false }
 
+data WithContext is http.Query { context: Context = 0 }
+
 fn rank_lines(
   caller: SignedIn<Text>,
   request: Request,
   id: Str,
   only: OnlyPath,
   window: Window,
+  asked: WithContext,
 ) -> LineReport {
   database.read(request, state => {
     responder = state.reader(caller, id)
@@ -75,6 +79,7 @@ fn rank_lines(
       state.contents_of(responder),
       window.offset,
       window.limit,
+      asked.context,
       (server, path) => files.download_address(id, server, path),
     )
   })
