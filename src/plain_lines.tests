@@ -1,7 +1,7 @@
 // A model of the ranking of lines, which asks every server about every line, and scores each on
 // every pairing of servers.
 import ./evidence { Side }
-import ./line_report { Entry, ShownLine, Supporter, Supporters }
+import ./line_report { Entry, Neighbor, ShownLine, Supporter, Supporters }
 import ./plain_ignoring
 import ./plain_incident { Incident }
 import ./report { Testimony }
@@ -71,19 +71,25 @@ pub fn entries(incident: Incident) -> List<PlainEntry> {
 }
 
 // What a responder should be shown of each entry, if no line is long enough to be cut.
-pub fn shown_entries(incident: Incident, locate: Locate) -> List<Entry> {
+pub fn shown_entries(incident: Incident, context: Size, locate: Locate) -> List<Entry> {
   pairings = names_on(incident, :failing).size * names_on(incident, :healthy).size
   entries(incident).map(entry => {
     (failing, first_failing) = testimony(incident, entry, :failing, locate)
     (healthy, first_healthy) = testimony(incident, entry, :healthy, locate)
     server = if entry.points_to is :failing { first_failing.server } else { first_healthy.server }
     file = lines_in(incident.hosts[server].files[entry.path])
+    showable = List
+      .filled_by(file.size, at => Neighbor { text: file[at], is_cut: false, number: at + 1 })
+      .filter(line => not is_ignored(incident, entry.path, line.text))
     lines = entry.lines.map(text => {
-      ShownLine {
-        text,
-        is_cut: false,
-        number: 1 + (file.find(text) else panic("a supporter has it")),
+      number = 1 + (file.find(text) else panic("a supporter has it"))
+      var shown = ShownLine { text, is_cut: false, number }
+      if context > 0 {
+        shown.before = showable.filter(line => line.number < number).last_items(context)
+        shown.after = showable.filter(line => line.number > number).first_items(context)
       }
+
+      shown
     })
 
     Entry {

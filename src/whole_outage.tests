@@ -55,7 +55,8 @@ test "the server agrees with a model, whatever is done to an incident" (seed: u6
         outage.expect_variants()
         (offset, limit) = (rng.below(3), 1 + rng.below(3))
         outage.expect_explanations(offset, limit)
-        outage.expect_lines(offset, limit)
+        outage.expect_lines(offset, limit, 0)
+        outage.expect_lines(offset, limit, 1 + rng.below(2))
       }
     }
   })
@@ -252,15 +253,16 @@ fn Outage.expect_side(self, finding: Finding, side: Side, rows: [Text]) {
   }
 }
 
-fn Outage.expect_lines(self, offset: Size, limit: Size) {
-  all = plain_lines.shown_entries(@model, (server, path) => {
+fn Outage.expect_lines(self, offset: Size, limit: Size, context: Size) {
+  all = plain_lines.shown_entries(@model, context, (server, path) => {
     "{@address}/servers/{server}/file?path={path.percent_encode()}"
   })
 
-  expect json.decode<LineReport>(@get("/lines?limit=100").body)
+  route = if context == 0 { "/lines?" } else { "/lines?context={context}&" }
+  expect json.decode<LineReport>(@get("{route}limit=100").body)
     == LineReport { servers: @totals(), explanations: all, has_more: false }
   for path in paths {
-    reply = @get("/lines?path={path.percent_encode()}&offset={offset}&limit={limit}")
+    reply = @get("{route}path={path.percent_encode()}&offset={offset}&limit={limit}")
     expect reply.status() == if @model.paths().has(path) { 200 } else { 404 }
     if reply.status() == 404 { continue }
 
@@ -279,6 +281,9 @@ fn Outage.expect_lines(self, offset: Size, limit: Size) {
     downloaded = @client.get(address else panic("a supporter sent the file")).body
     for line in entry.lines {
       expect downloaded.split('\n').get(line.number - 1) == line.text
+      for near in (line.before else []) + (line.after else []) {
+        expect downloaded.split('\n').get(near.number - 1) == near.text
+      }
     }
   }
 }
