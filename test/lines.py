@@ -1,5 +1,6 @@
 #!/usr/bin/env python3
-"""Ranks the lines of an ordinary incident, of one that repeats a file, and of one that's too large."""
+"""Ranks the lines of an ordinary incident, of one that repeats a file, of one that gives the largest
+reply, and of one that's too large."""
 import random
 import time
 from concurrent.futures import ThreadPoolExecutor
@@ -33,6 +34,17 @@ def ordinary(service):
     with ThreadPoolExecutor(4) as pool:
         assert list(pool.map(service.rank_lines, [incident] * 4)) == [report] * 4
 
+    start = time.monotonic()
+    in_context = service.rank_lines_in_context(incident)
+    assert time.monotonic() - start < 5
+    for found in in_context["explanations"]:
+        download = service.call("GET", found["representatives"][found["points_to"]]["download"])
+        file = [{"text": text, "is_cut": False, "number": at + 1} for at, text in enumerate(download.decode().split("\n"))]
+        for line in found["lines"]:
+            assert line.pop("before") == file[: line["number"] - 1][-10:]
+            assert line.pop("after") == file[line["number"] :][:10]
+    assert in_context == report
+
 
 def repeated(service):
     """One text is repeated to 4 GB. Reading it for each path would take far longer than this allows."""
@@ -43,6 +55,18 @@ def repeated(service):
     report = service.rank_lines(incident)
     assert time.monotonic() - start < 5
     assert [found["line_count"] for found in report["explanations"]] == [30_000] * 100
+
+
+def largest_reply(service):
+    """100 entries of 20 lines, each with 20 neighbors that are cut, and take six bytes a character in JSON."""
+    text = "".join("\x01" * 2_100 + f"{n}\n" for n in range(40))
+    lines = text.splitlines(keepends=True)
+    paths = [f"{n}" for n in range(100)]
+    incident = service.open_incident()
+    service.upload_all(incident, 2, lambda i: (i, copies(paths, text if i else "".join(lines[:10] + lines[30:]))))
+    report = service.rank_lines_in_context(incident)
+    shown = [line for found in report["explanations"] for line in found["lines"]]
+    assert [near["text"] for line in shown for near in line["before"] + line["after"]] == ["\x01" * 500] * 40_000
 
 
 def too_large(service):
@@ -64,5 +88,5 @@ def too_large(service):
 
 
 with Service() as running:
-    for case in [ordinary, repeated, too_large]:
+    for case in [ordinary, repeated, largest_reply, too_large]:
         case(running)

@@ -71,6 +71,10 @@ class Service:
         with timed("rank lines"):
             return self.call("GET", f"{incident}/lines?limit=100")
 
+    def rank_lines_in_context(self, incident):
+        with timed("rank lines in context"):
+            return self.call("GET", f"{incident}/lines?limit=100&context=10")
+
 
 @contextlib.contextmanager
 def timed(what):
