@@ -1,5 +1,7 @@
 // What responders are told about the lines that best separate the servers. The fleet here is as it
 // was uploaded, so its fingerprints are the digests of whole contents.
+part proofs/line_report
+
 import json { Json }
 import ./batches { are_its_contents, are_its_lines, batches_of }
 import ./evidence { Side, Verdict, separation }
@@ -112,12 +114,18 @@ spec fn shown_separation(said: Entry) -> Int {
     - said.failing.contradicting * said.healthy.contradicting
 }
 
-// Whether each line that's shown is in the representative's file at its number, isn't ignored, and
-// has the entry's counts.
-spec fn is_true(said: Entry, fleet: Fleet, rules: [Rule], contents: any Contents) -> Bool {
+// Whether each line that's shown is in the representative's file at its number, isn't ignored, has
+// the entry's counts, and has its neighbors from that file.
+spec fn is_true(
+  said: Entry,
+  fleet: Fleet,
+  rules: [Rule],
+  contents: any Contents,
+  context: Context,
+) -> Bool {
   opaque
   any file: Size {
-    any at: Size { is_true_of(said, fleet, rules, contents, file, at) }
+    any at: Size { is_true_of(said, fleet, rules, contents, context, file, at) }
   }
 }
 
@@ -126,6 +134,7 @@ spec fn is_true_of(
   fleet: Fleet,
   rules: [Rule],
   contents: any Contents,
+  context: Context,
   file: Int,
   at: Int,
 ) -> Bool {
@@ -133,17 +142,69 @@ spec fn is_true_of(
   names(if said.points_to is :failing { sides.failing } else { sides.healthy }, fleet, file, at)
     and sent(fleet, file, at) is some(digest)
     and every shown in said.lines {
-      lines_of(contents.stored(digest)).get(shown.number - 1) is some(line)
-        and shows(shown, line)
-        and not is_ignored_in(fleet, rules, file, line)
-        and is_exact_for(said, fleet, contents, file, line)
+      is_true_line(shown, said, fleet, rules, contents, context, file, contents.stored(digest))
     }
 }
 
-spec fn shows(shown: ShownLine, line: [u8]) -> Bool {
-  line.size <= Size.max_items()
-    and shown.text == text_of(line).0
-    and shown.is_cut == text_of(line).1
+spec fn is_true_line(
+  shown: ShownLine,
+  said: Entry,
+  fleet: Fleet,
+  rules: [Rule],
+  contents: any Contents,
+  context: Context,
+  file: Int,
+  content: [u8],
+) -> Bool {
+  opaque
+  earlier = unignored(fleet, rules, file, content, 1, shown.number)
+  later = unignored(fleet, rules, file, content, shown.number + 1, lines_of(content).size + 1)
+  lines_of(content).get(shown.number - 1) is some(line)
+    and shows(shown.text, shown.is_cut, line)
+    and not is_ignored_in(fleet, rules, file, line)
+    and is_exact_for(said, fleet, contents, file, line)
+    and has_neighbors(shown, content, context, earlier, later)
+}
+
+spec fn shows(text: Str, is_cut: Bool, line: [u8]) -> Bool {
+  line.size <= Size.max_items() and text == text_of(line).0 and is_cut == text_of(line).1
+}
+
+// The numbers in `from..to` of the content's lines that no rule ignores.
+spec fn unignored(
+  fleet: Fleet,
+  rules: [Rule],
+  file: Int,
+  content: [u8],
+  from: Int,
+  to: Int,
+) -> [Int] {
+  range_list(from, to).filter(number => {
+    lines_of(content).get(number - 1) is some(line) and not is_ignored_in(fleet, rules, file, line)
+  })
+}
+
+// Whether the line's lists have the nearest of these earlier and later lines.
+spec fn has_neighbors(
+  shown: ShownLine,
+  content: [u8],
+  context: Context,
+  earlier: [Int],
+  later: [Int],
+) -> Bool {
+  if context == 0 { return shown.before is none and shown.after is none }
+  shown.before is some(before)
+    and shown.after is some(after)
+    and are_neighbors(before, content, earlier.last_items(context))
+    and are_neighbors(after, content, later.first_items(context))
+}
+
+spec fn are_neighbors(side: [Neighbor], content: [u8], numbers: [Int]) -> Bool {
+  side.size == numbers.size and every i, near in side {
+    near.number == numbers[i]
+      and lines_of(content).get(near.number - 1) is some(line)
+      and shows(near.text, near.is_cut, line)
+  }
 }
 
 spec fn describes(said: Entry, ranked: Ranked, fleet: Fleet, contents: any Contents) -> Bool {
@@ -175,7 +236,7 @@ pub fn line_report(
   locate: Locate,
 ) -> LineReport {
   claim every said in result.explanations {
-    is_true(said, fleet, rules, contents) and shown_separation(said) > 0
+    is_true(said, fleet, rules, contents, context) and shown_separation(said) > 0
   }
 
   claim every i in 1..result.explanations.size {
@@ -243,7 +304,7 @@ fn entries(
   claim result.size == page.size
   claim every place, said in result { shown_separation(said) == page[place].separation }
   claim every place, said in result {
-    is_true(said, fleet, rules, contents) and describes(said, page[place], fleet, contents)
+    is_true(said, fleet, rules, contents, context) and describes(said, page[place], fleet, contents)
   }
 
   var by_place = Map<Size, Entry>()
@@ -255,7 +316,7 @@ fn entries(
     by_line = batch.read_lines(fleet, rules, contents)
     for place, ranked in page {
       invariant every i, said in by_place {
-        is_true(said, fleet, rules, contents) and describes(said, page[i], fleet, contents)
+        is_true(said, fleet, rules, contents, context) and describes(said, page[i], fleet, contents)
       }
 
       if batch.files.has(ranked.file) {
@@ -282,7 +343,7 @@ fn entry(
   claim describes(result, ranked, fleet, contents)
   claim if are_its_lines(by_line, digests, fleet, rules, contents, ranked.file)
       and are_its_contents(digests, fleet, ranked.file) {
-    is_true(result, fleet, rules, contents)
+    is_true(result, fleet, rules, contents, context)
   }
 
   (failing, first_failing) = hear(fleet, ranked, :failing)
@@ -327,16 +388,29 @@ fn entry(
 
   prove if are_its_lines(by_line, digests, fleet, rules, contents, ranked.file)
       and are_its_contents(digests, fleet, ranked.file) {
-    is_true_of(said, fleet, rules, contents, ranked.file, shown_from)
+    is_true_of(said, fleet, rules, contents, context, ranked.file, shown_from)
   } by {
     prove every line: List<u8> {
       if by_line.get(line) is some(found) and found == holders {
         stands_for(ranked.having, fleet, contents, ranked.file, line)
       }
     }
+
+    prove every line in lines_of(content) {
+      by_line.has(line) == not is_ignored_in(fleet, rules, ranked.file, line)
+    }
+
+    prove every shown in said.lines { is_from(shown, content, by_line, holders) }
+    prove every shown in said.lines {
+      is_true_line(shown, said, fleet, rules, contents, context, ranked.file, content)
+    } by {
+      a_kept_line_is_true(
+        shown, said, fleet, rules, contents, context, ranked.file, content, by_line,
+      )
+    }
   }
 
-  proof is_true_if_shown_from(said, fleet, rules, contents, ranked.file, shown_from)
+  proof is_true_if_shown_from(said, fleet, rules, contents, context, ranked.file, shown_from)
   said
 }
 
@@ -345,11 +419,12 @@ proof fn is_true_if_shown_from(
   fleet: Fleet,
   rules: [Rule],
   contents: any Contents,
+  context: Context,
   file: Size,
   at: Size,
 ) {
-  claim if is_true_of(said, fleet, rules, contents, file, at) {
-    is_true(said, fleet, rules, contents)
+  claim if is_true_of(said, fleet, rules, contents, context, file, at) {
+    is_true(said, fleet, rules, contents, context)
   }
 }
 
@@ -432,7 +507,7 @@ fn supporter(fleet: Fleet, file: Size, at: Size, locate: Locate) -> Supporter {
 
 spec fn is_from(shown: ShownLine, content: [u8], by_line: Holders, holders: [Size]) -> Bool {
   lines_of(content).get(shown.number - 1) is some(line)
-    and shows(shown, line)
+    and shows(shown.text, shown.is_cut, line)
     and by_line.get(line) is some(found)
     and found == holders
 }
@@ -440,6 +515,7 @@ spec fn is_from(shown: ShownLine, content: [u8], by_line: Holders, holders: [Siz
 // The first `wanted` of the content's lines that have exactly these holders, each once.
 fn first_lines(content: [u8], by_line: Holders, holders: [Size], wanted: Size) -> List<ShownLine> {
   claim every shown in result { is_from(shown, content, by_line, holders) }
+  claim every shown in result { shown.before is none and shown.after is none }
 
   body = lines.body_of(content) else panic("a supporter's file has the entry's lines")
   var shown = List<ShownLine>(), seen = List<[u8]>(), number = 0
@@ -459,12 +535,35 @@ fn first_lines(content: [u8], by_line: Holders, holders: [Size], wanted: Size) -
   shown
 }
 
+spec fn has_kept_neighbors(
+  shown: ShownLine,
+  content: [u8],
+  by_line: Holders,
+  context: Context,
+) -> Bool {
+  opaque
+  earlier = neighbors.kept(content, by_line, 1, shown.number)
+  later = neighbors.kept(content, by_line, shown.number + 1, lines_of(content).size + 1)
+  has_neighbors(shown, content, context, earlier, later)
+}
+
 fn with_context(
   take shown: List<ShownLine>,
   content: [u8],
   by_line: Holders,
   context: Context,
 ) -> List<ShownLine> {
+  // The lines themselves are left as they were.
+  claim result.size == (old shown).size and every at, own in old shown {
+    result[at].text == own.text
+      and result[at].is_cut == own.is_cut
+      and result[at].number == own.number
+  }
+
+  claim if every own in old shown { own.before is none and own.after is none } {
+    every own in result { has_kept_neighbors(own, content, by_line, context) }
+  }
+
   if context == 0 { return shown }
   found = neighbors.around(content, by_line, shown.map(own => own.number), context)
   List.filled_by(shown.size, at => ShownLine {
