@@ -105,6 +105,7 @@ def most_lines(service):
     incident = service.open_incident()
     service.upload_all(incident, 500, server)
     assert [found["line_count"] for found in service.rank_lines(incident)["explanations"]] == [7_000] * 100
+    assert [len(found["lines"][-1]["after"]) for found in service.rank_lines_in_context(incident)["explanations"]] == [10] * 100
 
 
 def too_many_lines(service):
