@@ -21,10 +21,10 @@ Send each server's folder as an uncompressed tar. Here four made-up folders stan
 
 ```sh
 mkdir web1 web2 web3 web4
-printf 'host = web1\npool = 5\n' >web1/app.conf
-printf 'host = web2\npool = 5\n' >web2/app.conf
-printf 'host = web3\npool = 50\n' >web3/app.conf
-printf 'host = web4\npool = 50\n' >web4/app.conf
+printf 'host = web1\n[db]\npool = 5\n' >web1/app.conf
+printf 'host = web2\n[db]\npool = 5\n' >web2/app.conf
+printf 'host = web3\n[db]\npool = 50\n' >web3/app.conf
+printf 'host = web4\n[db]\npool = 50\n' >web4/app.conf
 
 # The && matters. A file that tar couldn't read would count as missing from a finished upload.
 send() {
@@ -34,10 +34,10 @@ send() {
 send web1 failing; send web2 failing; send web3 healthy; send web4 healthy
 ```
 
-Ask for the guilty line. It's `pool = 5`, at line 2 of app.conf, and finding it takes no ignore rule.
+Ask for the guilty line. It's `pool = 5`, at line 3 of app.conf, and finding it takes no ignore rule. `context` adds the lines around it, which show that it's the database's pool.
 
 ```sh
-api $incident/lines | jq '.explanations[0] | {path, points_to, score, lines}'
+api "$incident/lines?context=2" | jq '.explanations[0] | {path, points_to, score, lines}'
 ```
 
 To rank whole files and pairs of them, mark the lines that naturally differ, read the ranking, and compare a representative of each side.
@@ -75,7 +75,9 @@ A pair is listed only if it beats both of its variants alone, and each has been 
 
 The best score comes first. Ties go by path, then `failing` before `healthy`, then by the entry's least line.
 
-**The limit is 30 s and 1 GiB of memory for each request.** Past the first it gets 504, and past the second 507, and never a partial list. The memory holds one path's different lines at a time, and has room for about 5 million of 40 bytes, or fewer if they're longer or the machine is short of memory. On four cores, 500 servers of 1,000 files, where 20 files of 200 lines differ on every server, take 0.3 s. A full 1 GiB in 35 million different lines takes 10 s, and one in 150 million runs out of time. A path that's the same on every server isn't read. If an incident is too large, ask for one `path` at a time. After a 507, you can also ignore `*` in the file that has so many lines.
+`context` is a whole number from 0 to 10, and any other value gets 400. Above 0, it gives each of an entry's `lines` two lists, `before` and `after`, with that many of the nearest lines on that side in the same download, in the file's order. A list is shorter near the file's start or end, and may be empty. Each neighbor has its own `number`, and a `text` and `is_cut` as above. Blank lines, repeats and the entry's other lines all count, but **an ignored line is passed over**, which leaves a gap in the numbers. Nothing else in the reply changes.
+
+**The limit is 30 s and 1 GiB of memory for each request.** Past the first it gets 504, and past the second 507, and never a partial list. The memory holds one path's different lines at a time, and has room for about 5 million of 40 bytes, or fewer if they're longer or the machine is short of memory. On four cores, 500 servers of 1,000 files, where 20 files of 200 lines differ on every server, take 0.3 s, with or without `context=10`. A full 1 GiB in 35 million different lines takes 10 s, and one in 150 million runs out of time. A path that's the same on every server isn't read. `context` takes another pass over each entry's file, which can add seconds if they have a million lines. If an incident is too large, ask for one `path` at a time. After a 507, you can also ignore `*` in the file that has so many lines.
 
 ## Routes
 
@@ -94,7 +96,7 @@ The best score comes first. Ties go by path, then `failing` before `healthy`, th
 | `GET /differences` | Lists the paths that have more than one variant |
 | `GET /variants?path=` | Lists a path's variants, and the servers that have each |
 | `GET /explanations?limit=10&offset=0` | Ranks the explanations, up to 100 of each kind at a time |
-| `GET /lines?path=&limit=10&offset=0` | Ranks the lines, up to 100 entries at a time. Leave out `path` for all paths. One that no server has gets 404 |
+| `GET /lines?path=&limit=10&offset=0&context=0` | Ranks the lines, up to 100 entries at a time, with up to 10 lines on each side of each. Leave out `path` for all paths. One that no server has gets 404 |
 | `GET /ignores` | Lists the ignore rules |
 
 Only the commander may use these:
@@ -135,6 +137,7 @@ Of the functions that the routes call:
 - Singles are ranked by those exact counts. One that separates the sides is on the first page, unless that page is full of others as good and says `has_more`, or it's the healthy one of just two variants.
 - `/lines` reads all of that incident's servers, and each of their files or those at the path that's asked for. A valid path is refused just if no server has it.
 - Each line that's shown is at its `number` in the stored file of the representative on the `points_to` side, and no rule ignores it. How its `text` is decoded and cut is only tested.
+- With a `context` above 0, a shown line's `before` and `after` are just the nearest lines on each side in that same file that no rule ignores, up to that many, in order and each at its `number`. With 0 it has neither list. Adding them leaves an entry's own lines as they were, and all that's proved here of entries and pages holds for any `context`.
 - An entry's counts, score and contradicting servers are exact for each line that it shows, and for any other at that path that the same failing and healthy servers have. A server whose unfinished upload hasn't sent the path is pending. Each representative is its side's first supporter in the order that the servers were read, and has a `download` just if it sent the file.
 - A page of entries has the best first, and each scores above 0. A line that separates the sides and isn't ignored has an entry with its counts on the first page, unless that page is full of others as good and says `has_more`. A later page can also leave it out if it's as good as all that are there.
 
@@ -149,6 +152,7 @@ These stop at the handlers. That a handler passes on the right caller, names and
 
 - That the search finds the best pairs, against a model that tries them all. Also the order of ties, later pages, and that nothing is listed twice.
 - Of an entry of lines: its `line_count`, that it shows its first 20 lines and where each first comes, that its representatives' names sort first, and their addresses. Also the order of ties, that no entry is listed twice or skipped between later pages, and that the last page doesn't say `has_more`. A model that asks every server about every line checks these.
+- That a page is the same with and without `context`, apart from the neighbors, and that a bad `context` gets 400.
 - What `*`, `?`, `\`, spaces and empty patterns match, against a plain model.
 - The whole way from uploads, labels, finishes, deletions, ignore rules and restarts to the replies and downloads, against a model on random outages (src/whole_outage.tests).
 - That a representative is a typical one, and the order of a path's variants.
@@ -156,4 +160,4 @@ These stop at the handlers. That a handler passes on the right caller, names and
 - That each route shows only that incident's data, and that no reply to an outsider depends on whether an incident exists, or on its servers, files or rules. How long a reply takes isn't compared.
 - That an upload is saved whole or not at all through races, crashes, power loss and a failing disk, and that a deleted incident's files leave the disk within a day.
 - That each quota admits what fits and refuses one more. An incident's 2 million files and 1 GiB are only filled by slow/limits.py, which isn't part of the gate.
-- Size: test/load.py runs 500 servers through the built program, and test/ignoring_time.py checks that repeated files and more rules add little to a ranking's time. test/lines.py ranks the lines of 500 servers, and checks that the service outlasts a request that runs out of memory. Only slow/limits.py runs one out of time.
+- Size: test/load.py runs 500 servers through the built program, and test/ignoring_time.py checks that repeated files and more rules add little to a ranking's time. test/lines.py ranks the lines of 500 servers with and without `context`, asks for the most neighbors that a reply can have, and checks that the service outlasts a request that runs out of memory. Only slow/limits.py runs one out of time.
