@@ -68,6 +68,10 @@ def largest_reply(service):
     shown = [line for found in report["explanations"] for line in found["lines"]]
     assert [near["text"] for line in shown for near in line["before"] + line["after"]] == ["\x01" * 500] * 40_000
 
+    # Writing such a reply takes about as long as a request may hold its core.
+    with ThreadPoolExecutor(8) as pool:
+        assert all(pool.map(lambda _: service.rank_lines_in_context(incident) == report, range(8)))
+
 
 def too_large(service):
     """Ten million different lines at one path need more than a request's memory."""

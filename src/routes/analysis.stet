@@ -1,9 +1,10 @@
 // The routes that compare an incident's servers.
+import json
 import server/http { Request, SignedIn }
 import server/verbs { Verbs }
 import /src/differences { Differences, PathVariants }
 import /src/folder { FilePath }
-import /src/line_report { LineReport }
+import /src/line_report
 import /src/neighbors { Context }
 import /src/report { Report }
 import /src/state { database }
@@ -70,10 +71,10 @@ fn rank_lines(
   only: OnlyPath,
   window: Window,
   asked: WithContext,
-) -> LineReport {
+) -> http.Response {
   database.read(request, state => {
     responder = state.reader(caller, id)
-    line_report.line_report(
+    page = line_report.line_report(
       state.as_uploaded(responder, only.path),
       state.rules_of(responder),
       state.contents_of(responder),
@@ -82,5 +83,8 @@ fn rank_lines(
       asked.context,
       (server, path) => files.download_address(id, server, path),
     )
+
+    // With context this can be over 100 MB. Outside the read, writing it could pass the CPU limit.
+    http.json(200, json.encode(page))
   })
 }
