@@ -116,7 +116,7 @@ A request may upload 40 MiB, and a server may have 10,000 files and 128 MiB. An 
 
 ### Proved
 
-The proofs take the store's tables on trust, and say nothing of time, or of a request that panics.
+The proofs take the store's tables on trust, and say nothing of time, memory, or a request that panics.
 
 Of every route and job:
 - Only the commander changes an incident, its responders or its ignore rules. Only a responder changes the servers or the lists of files of an incident that hasn't been deleted.
@@ -124,39 +124,44 @@ Of every route and job:
 - A file is removed when its server is, and only then, though it may be replaced.
 - Every file's content is stored, under its own SHA-256, and so only once in an incident. This holds of a new data folder and is kept by every change. Nothing rereads older data to confirm it.
 
-Of the functions that the routes call:
+The rest is proved of the functions that the routes call. It's only tested that a route gives them the right caller, names, options and bytes, saves the label and the finish that it was sent, and writes their answer as JSON. It's also only tested what a pattern matches, how a line's `text` is decoded and cut, and that a `download` address leads to its file.
+
+Files and access:
 - An upload that's accepted saves each file under the SHA-256 of its bytes, changes no other file, and leaves the incident within its quotas for files and distinct files.
 - Deleting a server removes its files and no others. A download of a file that's there returns bytes with that file's SHA-256.
-- The checks for reading and changing an incident admit its responders and nobody else, and the commander's check admits just the commander. An outsider's refusal is the same whatever is stored. A repeat of an `Idempotency-Key` is answered before these checks.
-- A variant's hash covers exactly the lines that no pattern matches, or all of a file that has a NUL byte. What a pattern matches is left to the wildcard library, and is tested here.
+- The checks for reading and changing an incident admit its responders and nobody else, and the commander's check admits just the commander. An outsider's refusal is the same whatever is stored. A repeat of an `Idempotency-Key` is answered before these checks. **It isn't proved that the commander can let someone in or shut them out**, and for a name like `bob@example.com` they can't (REVIEWS.md).
+
+Variants and explanations:
+- A variant's hash covers exactly the lines that no rule ignores, or all of a file that has a NUL byte.
 - The comparison reads all of that incident's servers, with their labels and finishes, and each of their files, under that incident's ignore rules and no other's.
 - A file that a server hasn't sent is missing if its upload is finished, and unknown if it isn't.
 - `/variants` has every variant of a path, each with exactly its servers, and names those that are pending. `/differences` has the paths with more than one, and says where the next page starts.
-- Each explanation's counts are exact and add up to each side's servers, and it names exactly the servers that contradict it. Its `score` comes from those counts, and they're the counts for its `variants` and `points_to`.
-- Each representative is a supporter on its own side, is shown with the variants that it has, and has a `download` for just the files that it sent. That the address leads to the file is only tested.
-- Singles are ranked by those exact counts. One that separates the sides is on the first page, unless that page is full of others as good and says `has_more`, or it's the healthy one of just two variants.
-- `/lines` reads all of that incident's servers, and each of their files or those at the path that's asked for. A valid path is refused just if no server has it.
-- Each line that's shown is at its `number` in the stored file of the representative on the `points_to` side, and no rule ignores it. How its `text` is decoded and cut is only tested.
-- With a `context` above 0, a shown line's `before` and `after` are just the nearest lines on each side in that same file that no rule ignores, up to that many, in order and each at its `number`. With 0 it has neither list. Adding them leaves an entry's own lines as they were, and all that's proved here of entries and pages holds for any `context`.
-- An entry's counts, score and contradicting servers are exact for each line that it shows, and for any other at that path that the same failing and healthy servers have. A server whose unfinished upload hasn't sent the path is pending. Each representative is its side's first supporter in the order that the servers were read, and has a `download` just if it sent the file.
-- A page of entries has the best first, and each scores above 0. A line that separates the sides and isn't ignored has an entry with its counts on the first page, unless that page is full of others as good and says `has_more`. A later page can also leave it out if it's as good as all that are there.
+- Each explanation's counts are exact for its `variants` and `points_to`, and add up to each side's servers. It names exactly the servers that contradict it.
+- Each representative is a supporter on its own side, is shown with the variants that it has, and has a `download` for just the files that it sent.
+- Singles are scored and ranked by their exact counts. One that separates the sides is on the first page, unless that page is full of others as good and says `has_more`, or it's the healthy one of just two variants.
 
-These stop at the handlers. That a handler passes on the right caller, names and bytes, saves the label and the finish that it was sent, and writes its reply as JSON, is only tested.
+Lines:
+- `/lines` reads all of that incident's servers, and each of their files or those at the path that's asked for. A valid path gets 404 just if no server has it.
+- Each line that's shown is at its `number` in the file of the representative on the `points_to` side, and no rule ignores it.
+- With a `context` above 0, a line's `before` and `after` are the nearest lines in that same file that no rule ignores. Each list has that many, or all that there are, in order and at their numbers. With 0 there are no lists.
+- An entry's counts and contradicting servers are exact for each of its lines. A server whose unfinished upload hasn't sent the path is pending. Each representative is a supporter on its own side, and has a `download` just if it sent the file.
+- A line that separates the sides and isn't ignored has its entry on the first page, unless that page is full of others as good and says `has_more`.
 
 ### Checked as it runs
 
 - On every write: a stored content is never edited, and is removed with the last file that has it.
-- On every ranking: each explanation that's shown was ranked by its exact counts, or the request fails. So no page has a pair below a worse one. The same check is made of each entry of lines.
+- On every ranking: the score of each pair, and of each entry of lines, is compared with its exact counts, and the request fails if they differ. So each score that's shown is right and above 0, and each page has the best first.
 
 ### Only tested
 
 - That the search finds the best pairs, against a model that tries them all. Also the order of ties, later pages, and that nothing is listed twice.
-- Of an entry of lines: its `line_count`, that it shows its first 20 lines and where each first comes, that its representatives' names sort first, and their addresses. Also the order of ties, that no entry is listed twice or skipped between later pages, and that the last page doesn't say `has_more`. A model that asks every server about every line checks these.
-- That a page is the same with and without `context`, apart from the neighbors, and that a bad `context` gets 400.
+- Of an entry of lines: its `line_count`, that it shows its first 20 lines and where each first comes, and that its representatives' names sort first. Also the order of ties, that no entry is listed twice, that later pages leave none out, and that the last page doesn't say `has_more`. A model that asks every server about every line checks these.
+- That `context` changes nothing but the neighbors, so that the entries, their order and their own lines stay the same. Also that a bad `context` gets 400.
 - What `*`, `?`, `\`, spaces and empty patterns match, against a plain model.
 - The whole way from uploads, labels, finishes, deletions, ignore rules and restarts to the replies and downloads, against a model on random outages (src/whole_outage.tests).
 - That a representative is a typical one, and the order of a path's variants.
 - That a tar's files all arrive under their own paths, and nothing else does, on random folders and on archives from GNU tar.
+- Letting a responder in, shutting one out and handing over command, with plain names.
 - That each route shows only that incident's data, and that no reply to an outsider depends on whether an incident exists, or on its servers, files or rules. How long a reply takes isn't compared.
 - That an upload is saved whole or not at all through races, crashes, power loss and a failing disk, and that a deleted incident's files leave the disk within a day.
 - That each quota admits what fits and refuses one more. An incident's 2 million files and 1 GiB are only filled by slow/limits.py, which isn't part of the gate.
