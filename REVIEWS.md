@@ -39,3 +39,43 @@ README.md or NOTES.md names the rule behind each of these. Each was tried, and c
 - **One file whose name isn't UTF-8 gets a server's whole tar refused.** The error gives the entry's position.
 - **Rules with no rare word can make a ranking fail.** On 986 MB of `setting_N = some value`, 20 rules like `* = A` took 18 s, and 40 more like `* = A?` gave 504.
 - **A repeated `Idempotency-Key` gets 200** after its sender is shut out and the incident is deleted. It shows only the reply that they already had.
+
+## 2027-01-09, second review, at 5cf8670
+
+### What was tried
+All of it was on the built server, on four cores, where the first review hadn't looked. The code is the same, so that review's two bugs are still open. No wrong count, wrong download or leak was found.
+- Fleets where each file is on just a few servers, up to 2,000 servers and 190,000 paths. Also full pages of `/lines` on files of a million lines, and `offset=1000000`.
+- A service whose memory is full, under `STET_MEMORY` of 1G to 4G: writing, deleting and restarting. A full disk wasn't tried.
+- 16 to 32 callers at once on the rankings, a 49 MB page of `/explanations`, a 40 MiB download and a list of 10,000 long paths.
+- Uploads far over a quota, bodies that stop halfway, shutting someone out during their upload, a logout across a restart, and a second process on the same data folder.
+- Tars from `git archive` and Python, and appended ones. Misspelled options, 20 more odd account names, and later pages of `/incidents` and `/differences`.
+
+### Bugs, worst first
+
+**1. `/explanations` runs out of memory on an incident that's within every quota, so even a perfect single can't be seen.**
+
+Input: 2,000 finished servers, of which every fourth is failing and the rest healthy. Each has `app.conf`, with `pool = 5` if it's failing and `pool = 50` if not. There are also 190,000 one-line files `sites/N.conf`, each on five servers chosen at random. That's about 476 files a server, and 4.4 MB stored. There are no ignore rules. Then `GET /explanations`.
+- Right answer: `app.conf` as the first single, with score 1, and `searched_all_pairs` false. README.md allows 2,000 servers, 2 million files and 200,000 distinct ones. It and NOTES.md say that this ranking may cut the pairs short or get 504, but give a limit on memory only for `/lines`.
+- What it did: 507 `over_memory` in 5 s, on a machine of 24 GiB. The message says to ask for less, but `limit=1` got the same, and nothing asks for singles alone. `/lines` and `/differences` answered. The same files on 1,000 servers worked, and so did 170,000 files on three servers each of 2,000, in 18 s.
+
+**2. Anyone with an account can hold up every other incident's writes, with an upload that should just be refused.**
+
+Input: Eve joins, opens her own incident, and sends 30 MiB of random bytes with `PUT /servers/a/file?path=x`. She then sends `POST /servers/b/files` with a tar of that same file and 9,999 hard links to it, which is 37 MB. She repeats that, one request at a time. Meanwhile Ann uploads one-byte files to another incident.
+- Right answer: 409 `over_quota` at once. NOTES.md says that a write that would pass a quota gets 409, and the same tar gets it in 0.1 s if the file isn't stored yet.
+- What it did: 422 `over_cpu` after 5 s, each time. Each of Ann's uploads took 4.6 s, where it had taken 2 ms. At that rate, sending 500 servers one after another would take about 40 minutes. With a file of 4 MiB, Eve got 409 but only after 4 s, and other writes waited for it too.
+
+**3. When a small service's memory is full, deleting can fail too, so a deleted incident's files stay and go on filling it.** It happened only with `STET_MEMORY=1G`, and not on every run. One like run at 2G and one at 4G were fine.
+
+Input: start with `STET_MEMORY=1G`. In one incident, send servers of 10,000 empty files with 1,024-byte paths until one is refused, which took 55. Then send servers of 100 such files, and then of one, until that gets 507. Delete the first server, and then the incident.
+- Right answer: 204 for both, and the room comes back. Deleting is the only way to make room, and README.md and NOTES.md say that a deleted incident's files are gone within a day.
+- What it did: deleting the server got 507. Deleting the incident got 204, but the log then said "due is stuck … it ran out of memory" for all six minutes that it was watched, before and after a restart. Small writes worked at five minutes, but after the restart a one-byte upload to another incident and `POST /incidents` both got 507. Starting once with 2G cleared it.
+
+It also happened with ordinary paths, in eight incidents that each began with a server of 9,000 files of 10 KB. With all eight deleted, an upload still got 507 a minute later. The log said that the removal was stuck for three minutes, until a restart.
+
+### Gaps for the owner to decide
+Each was tried, and could hurt a user.
+- **The limit on the search for pairs can drop a perfect pair, in an incident of modest size.** Of 500 servers, the ten failing ones alone had both a new `tls.conf` and a new `upstream.conf`. With 20,000 unrelated files on three servers each, that pair wasn't listed, and the first was two unrelated missing files, with score 0.498. `searched_all_pairs` was false, as README.md says, but the request took just 1 s, and nothing asks for a longer search. With 15,000 such files the pair came first.
+- **One account can fill the service's memory, and stop everyone's uploads.** The quotas are for each incident, and don't count the bytes of paths. Under 1G it took 16 s and one incident of empty files. Other people's uploads and new incidents then got 507, and only that account can delete its incident. README.md doesn't say how much memory the service needs, or mention `STET_MEMORY`.
+- **Deleting a server between two of its batches gives a false explanation.** The last batch, with `finish=true`, adds the server again and gets 200. The first batch's file was then ranked first as `missing`, with score 1. Only the reply's count of `files` shows the loss.
+- **An unknown option is dropped without a word.** `?lable=failing&finsh=true` gets 200, and so does `label=failing&finish=true` on `PUT /file`, which has neither. The server stays `unknown` and unfinished, which the reply does show, so it's on neither side.
+- **`context` can push a slow `/lines` past its 30 s.** On 60 servers with a file of a million lines, `limit=100` took 14 s, and 20 s with `context=10`. In a slower run it took 18 s, and with `context=10` got 504.
