@@ -7,8 +7,10 @@ import ./tar_writer { tar_of_files }
 
 pub fn with_server(scene: fn()) { scenarios.run(main.main, scene) }
 
-pub fn sign_up(name: Str) -> TestClient {
-  as_user(name).with_login(anonymous().post("/join", "name={name}&password={name}+password", :form))
+pub fn sign_up(name: Str) -> TestClient { as_user(name).with_login(join(name)) }
+
+pub fn join(name: Str) -> Reply {
+  anonymous().post("/join", "name={name.percent_encode()}&password=a+long+password", :form)
 }
 
 // Returns the new incident's address.

@@ -40,6 +40,43 @@ test "command is handed to a responder, and an incident always has a commander" 
   })
 }
 
+test "someone whose name is an email address is let in and shut out" {
+  with_server(() => {
+    (ann, bob, mailed) = (sign_up("ann"), sign_up("bob"), sign_up("bob@example.com"))
+    incident = open_incident(ann)
+    expect ann.put("{incident}/responders/bob@example.com", "").status() == 204
+    expect mailed.get(incident).status() == 200
+    expect upload(mailed, incident, "web1", "", [("a", "1")]).status() == 200
+    expect bob.get(incident).status() == 404
+
+    expect ann.put("{incident}/responders/bob", "").status() == 204
+    expect ann.delete("{incident}/responders/bob%40example.com").status() == 204
+    expect mailed.get(incident).status() == 404
+    expect bob.get(incident).status() == 200
+    expect ann.put("{incident}/responders/nobody@example.com", "").status() == 404
+  })
+}
+
+test "someone whose name has an @ is handed command, and shut out of what they opened" {
+  with_server(() => {
+    (ann, bob) = (sign_up("ann"), sign_up("bob@ops"))
+    incident = open_incident(bob)
+    _ = upload(bob, incident, "web1", "", [("a", "1")])
+    _ = bob.put("{incident}/responders/ann", "")
+    expect bob.put("{incident}/commander", `{"name":"ann"}`).status() == 204
+
+    kill()
+    start([])
+    expect ann.put("{incident}/commander", `{"name":"bob@ops"}`).status() == 204
+    expect ann.get(incident).text_at("commander") == "bob@ops"
+    expect bob.put("{incident}/commander", `{"name":"ann"}`).status() == 204
+    expect ann.delete("{incident}/responders/bob@ops").status() == 204
+    expect bob.get(incident).status() == 404
+    expect bob.get("{incident}/servers/web1/file?path=a").status() == 404
+    expect ann.put("{incident}/commander", `{"name":"bob@ops"}`).status() == 409
+  })
+}
+
 test "the commander deletes an incident, and another keeps the file that they shared" {
   with_server(() => {
     (ann, bo) = (sign_up("ann"), sign_up("bo"))
