@@ -1,5 +1,7 @@
-import server/scenarios { count_files_containing, kill, start, wait }
-import /src/scenes { open_incident, sign_up, upload, with_server }
+import json
+import random
+import server/scenarios { TestClient, as_user, count_files_containing, kill, start, wait }
+import /src/scenes { join, open_incident, sign_up, upload, with_server }
 
 with scenarios
 
@@ -75,6 +77,68 @@ test "someone whose name has an @ is handed command, and shut out of what they o
     expect bob.get("{incident}/servers/web1/file?path=a").status() == 404
     expect ann.put("{incident}/commander", `{"name":"bob@ops"}`).status() == 409
   })
+}
+
+// Some of these mean something in an address or a URL, and some are another's case or spelling.
+const name_parts: List<Text> = [
+  "bo",
+  "Bo",
+  "@",
+  "@ops",
+  "@example.com",
+  "%40",
+  "%",
+  "+",
+  " ",
+  ".",
+  "/",
+  "?",
+  "#",
+  ";",
+  "\\",
+  "\"",
+  "*",
+  "é",
+  "É",
+  "e\u{301}",
+  "ß",
+]
+
+test "whatever names /join accepts, the commander reaches the one that's named and no other" (
+  seed: u64,
+) {
+  with_server(() => {
+    ann = sign_up("ann")
+    incident = open_incident(ann)
+
+    // The names share a stem, so that one could be mistaken for another.
+    var rng = random.new(seed), people = List<TestClient>()
+    stem = name_parts[rng.below(name_parts.size)]
+    for _ in 0..4 {
+      name =
+        stem + List.filled_by(rng.below(3), _ => name_parts[rng.below(name_parts.size)]).join("")
+      joined = join(name)
+      if joined.status() == 200 { people.push(as_user(name).with_login(joined)) }
+    }
+
+    for person in people {
+      address = "{incident}/responders/{person.name.percent_encode()}"
+      as_body = json.object().put("name", person.name).finish()
+      expect ann.put("{incident}/commander", as_body).status() == 409
+      expect ann.put(address, "").status() == 204
+      expect names_inside(incident, people) == [person.name]
+
+      expect ann.put("{incident}/commander", as_body).status() == 204
+      expect person.put("{incident}/commander", `{"name":"ann"}`).status() == 204
+
+      expect ann.delete(address).status() == 204
+      expect names_inside(incident, people).is_empty()
+    }
+  })
+}
+
+fn names_inside(incident: Str, people: [TestClient]) -> List<Text> {
+  people.filter(person => person.get(incident).status() == 200).map(person => person.name)
 }
 
 test "the commander deletes an incident, and another keeps the file that they shared" {
