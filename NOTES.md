@@ -16,11 +16,12 @@
 10. A better entry is never ranked below a worse one, or left out without a word.
 11. Each neighbor of a shown line is in that line's download at its number.
 12. Asking for context never changes which entries are listed, their order, their counts or their own lines.
+13. The commander can let in, shut out or hand command to anyone with an account, whatever their name, and it's only ever that person. Command goes only to a responder.
 
 ## Other rules
 - A pair is two variants that a server has together. An explanation may point to either side, so "the healthy servers have both" covers an outage with two separate causes.
 - Separating well is the share of all (failing, healthy) pairs of servers that are told apart correctly, less the share that are got backward. So three failing servers weigh as much as three hundred healthy ones.
-- Anyone who can reach the service may make an account. Whoever opens an incident commands it, and chooses its responders.
+- Anyone who can reach the service may make an account. Names that differ only in case are one name. Whoever opens an incident commands it, and chooses its responders.
 - A file that two incidents share is stored once in each, so that neither can learn anything about the other.
 - The quotas are for each incident, so one account may store 100 GiB.
 - A repeat of an `Idempotency-Key` gets its first reply even after its sender is shut out or the incident is deleted, and changes nothing. The reply may have a title, a rule or a server's name, which can then stay in the data folder for two days.

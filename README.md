@@ -6,6 +6,8 @@ An HTTP drop box that collects configuration folders from many servers during an
 
 It listens on `HOST` and `PORT` (127.0.0.1:8080), and saves its data, unencrypted, in the folder `DATA` (data/). To reach it by a name, list that in `HOSTS`. Configuration holds secrets and anyone who can reach the service can make an account, so keep it on your own network, behind TLS.
 
+A name may be an email address, but **the service doesn't check who owns an address.** Whoever joins first as `bob@example.com` has that name, so ask Bob whether the account is his before you let it in.
+
 ## An outage
 
 Make an account, and open an incident. That makes you its commander.
@@ -129,7 +131,7 @@ The rest is proved of the functions that the routes call. It's only tested that 
 Files and access:
 - An upload that's accepted saves each file under the SHA-256 of its bytes, changes no other file, and leaves the incident within its quotas for files and distinct files.
 - Deleting a server removes its files and no others. A download of a file that's there returns bytes with that file's SHA-256.
-- The checks for reading and changing an incident admit its responders and nobody else, and the commander's check admits just the commander. An outsider's refusal is the same whatever is stored. A repeat of an `Idempotency-Key` is answered before these checks. **It isn't proved that the commander can let someone in or shut them out**, and for a name like `bob@example.com` they can't (REVIEWS.md).
+- The checks for reading and changing an incident admit its responders and nobody else, and the commander's check admits just the commander. An outsider's refusal is the same whatever is stored. A repeat of an `Idempotency-Key` is answered before these checks.
 
 Variants and explanations:
 - A variant's hash covers exactly the lines that no rule ignores, or all of a file that has a NUL byte.
@@ -161,7 +163,7 @@ Lines:
 - The whole way from uploads, labels, finishes, deletions, ignore rules and restarts to the replies and downloads, against a model on random outages (src/whole_outage.tests).
 - That a representative is a typical one, and the order of a path's variants.
 - That a tar's files all arrive under their own paths, and nothing else does, on random folders and on archives from GNU tar.
-- Letting a responder in, shutting one out and handing over command, with plain names.
+- That letting a responder in, shutting one out and handing over command each reach the person who's named and nobody else, on random names that `/join` accepts.
 - That each route shows only that incident's data, and that no reply to an outsider depends on whether an incident exists, or on its servers, files or rules. How long a reply takes isn't compared.
 - That an upload is saved whole or not at all through races, crashes, power loss and a failing disk, and that a deleted incident's files leave the disk within a day.
 - That each quota admits what fits and refuses one more. An incident's 2 million files and 1 GiB are only filled by slow/limits.py, which isn't part of the gate.

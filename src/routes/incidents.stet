@@ -77,6 +77,7 @@ fn hand_over(caller: SignedIn<Text>, request: Request, id: Str, new: NewCommande
   })
 }
 
+// A name with an @ is only a name here, and nobody confirms it. `by_name` would never find one.
 fn member_named(tx: Tx, name: Str) -> Member {
-  tx.members.by_name(name) else fail error.not_found("nobody has that name")
+  tx.members.any_by_name(name) else fail error.not_found("nobody has that name")
 }
