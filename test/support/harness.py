@@ -17,6 +17,9 @@ MAX_UPLOAD = 40 << 20
 class Service:
     token = ""
 
+    def __init__(self, memory=None):
+        self.settings = {"STET_MEMORY": memory} if memory else {}
+
     def __enter__(self):
         self.data = tempfile.TemporaryDirectory()
         self.start()
@@ -28,7 +31,7 @@ class Service:
         self.data.cleanup()
 
     def start(self):
-        settings = {**os.environ, "DATA": self.data.name}
+        settings = {**os.environ, **self.settings, "DATA": self.data.name}
         self.process = subprocess.Popen([os.environ["PROGRAM"]], env=settings, stdout=subprocess.PIPE)
         assert self.process.stdout.readline().startswith(b"ready")
 
@@ -36,13 +39,32 @@ class Service:
         self.process.kill()
         self.process.wait()
 
-    def call(self, method, path, body=None, refusal=None):
+    def restart(self):
+        self.kill()
+        self.start()
+
+    def send(self, method, path, body):
         headers = {"Authorization": f"Bearer {self.token}"} if self.token else {}
         if isinstance(body, dict):
             body, headers["Content-Type"] = json.dumps(body).encode(), "application/json"
         url = f"http://127.0.0.1:{os.environ['PORT']}{path}"
+        return urllib.request.urlopen(urllib.request.Request(url, body, headers, method=method), timeout=120)
+
+    def has_room_for(self, method, path, body):
+        """Makes a write, and returns whether it was accepted. It may only be refused for lack of memory."""
         try:
-            reply = urllib.request.urlopen(urllib.request.Request(url, body, headers, method=method), timeout=120)
+            self.send(method, path, body).close()
+            return True
+        except urllib.error.HTTPError as error:
+            # The server library says "unsure" if a write runs out of memory once it has begun.
+            said = json.load(error)
+            is_unsure = said["error"] == "unsure" and "memory" in said["message"]
+            assert error.code in (503, 507) or is_unsure, (method, path, error.code, said)
+            return False
+
+    def call(self, method, path, body=None, refusal=None):
+        try:
+            reply = self.send(method, path, body)
         except urllib.error.HTTPError as error:
             said = json.load(error)
             assert said["error"] == refusal, (method, path, error.code, said)
