@@ -17,6 +17,7 @@
 11. Each neighbor of a shown line is in that line's download at its number.
 12. Asking for context never changes which entries are listed, their order, their counts or their own lines.
 13. The commander can let in, shut out or hand command to anyone with an account, whatever their name, and it's only ever that person. Command goes only to a responder.
+14. However full the service is, I can make room by deleting, and nothing that I didn't delete is lost.
 
 ## Other rules
 - A pair is two variants that a server has together. An explanation may point to either side, so "the healthy servers have both" covers an outage with two separate causes.
@@ -50,4 +51,5 @@
 - An incident that's too large for `/lines` to finish gets an error, and never a partial list. README.md gives the limit, which is on time and memory, so where it falls depends on the machine.
 - An outsider gets 404 for an incident, and a responder gets 403 for what only the commander may do. A write that would pass a quota gets 409 and saves nothing.
 - Someone who commands 100 incidents can't open another, but can still be handed one. A commander has to hand over command before they can be removed.
-- A deleted incident is out of reach at once, but its files may stay in the data folder for a day.
+- A deleted incident or server is out of reach at once, but its files may stay in the data folder for a day. While memory is full, large contents may stay longer and count in `usage`, until deleting has made room to remove them.
+- A server of over 256 files is cleared in several steps before its `DELETE` replies. An upload or a label for that name gets 503 meanwhile, or just after a crash in the middle of one.

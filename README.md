@@ -121,16 +121,16 @@ A request may upload 40 MiB, and a server may have 10,000 files and 128 MiB. An 
 The proofs take the store's tables on trust, and say nothing of time, memory, or a request that panics.
 
 Of every route and job:
-- Only the commander changes an incident, its responders or its ignore rules. Only a responder changes the servers or the lists of files of an incident that hasn't been deleted.
+- Only the commander changes an incident, its responders or its ignore rules. Only a responder changes the servers of an incident that hasn't been deleted, or their lists of files.
 - A finished upload is never reopened, and its list of files doesn't change unless its server is deleted.
-- A file is removed when its server is, and only then, though it may be replaced.
+- A file is removed only once its server is, though it may be replaced. A deleted server stays listed for clearing until its last file is gone, and a new server never starts with an old one's files.
 - Every file's content is stored, under its own SHA-256, and so only once in an incident. This holds of a new data folder and is kept by every change. Nothing rereads older data to confirm it.
 
 The rest is proved of the functions that the routes call. It's only tested that a route gives them the right caller, names, options and bytes, saves the label and the finish that it was sent, and writes their answer as JSON. It's also only tested what a pattern matches, how a line's `text` is decoded and cut, and that a `download` address leads to its file.
 
 Files and access:
 - An upload that's accepted saves each file under the SHA-256 of its bytes, changes no other file, and leaves the incident within its quotas for files and distinct files.
-- Deleting a server removes its files and no others. A download of a file that's there returns bytes with that file's SHA-256.
+- Deleting a server removes it, and changes no other server's files. A download fails if its server or its file isn't there, and otherwise returns bytes with that file's SHA-256.
 - The checks for reading and changing an incident admit its responders and nobody else, and the commander's check admits just the commander. An outsider's refusal is the same whatever is stored. A repeat of an `Idempotency-Key` is answered before these checks.
 
 Variants and explanations:
@@ -151,7 +151,7 @@ Lines:
 
 ### Checked as it runs
 
-- On every write: a stored content is never edited, and is removed with the last file that has it.
+- On every write: a stored content is never edited, and is removed or listed for clearing with the last file that has it.
 - On every ranking: the score of each pair, and of each entry of lines, is compared with its exact counts, and the request fails if they differ. So each score that's shown is right and above 0, and each page has the best first.
 
 ### Only tested
@@ -166,5 +166,6 @@ Lines:
 - That letting a responder in, shutting one out and handing over command each reach the person who's named and nobody else, on random names that `/join` accepts.
 - That each route shows only that incident's data, and that no reply to an outsider depends on whether an incident exists, or on its servers, files or rules. How long a reply takes isn't compared.
 - That an upload is saved whole or not at all through races, crashes, power loss and a failing disk, and that a deleted incident's files leave the disk within a day.
+- That a deleted server's files and contents do get cleared, through races and crashes too. test/full_memory.py fills a small service with each kind of server, and checks that deleting works and brings the room back.
 - That each quota admits what fits and refuses one more. An incident's 2 million files and 1 GiB are only filled by slow/limits.py, which isn't part of the gate.
 - Size: test/load.py runs 500 servers through the built program, and test/ignoring_time.py checks that repeated files and more rules add little to a ranking's time. test/lines.py ranks the lines of 500 servers with and without `context`, asks for the most neighbors that a reply can have, and checks that the service outlasts a request that runs out of memory. Only slow/limits.py runs one out of time.

@@ -2,7 +2,8 @@
 // once, and keeps it for as long as any of its files has it.
 part of state
 
-// A server is removed in one change, which reads each content that it frees. These two bound that.
+// Other writers wait while an upload reads the stored contents that it adds or replaces. These two
+// bound that.
 const max_files_per_server = 10_000
 const max_mib_per_server = 128
 
@@ -40,10 +41,12 @@ pub fn State.files_of(self, by: Responder, server: Str) -> List<FileView> {
 
 pub fn State.download(self, by: Responder, server: Str, path: Str) -> List<u8> {
   claim match @files.row((by.incident, server, path)) {
-    some(file) => succeeds and if @is_intact() { sha256_of(result) == file.digest }
-    none => fails
+    some(file) if @servers.row((by.incident, server)) is not none => succeeds
+      and if @is_intact() { sha256_of(result) == file.digest }
+    else => fails
   }
 
+  if not @servers.has((by.incident, server)) { fail error.not_found() }
   @content(by.incident, error.found(@files.get((by.incident, server, path))).digest)
 }
 
@@ -51,8 +54,14 @@ fn State.content(self, incident: Str, digest: Digest) -> List<u8> {
   @contents.get((incident, digest)) else panic("a content is kept while any file has it")
 }
 
+fn State.needs(self, incident: Str, digest: Digest) -> Bool {
+  @versions.count_under((incident, digest)) > 0
+}
+
+// A content that no file has may stay until its turn to be removed.
 fn State.stores_just_if_needed(self, incident: Str, digest: Digest) -> Bool {
-  @contents.has((incident, digest)) == (@versions.count_under((incident, digest)) > 0)
+  if @needs(incident, digest) { return @contents.has((incident, digest)) }
+  @unused.has((incident, digest)) or not @contents.has((incident, digest))
 }
 
 // Adds the folder's files to an unfinished upload, in place of any at the same paths.
@@ -101,7 +110,10 @@ pub fn State.upload(edit self, by: Responder, server: ServerName, folder: Folder
       }
     }
 
-    @remove_file(incident, server, path)
+    if @remove_file(incident, server, path) is some(replaced) {
+      @remove_if_unneeded(incident, replaced.digest)
+    }
+
     @add_file(incident, server, path, digest, folder.content(digest))
   }
 
@@ -135,18 +147,25 @@ fn State.add_file(edit self, incident: Str, server: Str, path: Str, digest: Dige
   if not @contents.has((incident, digest)) { @contents.insert((incident, digest), content) }
 }
 
-// Does nothing if there's no such file.
-fn State.remove_file(edit self, incident: Str, server: Str, path: Str) {
+// Does nothing if there's no such file. It returns the file if no other has its content, and the
+// caller then sees to that.
+fn State.remove_file(edit self, incident: Str, server: Str, path: Str) -> File? {
   claim if (old self).is_intact() { @is_intact() }
 
-  File { digest, .. } = @files.get((incident, server, path)) else return
+  file = try @files.get((incident, server, path))
   @files.remove((incident, server, path))
-  copies = @versions.get((incident, digest, path)) else panic("every file is counted")
+  copies = @versions.get((incident, file.digest, path)) else panic("every file is counted")
   if copies > 1 {
-    @versions.put((incident, digest, path), copies - 1)
-    return
+    @versions.put((incident, file.digest, path), copies - 1)
+    return none
   }
 
-  @versions.remove((incident, digest, path))
-  if @versions.count_under((incident, digest)) == 0 { @contents.remove((incident, digest)) }
+  @versions.remove((incident, file.digest, path))
+  if @needs(incident, file.digest) { none } else { file }
+}
+
+fn State.remove_if_unneeded(edit self, incident: Str, digest: Digest) {
+  claim if (old self).is_intact() { @is_intact() }
+
+  if not @needs(incident, digest) { @contents.remove((incident, digest)) }
 }

@@ -33,6 +33,10 @@ fn State.has_finished(self, incident: Str, name: Str) -> Bool {
 
 // Adds the server if it's new, and gives it `label` if there is one.
 pub fn State.note_server(edit self, by: Responder, name: ServerName, label: Label?) {
+  if @has_leftovers(by.incident, name) {
+    fail error.unavailable("a deleted server with this name still has files")
+  }
+
   status = @servers.get((by.incident, name)) else Status {}
   @servers.put((by.incident, name), Status { ..status, label: label else status.label })
   if @servers.count_under(by.incident) > max_servers {
@@ -43,32 +47,5 @@ pub fn State.note_server(edit self, by: Responder, name: ServerName, label: Labe
 pub fn State.finish_upload(edit self, by: Responder, name: Str) {
   if not @servers.update((by.incident, name), server => { server.is_finished = true }) {
     fail error.not_found()
-  }
-}
-
-pub fn State.remove_server(edit self, by: Responder, name: Str) {
-  claim succeeds == (old self).servers.has((by.incident, name))
-  claim if (old self).is_intact() { @is_intact() }
-
-  // Its files go, and every other file stays as it was.
-  claim if succeeds {
-    every key: (Text, Text, Text) {
-      is_its_own = key.0 == by.incident and key.1 == name
-      @files.row(key) == if is_its_own { none } else { (old self).files.row(key) }
-    }
-  }
-
-  if not @servers.has((by.incident, name)) { fail error.not_found() }
-  @servers.remove((by.incident, name))
-  keys = @files.all().under((by.incident, name)).keys()
-  for done, (_, _, path) in keys {
-    invariant if (old self).is_intact() { @is_intact() }
-    invariant every i in 0..done { @files.row(keys[i]) is none }
-    invariant every key: (Text, Text, Text) {
-      @files.row(key) == (old self).files.row(key)
-        or (@files.row(key) is none and key.0 == by.incident and key.1 == name)
-    }
-
-    @remove_file(by.incident, name, path)
   }
 }

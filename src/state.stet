@@ -6,9 +6,11 @@ import codec
 import error
 import json { Json }
 import sha256 { sha256_of }
+import tasks
 import server/http { SignedIn }
 import server/jobs
 import server/members { Member }
+import server/rules
 import server/saved_state { Tx }
 import server/store
 import ./fleet { Copies, Fleet, Label, Server }
@@ -37,8 +39,15 @@ pub type State {
   // By incident and digest. A row is the bytes that were uploaded.
   contents: store.Table<(Text, Digest), List<u8>, store.OnDisk, ContentIndexes> = store.Table(),
 
-  // The deleted incidents that may still have files. A row is when to remove some more.
+  // The deleted incidents that may still have servers. A row is when to remove the next.
   deleted: store.Table<Text, Moment, store.InMemory, DeletedIndexes> = store.Table(),
+
+  // By incident and name, the deleted servers that are being cleared. A row is when to clear more.
+  leaving: store.Table<(Text, Text), Moment, store.InMemory, LeavingIndexes> = store.Table(),
+
+  // The contents whose last file was a deleted server's. They're removed after its files, unless
+  // they've been uploaded again. A row is the content's size.
+  unused: store.Table<(Text, Digest), Size> = store.Table(),
 }
 
 pub State is store.Tables
@@ -50,8 +59,19 @@ pub State is saved_state.Stored {
 
   fn rules(before: State, after: State, edit tx: Tx) {
     // A new table won't compile until it's listed here.
-    State { incidents, responders, ignore_rules, servers, files, versions, contents, deleted } =
-      after
+    State {
+      incidents,
+      responders,
+      ignore_rules,
+      servers,
+      files,
+      versions,
+      contents,
+      deleted,
+      leaving,
+      unused,
+    } = after
+
     user = tx.user_id
 
     by_commander = incidents.all_old_rows(before.incidents, row => row.commander_id == user)
@@ -77,8 +97,9 @@ pub State is saved_state.Stored {
     by_responder = servers.all_changes(before.servers, ((incident, _), _, now) => {
       before.responders.has((incident, user)) or (now is none and before.deleted.has(incident))
     })
-      and files.all_changes(before.files, ((incident, _, _), _, now) => {
-        before.responders.has((incident, user)) or (now is none and before.deleted.has(incident))
+      and files.all_changes(before.files, ((incident, server, _), _, now) => {
+        before.responders.has((incident, user))
+          or (now is none and not servers.has((incident, server)))
       })
 
     kept_by_responder =
@@ -99,17 +120,33 @@ pub State is saved_state.Stored {
     with_its_server = files.all_changes(before.files, ((incident, server, _), _, now) => {
       (now is not none) == servers.has((incident, server))
     })
-      and servers.all_changes(before.servers, (key, _, now) => {
-        now is not none or files.count_under(key) == 0
+      and servers.all_changes(before.servers, (key, was, now) => {
+        (now is not none or leaving.has(key) or files.count_under(key) == 0)
+          and (was is not none or before.files.count_under(key) == 0)
+      })
+      and leaving.all_changes(before.leaving, (key, _, now) => {
+        now is not none or servers.has(key) or files.count_under(key) == 0
       })
 
     kept_with_its_server =
-      tx.keeps_rule("a file is removed when its server is, and only then", with_its_server)
+      tx.keeps_rule("a file is removed once its server is, and only then", with_its_server)
     proved require kept_with_its_server
 
-    while_needed = versions.all_changes(before.versions, ((incident, digest, _), was, now) => {
-      (was is not none and now is not none) or after.stores_just_if_needed(incident, digest)
+    // Asking whether a content is stored reads all of it, so this asks only if that should change.
+    while_needed = versions.all_changes(before.versions, ((incident, digest, _), _, _) => {
+      before.needs(incident, digest) == after.needs(incident, digest)
+        or after.stores_just_if_needed(incident, digest)
     })
+      and unused.all_changes(before.unused, ((incident, digest), _, now) => {
+        if now is none {
+          after.stores_just_if_needed(incident, digest)
+        } else {
+          leaving.count_under(incident) > 0
+        }
+      })
+      and leaving.all_changes(before.leaving, ((incident, _), _, now) => {
+        now is not none or unused.count_under(incident) == 0
+      })
       and contents.all_changes(before.contents, ((incident, digest), _, _) => {
         after.stores_just_if_needed(incident, digest)
       })

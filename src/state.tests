@@ -27,9 +27,23 @@ fn one_file(path: Str, content: Str) -> Folder {
 
 fn responder() -> Responder { Responder { incident: "outage" } }
 
+fn remove(edit state: State, server: Str) {
+  state.remove_server(responder(), server, Moment.epoch())
+}
+
+// Does what the background would.
+fn clear_all(edit state: State) {
+  var tx = saved_state.fake_tx("", Moment.epoch())
+  while state.deleted.all().keys().first() is some(id) { state.clear_one_server(edit tx, id) }
+  while state.leaving.all().keys().first() is some(key) { state.clear_more(edit tx, key) }
+}
+
 // Returns the name of the first rule that the edit breaks, or "" if it's allowed.
 fn broken_by(user_id: Str, make_edit: fn(edit State)) -> Text {
-  before = example()
+  broken_in(example(), user_id, make_edit)
+}
+
+fn broken_in(before: State, user_id: Str, make_edit: fn(edit State)) -> Text {
   var after = copy before, tx = saved_state.fake_tx(user_id, Moment.epoch())
   make_edit(edit after)
   saved_state.run_rules(before, after, edit tx)
@@ -63,7 +77,7 @@ test "only its responders change an incident's uploads" {
     == (user != "cy")
   expect is_allowed(user, state => state.upload(responder(), "open", one_file("a", "2")))
     == (user != "cy")
-  expect is_allowed(user, state => state.remove_server(responder(), "open")) == (user != "cy")
+  expect is_allowed(user, state => remove(edit state, "open")) == (user != "cy")
 }
 
 test "a finished upload's files last as long as it does" {
@@ -71,14 +85,52 @@ test "a finished upload's files last as long as it does" {
   expect broken_by("bo", state => state.files.remove(("outage", "done", "a"))) == rule
   expect broken_by("bo", state => state.add_file("outage", "done", "b", [0; 32], "2")) == rule
   expect broken_by("bo", state => state.servers.put(("outage", "done"), Status {})) == rule
-  expect is_allowed("bo", state => state.remove_server(responder(), "done"))
+  expect is_allowed("bo", state => remove(edit state, "done"))
 }
 
-test "a file is removed when its server is, and only then" {
-  rule = "a file is removed when its server is, and only then"
-  expect broken_by("bo", state => state.remove_file("outage", "open", "a")) == rule
+test "a file is removed once its server is, and only then" {
+  rule = "a file is removed once its server is, and only then"
+  expect broken_by("bo", state => { _ = state.remove_file("outage", "open", "a") }) == rule
   expect broken_by("bo", state => state.servers.remove(("outage", each("open", "done")))) == rule
   expect broken_by("bo", state => state.add_file("outage", "none", "a", [0; 32], "2")) == rule
+}
+
+// The server "large" has been deleted, but still has files.
+fn partly_cleared() -> State {
+  var state = example(), many = Folder()
+  for i in 0..2 * rows_per_step + 1 { many.put("{i}", "file {i}") }
+  state.upload(responder(), "large", many)
+  remove(edit state, "large")
+  expect state.files.count_under(("outage", "large")) == rows_per_step + 1
+  state
+}
+
+test "a deleted server's files are out of reach, and are never forgotten or inherited" {
+  state = partly_cleared()
+  key: (Text, Text) = ("outage", "large")
+  (_, _, path) = state.files.all().under(key).keys()[0]
+  expect state.download(responder(), "large", path) fails error.Error { status: 404, .. }
+  expect state.fleet(responder()).files.map(copies => copies.path) == ["a"]
+
+  var draft = copy state
+  expect draft.upload(responder(), "large", one_file("a", "1")) fails error.Error {
+    status: 503,
+    ..,
+  }
+
+  rule = "a file is removed once its server is, and only then"
+  expect broken_in(state, "bo", after => after.leaving.remove(key)) == rule
+  expect broken_in(state, "bo", after => after.servers.put(key, Status {})) == rule
+  expect broken_in(state, "", after => clear_all(edit after)) == ""
+}
+
+test "a content that's uploaded again before it's cleared is kept" {
+  var state = partly_cleared()
+  state.upload(responder(), "open", one_file("b", "file 0"))
+  expect state.unused.has(("outage", sha256.sha256("file 0")))
+  clear_all(edit state)
+  expect state.download(responder(), "open", "b") == "file 0".bytes
+  expect state.usage("outage") == Usage { files: 3, stored_files: 2, stored_bytes: 7 }
 }
 
 test "a content is stored for just as long as a file has it" {
@@ -88,6 +140,18 @@ test "a content is stored for just as long as a file has it" {
   expect broken_by("bo", state => state.contents.put(("outage", other), copy "2".bytes)) == rule
   expect broken_by("bo", state => state.versions.put(("outage", other, "a"), 1)) == rule
   expect broken_by("bo", state => state.versions.remove(("outage", stored, "a"))) == rule
+
+  // One that's waiting to be cleared can't be forgotten.
+  expect broken_by("bo", state => state.unused.put(("outage", stored), 1)) == rule
+  var emptied = example()
+  for server in ["open", "done"] { remove(edit emptied, server) }
+  expect broken_in(emptied, "bo", state => state.leaving.clear()) == rule
+
+  expect broken_in(
+    partly_cleared(),
+    "bo",
+    state => state.unused.remove(state.unused.all().keys()[0]),
+  ) == rule
 }
 
 test "a stored content is never edited" {
@@ -118,7 +182,6 @@ fn folder_of(files: Batch) -> Folder {
 
 test "the tables agree with a plain map of files, and hold each content once" (steps: List<Step>) {
   var state = State {}, model = Map<(Two, Few, Few), Few>()
-  var tx = saved_state.fake_tx("", Moment.epoch())
   for step in steps {
     match step {
       :send(incident, server, files) => {
@@ -126,19 +189,16 @@ test "the tables agree with a plain map of files, and hold each content once" (s
         for (path, content) in files { model[(incident, server, path)] = content }
       }
       :remove(incident, server) => if state.servers.has((names[incident], names[server])) {
-        state.remove_server(Responder { incident: names[incident] }, names[server])
+        state.remove_server(Responder { incident: names[incident] }, names[server], Moment.epoch())
         model.retain((key, _) => key.0 != incident or key.1 != server)
       }
       :delete_incident(incident) => {
-        state.delete_incident(Commander { incident: names[incident] }, tx.now)
-        while state.deleted.has(names[incident]) {
-          state.clear_one_server(edit tx, names[incident])
-        }
-
+        state.delete_incident(Commander { incident: names[incident] }, Moment.epoch())
         model.retain((key, _) => key.0 != incident)
       }
     }
 
+    clear_all(edit state)
     for incident in 0..2 { expect_files(state, incident, model) }
   }
 }
@@ -157,15 +217,27 @@ fn expect_files(state: State, incident: Two, model: Map<(Two, Few, Few), Few>) {
 }
 
 test "a deleted incident leaves no row behind" {
-  var state = example(), tx = saved_state.fake_tx("", Moment.epoch())
+  var state = partly_cleared()
   _ = state.add_ignore_rule(Commander { incident: "outage" }, "1", Rule { path: "*", line: "*" })
-  state.delete_incident(Commander { incident: "outage" }, tx.now)
-  while state.deleted.has("outage") { state.clear_one_server(edit tx, "outage") }
+  state.delete_incident(Commander { incident: "outage" }, Moment.epoch())
+  clear_all(edit state)
 
-  State { incidents, responders, ignore_rules, servers, files, versions, contents, deleted: _ } =
-    state
+  State {
+    incidents,
+    responders,
+    ignore_rules,
+    servers,
+    files,
+    versions,
+    contents,
+    deleted,
+    leaving,
+    unused,
+  } = state
+
   expect incidents.size() + responders.size() + ignore_rules.size() + servers.size() == 0
   expect files.size() + versions.size() + contents.size() == 0
+  expect deleted.size() + leaving.size() + unused.size() == 0
 }
 
 // ## Quotas. The routes' tests fill those for incidents and ignore rules, and slow/limits.py those

@@ -3,7 +3,7 @@ import json { Json }
 import server/http { Request, Response, SignedIn }
 import server/verbs { Verbs }
 import /src/fleet { Label }
-import /src/state { ServerName, ServerView, database }
+import /src/state { ServerName, ServerView, clear_deleted_servers, clear_server_now, database }
 
 pub fn add_routes(edit router: http.Router<Text>) {
   router.read("GET /incidents/:id/servers", list)
@@ -12,6 +12,8 @@ pub fn add_routes(edit router: http.Router<Text>) {
   router.with(http.Options { cpu: 5s }, group => {
     group.write("DELETE /incidents/:id/servers/:server", remove)
   })
+
+  router.background(clear_deleted_servers)
 }
 
 data Servers is Json { servers: List<ServerView> }
@@ -45,8 +47,12 @@ fn finish(caller: SignedIn<Text>, request: Request, id: Str, server: Str) -> Res
 }
 
 fn remove(caller: SignedIn<Text>, request: Request, id: Str, server: Str) -> Response {
-  database.write(request, caller, (state, tx) => {
-    state.remove_server(state.writer(tx, id), server)
+  response = database.write(request, caller, (state, tx) => {
+    state.remove_server(state.writer(tx, id), server, tx.now)
+    tx.allow_when_full()
     http.empty(204)
   })
+
+  clear_server_now(id, server)
+  response
 }
