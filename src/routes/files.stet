@@ -4,6 +4,7 @@ import server/http { Request, Response, SignedIn }
 import server/verbs { Verbs }
 import /src/fleet { Label }
 import /src/folder { FilePath, Folder }
+import /src/room
 import /src/state { FileView, ServerName, database }
 
 // With its rows, an upload has to fit in one change to the store, which may write 64 MiB.
@@ -58,8 +59,10 @@ fn upload_file(
     Frozen.of(one)
   })
 
+  left = room.measure()
   database.write(request, caller, (state, tx) => {
     responder = state.writer(tx, id)
+    left.check()
     state.upload(responder, server, folder)
     http.json_of(200, state.server(responder, server))
   })
@@ -77,8 +80,10 @@ fn upload_folder(
   body: http.Body,
 ) -> Response {
   folder = request.compute(() => Frozen.of(Folder.from_tar(body.bytes)))
+  left = room.measure()
   database.write(request, caller, (state, tx) => {
     responder = state.writer(tx, id)
+    left.check()
     state.upload(responder, server, folder)
     state.note_server(responder, server, options.label)
     if options.finish { state.finish_upload(responder, server) }

@@ -1,3 +1,4 @@
+import runtime
 import tasks
 import server/scenarios { Reply, TestClient, kill, start }
 import /src/scenes { open_incident, put_file, sign_up, upload, with_server }
@@ -117,5 +118,22 @@ test "whatever fails, a folder is saved whole or not at all, and one that was ac
     }
 
     expect ann.get(incident).int_at("usage.stored_files") == 3
+  })
+}
+
+test "an upload that there's no room for saves nothing, and isn't what an outsider or a repeat gets" {
+  with_server(() => {
+    (ann, bo) = (sign_up("ann"), sign_up("bo"))
+    incident = open_incident(ann)
+    expect send_folder(ann, incident, 0).status() == 200
+
+    runtime.simulate_memory_shortage(true)
+    for refused in [send_folder(ann, incident, 1), put_file(ann, incident, "web1", "a", "1")] {
+      expect refused.status() == 507 and refused.text_at("error") == "memory"
+    }
+
+    expect ann.get("{incident}/servers").int_at("servers.size") == 1
+    expect send_folder(ann, incident, 0).status() == 200
+    expect send_folder(bo, incident, 1).status() == 404
   })
 }
