@@ -1,0 +1,47 @@
+#!/usr/bin/env python3
+"""Other writers wait while an upload is saved or refused, so hard links mustn't make that slow."""
+import random
+import statistics
+import time
+from concurrent.futures import ThreadPoolExecutor
+
+from support.harness import Service, copies, tar
+
+
+def seconds_for(request):
+    start = time.monotonic()
+    request()
+    return time.monotonic() - start
+
+
+def links_to_a_stored_file(service):
+    eves, anns = service.open_incident(), service.open_incident()
+    paths = [f"{n}" for n in range(10_000)]
+
+    large = random.randbytes(15 << 20).hex()
+    service.call("PUT", f"{eves}/servers/a/file?path=x", large.encode())
+    folder = tar(copies(paths, large))
+
+    def refuse():
+        service.call("POST", f"{eves}/servers/b/files", folder, refusal="over_quota")
+
+    def upload_a_byte():
+        service.call("PUT", f"{anns}/servers/a/file?path=x", b"1")
+
+    # The medians leave out a stall that another script causes.
+    with ThreadPoolExecutor(1) as pool:
+        refusals, waits = pool.submit(lambda: [seconds_for(refuse) for _ in range(9)]), []
+        while not refusals.done():
+            waits.append(seconds_for(upload_a_byte))
+    assert statistics.median(refusals.result()) < 1 and statistics.median(waits) < 0.5
+    service.call("GET", f"{eves}/servers/b/files", refusal="not_found")
+
+    small = random.randbytes(6 << 10).hex()
+    service.call("PUT", f"{eves}/servers/a/file?path=x", small.encode())
+    assert service.call("POST", f"{eves}/servers/b/files", tar(copies(paths, small)))["files"] == 10_000
+    for path in paths:
+        assert service.call("GET", f"{eves}/servers/b/file?path={path}") == small.encode()
+
+
+with Service() as running:
+    links_to_a_stored_file(running)
