@@ -294,6 +294,36 @@ test "a server has at most 128 MiB" {
   expect not is_over_quota(state, draft => draft.upload(responder(), "open2", one_file("b", "12")))
 }
 
+type Copies16 = Int where 0 <= it <= 16
+
+// Saving a file may read its content, and other writers wait for that. So it's not enough that the
+// change is thrown away afterward.
+test "an upload that's too large for its server is refused before any of it is saved" (
+  stored: Copies16,
+  sent: Copies16,
+  replaced: Copies16,
+) {
+  // The server has room for just ten copies of this.
+  (content, room) = ("12345", 50)
+  var state = example(), batch = Folder()
+  state.files.put(("outage", "open", "large"), File {
+    digest: [0; 32],
+    size: (128 << 20) - 1 - room,
+  })
+
+  kept = min(stored, 10)
+  for i in 0..kept { state.upload(responder(), "open", one_file("{i}", content)) }
+
+  first = kept - min(replaced, kept)
+  for i in first..first + sent { batch.put("{i}", content) }
+  is_too_large = first + sent > 10
+  expect is_over_quota(state, draft => draft.upload(responder(), "open", batch)) == is_too_large
+
+  state.upload(responder(), "open", batch) catch _ {
+    expect state.files.count_under(("outage", "open")) == 2 + kept
+  }
+}
+
 test "an incident has at most 200,000 distinct files, and can still take copies of them" {
   set_time_limit(120s)
   var state = example()

@@ -43,5 +43,23 @@ def links_to_a_stored_file(service):
         assert service.call("GET", f"{eves}/servers/b/file?path={path}") == small.encode()
 
 
+def links_of_any_size(service, seed):
+    """Links to a stored file are soon accepted or refused, whatever its size."""
+    rng = random.Random(seed)
+    text = rng.randbytes(rng.choice([4, 6 << 10, 2 << 20, 8 << 20])).hex()
+    count = rng.choice([3_000, 10_000])
+    folder = tar(copies([f"{n}" for n in range(count)], text))
+    incident = service.open_incident()
+    service.call("PUT", f"{incident}/servers/a/file?path=x", text.encode())
+
+    def send(server):
+        is_too_large = count * len(text) > 128 << 20
+        service.call("POST", f"{incident}/servers/{server}/files", folder, "over_quota" if is_too_large else None)
+
+    assert min(seconds_for(lambda: send(server)) for server in "bcd") < 1, seed
+
+
 with Service() as running:
     links_to_a_stored_file(running)
+    for drawn in range(8):
+        links_of_any_size(running, drawn)
