@@ -92,12 +92,7 @@ pub fn State.upload(edit self, by: Responder, server: ServerName, folder: Folder
     )
   }
 
-  // This comes first, so that other writers never wait for a folder that's much too large.
-  added = folder.files.count((path, _) => not @files.has((incident, server, path)))
-  if added > max_files_per_server - @files.count_under((incident, server)) {
-    fail over_quota("a server has at most {max_files_per_server} files")
-  }
-
+  @check_server_quotas(incident, server, folder)
   for path, digest in folder.files {
     invariant every key: (Text, Text, Text) {
       if key.0 == incident
@@ -117,15 +112,28 @@ pub fn State.upload(edit self, by: Responder, server: ServerName, folder: Folder
     @add_file(incident, server, path, digest, folder.content(digest))
   }
 
-  @check_quotas(incident, server)
+  @check_incident_quotas(incident)
 }
 
-fn State.check_quotas(self, incident: Str, server: Str) {
-  if @files.all().under((incident, server)).values().sum(file => file.size)
-      > max_mib_per_server << 20 {
-    fail over_quota("a server has at most {max_mib_per_server} MiB of files")
+// This comes before the folder is saved, so that other writers never wait for one that's much too
+// large. With hard links, 40 MiB of tar can be hundreds of GB of files.
+fn State.check_server_quotas(self, incident: Str, server: Str, folder: Folder) {
+  added = folder.files.count((path, _) => not @files.has((incident, server, path)))
+  if added > max_files_per_server - @files.count_under((incident, server)) {
+    fail over_quota("a server has at most {max_files_per_server} files")
   }
 
+  var bytes = @files.all().under((incident, server)).values().sum(file => file.size)
+  for path, digest in folder.files {
+    bytes += folder.content(digest).size - (@files.get((incident, server, path))?.size else 0)
+  }
+
+  if bytes > max_mib_per_server << 20 {
+    fail over_quota("a server has at most {max_mib_per_server} MiB of files")
+  }
+}
+
+fn State.check_incident_quotas(self, incident: Str) {
   if @files.count_under(incident) > max_files {
     fail over_quota("an incident has at most {max_files} files")
   }
