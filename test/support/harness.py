@@ -154,3 +154,23 @@ def planted_outage(service, servers, files):
         service.start()
     assert service.explain(incident) == report
     return incident
+
+
+def scattered_files(service, servers, files, holders, path_size=0):
+    """Every fourth server fails, because of app.conf. Each other file is on a few that are chosen at random."""
+    rng = random.Random(0)
+    folders = [[entry("app.conf", "pool = 50\n" if i % 4 else "pool = 5\n")] for i in range(servers)]
+    for n in range(files):
+        file = entry(f"sites/{n}.conf".ljust(path_size, "x"), f"site = {n}\n")
+        for folder in rng.sample(folders, holders):
+            folder.append(file)
+
+    incident = service.open_incident()
+    service.upload_all(incident, servers, lambda i: (i % 4 == 0, folders[i]))
+    for query in ["", "?limit=1"]:
+        with timed("rank"):
+            best = service.call("GET", f"{incident}/explanations{query}")["singles"]["explanations"][0]
+        assert (best["variants"][0]["path"], best["points_to"], best["score"]) == ("app.conf", "failing", 1), best
+        counts = [(best[side]["supporting"], best[side]["contradicting"]) for side in ["failing", "healthy"]]
+        assert counts == [(servers // 4, 0), (servers - servers // 4, 0)]
+    return incident
