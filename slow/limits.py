@@ -8,7 +8,7 @@ import sys
 
 sys.path.insert(0, str(pathlib.Path(__file__).resolve().parent.parent / "test"))
 from support.filling import deleting_makes_room
-from support.harness import Service, copies, entry, planted_outage, tar, timed
+from support.harness import Service, copies, entry, planted_outage, scattered_files, tar, timed
 
 
 def most_files(service):
@@ -53,6 +53,14 @@ def most_pairs(service):
     incident = service.open_incident()
     service.upload_all(incident, 200, lambda i: (i % 2, [random.choice(pair) for pair in noise]))
     assert not service.explain(incident)["searched_all_pairs"]
+
+
+def most_scattered(service):
+    """Nearly all the files and distinct files that an incident may have, at the longest paths."""
+    incident = scattered_files(service, servers=2_000, files=199_800, holders=10, path_size=1_024)
+    for route in ["explanations?limit=100&offset=100000", "lines?limit=100&offset=1000", "differences"]:
+        with timed(route):
+            service.call("GET", f"{incident}/{route}")
 
 
 def most_bytes(service):
@@ -140,6 +148,7 @@ for case in [
     most_files,
     most_paths,
     most_pairs,
+    most_scattered,
     most_bytes,
     a_bundle_in_every_pod,
     fifty_rules_that_start_with_a_star,
