@@ -10,15 +10,22 @@ pub data Pairs { best: List<Scored>, is_complete: Bool }
 // The positions of one side's servers that are known to have a clue, and known not to.
 data Split { present: BitSet, absent: BitSet }
 
-// How a clue divides the labeled servers. `lean` is its separation if it points to failing, so it's
-// negative for one that points to healthy.
-data Division { clue: Clue, failing: Split, healthy: Split, lean: Int }
-
 // Clues that divide the servers in the same way, as the files of one upgrade do, are searched as
-// one. `own` is the side that the pair would point to.
-data Candidate { clues: List<Clue>, own: Counted, other: Counted, alone: Int }
+// one. An incident may have 400,000 of these, so they have the sizes of their Splits and no sets.
+data Alike { clues: List<Clue> = [], failing: Sizes, healthy: Sizes }
+data Sizes { present: Size, absent: Size }
+
+fn Alike.on(self, side: Side) -> Sizes {
+  if side is :failing { @failing } else { @healthy }
+}
+
+// An Alike that the search has reached. `own` is the side that the pair would point to, and `alone`
+// is the clues' separation as singles.
+data Candidate { own: Counted, other: Counted, alone: Int }
 
 data Counted { split: Split, present: Size, absent: Size }
+
+fn Split.sizes(self) -> Sizes { Sizes { present: @present.count(), absent: @absent.count() } }
 
 fn Split.counted(self) -> Counted {
   Counted { split: self, present: @present.count(), absent: @absent.count() }
@@ -27,115 +34,144 @@ fn Split.counted(self) -> Counted {
 // Two candidates, by position.
 data Match { first: Size, second: Size, separation: Int }
 
+// One side's servers. `lacking` is those that are known to lack the clues of any Alike.
+data Roster { side: Side, finished: BitSet, lacking: BitSet = BitSet.new() }
+
 // Returns the `wanted` best pairs, having tried at most `max_tries` for each side.
 pub fn best_pairs(fleet: Fleet, wanted: Size, max_tries: Int = 100_000_000) -> Pairs {
   require wanted > 0
   claim is_best_first(result.best)
 
-  classes = alike_divisions(fleet)
+  var failing = Roster.of(fleet, :failing), healthy = Roster.of(fleet, :healthy)
+  classes = alike_clues(fleet, edit failing, edit healthy)
   var found = List<Scored>(), is_complete = true
   for points_to in Side.all {
-    candidates = candidates_for(classes, points_to)
+    own = if points_to is :failing { failing } else { healthy }
+    other = if points_to is :failing { healthy } else { failing }
+
+    // Those that the most servers on their own side have come first.
+    var order = classes.filter(alike => alike.on(other.side).absent > 0)
+    order.sort_by(alike => -alike.on(own.side).present)
+
     var leaders = Leaders { wanted }
-    if not search(candidates, edit leaders, max_tries) { is_complete = false }
+    if not search(fleet, order, own, other, edit leaders, max_tries) { is_complete = false }
     leaders.trim()
-    found.append(spell_out(leaders, candidates, points_to))
+    found.append(spell_out(leaders, order, points_to))
   }
 
   Pairs { best: best_of(found, wanted), is_complete }
 }
 
-data Alike { division: Division, clues: List<Clue> = [] }
+fn Roster.of(fleet: Fleet, side: Side) -> Roster {
+  var finished = BitSet.new()
+  for at, server in fleet.servers {
+    if server.label == side.label and server.is_finished { finished.add(at) }
+  }
 
-fn alike_divisions(fleet: Fleet) -> List<Alike> {
-  var classes = Map<List<List<u64>>, Alike>()
-  for file in 0..fleet.files.size {
-    for division in divisions_of(fleet, file) {
-      Division { clue, failing, healthy, .. } = division
+  Roster { side, finished }
+}
 
+// This visits only the servers that sent the file, which may be few.
+fn Roster.split(self, fleet: Fleet, clue: Clue) -> Split {
+  var split = if clue.variant is :missing {
+    Split { present: @finished, absent: BitSet.new() }
+  } else {
+    Split { present: BitSet.new(), absent: @finished }
+  }
+
+  for at, fingerprint in fleet.files[clue.file].fingerprints {
+    if fleet.servers[at].label != @side.label { continue }
+    if clue.variant == :content(fingerprint) {
+      split.present.add(at)
+      split.absent.remove(at)
+    } else {
+      split.absent.add(at)
+      split.present.remove(at)
+    }
+  }
+
+  split
+}
+
+fn alike_clues(fleet: Fleet, edit failing: Roster, edit healthy: Roster) -> List<Alike> {
+  var classes = Map<Digest, Alike>()
+  for file, copies in fleet.files {
+    for variant, group in copies.groups(fleet.servers) {
       // Each half of a pair is seen on both sides, which rules out what's unique to one server.
-      if failing.present.is_empty() or healthy.present.is_empty() { continue }
-      key = [failing.present, failing.absent, healthy.present, healthy.absent].map(
-        set => copy set.key()
-      )
-      classes.get_or_insert_by(key, () => Alike { division }).clues.push(clue)
+      if not Side.all.all(side => group.any(at => fleet.servers[at].label == side.label)) {
+        continue
+      }
+
+      clue = Clue { file, variant }
+      (on_failing, on_healthy) = (failing.split(fleet, clue), healthy.split(fleet, clue))
+      failing.lacking.add_all(on_failing.absent)
+      healthy.lacking.add_all(on_healthy.absent)
+      classes
+        .get_or_insert_by(hash_of(on_failing, on_healthy), () => Alike {
+          failing: on_failing.sizes(),
+          healthy: on_healthy.sizes(),
+        }).clues
+        .push(clue)
     }
   }
 
   classes.values()
 }
 
-// A Division for each of the file's variants that a failing or healthy server has.
-fn divisions_of(fleet: Fleet, file: Size) -> List<Division> {
-  groups = fleet.files[file].groups(fleet.servers)
-  failing = splits_of(fleet, groups.values(), :failing)
-  healthy = splits_of(fleet, groups.values(), :healthy)
-  var divisions = List<Division>()
-  for at, variant in groups.keys() {
-    if failing[at].present.is_empty() and healthy[at].present.is_empty() { continue }
-    lean = separation(
-      Tally { supporting: failing[at].present.count(), contradicting: failing[at].absent.count() },
-      Tally { supporting: healthy[at].absent.count(), contradicting: healthy[at].present.count() },
-    )
-    divisions.push(Division {
-      clue: Clue { file, variant },
-      failing: failing[at],
-      healthy: healthy[at],
-      lean,
-    })
+fn hash_of(failing: Split, healthy: Split) -> Digest {
+  var bytes = List<u8>()
+  for set in [
+    failing.present.key(),
+    failing.absent.key(),
+    healthy.present.key(),
+    healthy.absent.key(),
+  ] {
+    bytes.put_le64(u64(set.size))
+    for word in set { bytes.put_le64(word) }
   }
 
-  divisions
+  sha256.sha256(bytes)
 }
 
-// A server is known to lack a group's variant only if it's in another of the groups.
-fn splits_of(fleet: Fleet, groups: [List<Size>], side: Side) -> List<Split> {
-  members =
-    groups.map(group => BitSet.of(group.filter(at => fleet.servers[at].label == side.label)))
-  var known = BitSet.new()
-  for present in members { known.add_all(present) }
-  members.map(present => {
-    var absent = copy known
-    absent.remove_all(present)
-    Split { present, absent }
-  })
-}
-
-// Those that the most servers on `side` have come first.
-fn candidates_for(classes: [Alike], side: Side) -> List<Candidate> {
-  var candidates = List<Candidate>()
-  for Alike { division, clues } in classes {
-    (failing, healthy) = (division.failing.counted(), division.healthy.counted())
-    (own, other) = if side is :failing { (failing, healthy) } else { (healthy, failing) }
-    if other.absent > 0 {
-      candidates.push(Candidate { clues, own, other, alone: division.lean.abs() })
-    }
-  }
-
-  candidates.sort_by(candidate => -candidate.own.present)
-  candidates
-}
-
-// Returns false if it ran out of tries.
-fn search(candidates: [Candidate], edit leaders: Leaders, max_tries: Int) -> Bool {
-  var others = BitSet.new(), tries = 0
-  for candidate in candidates { others.add_all(candidate.other.split.absent) }
-  most_others = others.count()
-
-  for second, rarer in candidates {
+// Returns false if it ran out of tries, which bounds how many Candidates it has to keep.
+fn search(
+  fleet: Fleet,
+  order: [Alike],
+  own: Roster,
+  other: Roster,
+  edit leaders: Leaders,
+  max_tries: Int,
+) -> Bool {
+  most_others = other.lacking.count()
+  var candidates = List<Candidate>(), tries = 0
+  for second, alike in order {
     // A pair has no more supporters on its own side than its rarer half, and later ones are rarer.
-    if rarer.own.present * most_others <= leaders.to_beat { break }
+    if alike.on(own.side).present * most_others <= leaders.to_beat { break }
     tries += second
     if tries > max_tries { return false }
-    for first, commoner in candidates[..second] {
+
+    rarer = Candidate.of(own.split(fleet, alike.clues[0]), other.split(fleet, alike.clues[0]))
+    for first, commoner in candidates {
       to_beat = max(leaders.to_beat, max(commoner.alone, rarer.alone))
       if separation_above(to_beat, commoner, rarer) is some(found) {
         leaders.add(Match { first, second, separation: found })
       }
     }
+
+    candidates.push(rarer)
   }
 
   true
+}
+
+fn Candidate.of(own_split: Split, other_split: Split) -> Candidate {
+  (own, other) = (own_split.counted(), other_split.counted())
+  lean = separation(
+    Tally { supporting: own.present, contradicting: own.absent },
+    Tally { supporting: other.absent, contradicting: other.present },
+  )
+
+  Candidate { own, other, alone: lean.abs() }
 }
 
 // Returns the pair's separation, if it's over `to_beat` and each half is seen without the other.
@@ -179,11 +215,11 @@ fn Leaders.trim(edit self) {
 }
 
 // Makes an explanation for each pair of clues that the matches stand for, until there are enough.
-fn spell_out(leaders: Leaders, candidates: [Candidate], points_to: Side) -> List<Scored> {
+fn spell_out(leaders: Leaders, order: [Alike], points_to: Side) -> List<Scored> {
   var spelled = List<Scored>()
   for found in leaders.matches {
-    for first in candidates[found.first].clues {
-      for second in candidates[found.second].clues {
+    for first in order[found.first].clues {
+      for second in order[found.second].clues {
         if spelled.size == leaders.wanted { return spelled }
         explanation = Explanation { points_to, clues: [first, second].sorted_by(clue => clue.file) }
         spelled.push(Scored { explanation, separation: found.separation })

@@ -4,8 +4,10 @@
 part pairs, singles
 
 import bitset { BitSet }
+import sha256
 import ./evidence { Clue, Explanation, Side, Tally, known_on, separation, true_separation }
 import ./fleet { Fleet }
+import ./folder { Digest }
 
 pub data Scored { explanation: Explanation, separation: Int } where separation > 0
 
