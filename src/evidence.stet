@@ -149,9 +149,8 @@ pub fn known_on(fleet: Fleet, file: Size, side: Side) -> Size {
 
   var known = 0
   for at, server in fleet.servers {
-    if server.label == side.label and fleet.files[file].variant_on(fleet.servers, at) is not none {
-      known += 1
-    }
+    if server.label != side.label { continue }
+    if server.is_finished or fleet.files[file].fingerprints.has(at) { known += 1 }
   }
 
   known

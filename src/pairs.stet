@@ -176,8 +176,10 @@ fn Candidate.of(own_split: Split, other_split: Split) -> Candidate {
 
 // Returns the pair's separation, if it's over `to_beat` and each half is seen without the other.
 fn separation_above(to_beat: Int, a: Candidate, b: Candidate) -> Int? {
+  most_without = a.other.absent + b.other.absent
+  if min(a.own.present, b.own.present) * most_without <= to_beat { return none }
   own_with = with_both(a.own, b.own)
-  if own_with * (a.other.absent + b.other.absent) <= to_beat { return none }
+  if own_with * most_without <= to_beat { return none }
   found = separation(
     Tally { supporting: own_with, contradicting: lacking_one(a.own, b.own) },
     Tally { supporting: lacking_one(a.other, b.other), contradicting: with_both(a.other, b.other) },
