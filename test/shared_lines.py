@@ -1,0 +1,28 @@
+#!/usr/bin/env python3
+"""Ranks lines that many different contents of one path share."""
+from support.harness import Service, entry, timed
+
+
+def expect_bad_first(service, address, servers, number):
+    with timed("rank lines"):
+        best = service.call("GET", address)["explanations"][0]
+    assert (best["points_to"], best["score"], best["line_count"]) == ("failing", 1, 1), best
+    assert best["lines"] == [{"text": "bad", "is_cut": False, "number": number}]
+    counts = [(best[side]["supporting"], best[side]["contradicting"]) for side in ["failing", "healthy"]]
+    assert counts == [(servers // 10, 0), (servers - servers // 10, 0)]
+
+
+def a_long_blocklist(service):
+    addresses = "".join(f"10.{n >> 16}.{n >> 8 & 255}.{n & 255}\n" for n in range(130_000))
+
+    def server(i):
+        return i % 10 == 0, [entry("blocklist.txt", f"# web{i}\n{addresses}" + ("" if i % 10 else "bad\n"))]
+
+    incident = service.open_incident()
+    service.upload_all(incident, 520, server)
+    for query in ["", "?path=blocklist.txt&limit=1"]:
+        expect_bad_first(service, f"{incident}/lines{query}", servers=520, number=130_002)
+
+
+with Service() as running:
+    a_long_blocklist(running)
