@@ -1,5 +1,8 @@
 #!/usr/bin/env python3
 """Ranks lines that many different contents of one path share."""
+import itertools
+import random
+
 from support.harness import Service, entry, timed
 
 
@@ -24,5 +27,25 @@ def a_long_blocklist(service):
         expect_bad_first(service, f"{incident}/lines{query}", servers=520, number=130_002)
 
 
+def shared_in_any_way(service, seed):
+    """The memory follows the number of different lines, whichever servers have each."""
+    rng = random.Random(seed)
+    servers, lines = 10 * rng.randint(110, 200), [f"{n:x}\n" for n in range(15_000)]
+    share = rng.choice([50, 90, 100])
+    is_kept = bytes(byte < 256 * share // 100 for byte in range(256))
+
+    def server(i):
+        own = itertools.compress(lines, random.Random(i).randbytes(len(lines)).translate(is_kept))
+        return i % 10 == 0, [entry("list", ("" if i % 10 else "bad\n") + f"# web{i}\n" + "".join(own))]
+
+    incident = service.open_incident()
+    service.upload_all(incident, servers, server)
+    expect_bad_first(service, f"{incident}/lines", servers, number=1)
+
+
 with Service() as running:
     a_long_blocklist(running)
+
+for drawn in range(2):
+    with Service(memory="256M") as running:
+        shared_in_any_way(running, drawn)
