@@ -39,11 +39,11 @@ pub spec fn are_its_lines(
   every line: List<u8> {
     match by_line.get(line) {
       some(holders) => not is_ignored_in(fleet, rules, file, line)
-        and is_rising(holders, digests.size)
+        and is_rising(holders.items(), digests.size)
         and every at, server in fleet.servers {
           server.label is :unknown
             or has_line(fleet, contents, file, at, line)
-              == any i in holders { digests.get(i) == sent(fleet, file, at) }
+              == any i in holders.items() { digests.get(i) == sent(fleet, file, at) }
         }
       none => is_ignored_in(fleet, rules, file, line) or every at, server in fleet.servers {
         server.label is :unknown or not has_line(fleet, contents, file, at, line)

@@ -11,6 +11,7 @@ import ./folder { Digest }
 import ./ignoring { Rule }
 import ./line_evidence { is_ignored_in, lean, senders, stands_for, true_separation }
 import ./lines { Contents, Holders, is_rising, lines_of }
+import ./positions { Positions }
 
 // The lines of one file that just the contents in `having` have.
 pub data Ranked { file: Size, having: List<Digest>, points_to: Side, separation: Int }
@@ -224,7 +225,7 @@ spec fn keeps_block(
   file: Int,
   digests: [Digest],
   leans: [Int],
-  holders: [Size],
+  holders: [Int],
 ) -> Bool {
   total = holders.sum(at => leans.get(at) else 0)
   total == 0 or any entry: Ranked {
@@ -232,7 +233,7 @@ spec fn keeps_block(
   }
 }
 
-spec fn is_block(entry: Ranked, file: Int, digests: [Digest], holders: [Size], total: Int) -> Bool {
+spec fn is_block(entry: Ranked, file: Int, digests: [Digest], holders: [Int], total: Int) -> Bool {
   entry.file == file
     and total == (if entry.points_to is :failing { entry.separation } else { -entry.separation })
     and entry.having.size == holders.size
@@ -245,15 +246,18 @@ fn add_file(
   file: Size,
   digests: [Digest],
   leans: [Int],
-  blocks: [List<Size>],
+  blocks: [Positions],
 ) {
   claim every entry: Ranked {
     if keeps(old found, wanted, entry) { keeps(found, wanted, entry) }
   }
 
-  claim every holders in blocks { keeps_block(found, wanted, file, digests, leans, holders) }
+  claim every block in blocks {
+    keeps_block(found, wanted, file, digests, leans, block.items())
+  }
 
-  for holders in blocks {
+  for block in blocks {
+    holders = block.list()
     total = holders.sum(at => leans[at])
     if total == 0 { continue }
     points_to: Side = if total > 0 { :failing } else { :healthy }

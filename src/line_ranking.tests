@@ -6,7 +6,7 @@ fn spelled_out(entry: Ranked, from: Stored) -> PlainEntry {
   path = from.fleet.files[entry.file].path
   batch = batches_of(from.fleet, from.rules, [entry.file])[0]
   own = batch.read_lines(from.fleet, from.rules, from)
-    .filter((_, holders) => holders.map(at => batch.digests[at]) == entry.having)
+    .filter((_, holders) => holders.list().map(at => batch.digests[at]) == entry.having)
     .keys()
     .map(line => line.utf8_lossy())
   PlainEntry { path, points_to: entry.points_to, separation: entry.separation, lines: own.sorted() }

@@ -14,6 +14,7 @@ import ./line_evidence {
 import ./line_ranking { Ranked, deserves_listing, keeps }
 import ./lines { Contents, Holders, lines_of }
 import ./neighbors { Context, Numbered }
+import ./positions { Positions }
 import ./report { Testimony, Totals }
 import ./representatives { Locate }
 
@@ -428,11 +429,19 @@ proof fn is_true_if_shown_from(
   }
 }
 
-fn positions_of(some_digests: [Digest], digests: [Digest]) -> List<Size> {
-  claim every at, digest in digests { result.has(at) == some_digests.has(digest) }
+fn positions_of(some_digests: [Digest], digests: [Digest]) -> Positions {
+  claim every at, digest in digests { result.items().has(at) == some_digests.has(digest) }
 
   wanted = Set.of(some_digests)
-  List<Size>.filled_by(digests.size, at => at).filter(at => wanted.has(digests[at]))
+  var found = Positions()
+  for at, digest in digests {
+    invariant every earlier in found.items() { earlier < at }
+    invariant every i in 0..at { found.items().has(i) == some_digests.has(digests[i]) }
+
+    if wanted.has(digest) { found.add(at) }
+  }
+
+  found
 }
 
 // What one side says about an entry, and the position of its first supporter.
@@ -505,7 +514,7 @@ fn supporter(fleet: Fleet, file: Size, at: Size, locate: Locate) -> Supporter {
   }
 }
 
-spec fn is_from(shown: ShownLine, content: [u8], by_line: Holders, holders: [Size]) -> Bool {
+spec fn is_from(shown: ShownLine, content: [u8], by_line: Holders, holders: Positions) -> Bool {
   lines_of(content).get(shown.number - 1) is some(line)
     and shows(shown.text, shown.is_cut, line)
     and by_line.get(line) is some(found)
@@ -513,7 +522,12 @@ spec fn is_from(shown: ShownLine, content: [u8], by_line: Holders, holders: [Siz
 }
 
 // The first `wanted` of the content's lines that have exactly these holders, each once.
-fn first_lines(content: [u8], by_line: Holders, holders: [Size], wanted: Size) -> List<ShownLine> {
+fn first_lines(
+  content: [u8],
+  by_line: Holders,
+  holders: Positions,
+  wanted: Size,
+) -> List<ShownLine> {
   claim every shown in result { is_from(shown, content, by_line, holders) }
   claim every shown in result { shown.before is none and shown.after is none }
 

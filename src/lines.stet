@@ -2,6 +2,7 @@
 import ./folder { Digest }
 import ./ignoring { is_ignored }
 import ./matching { Matcher }
+import ./positions { Positions }
 
 // Where contents are read from. A closure won't do, since a claim can't call one that reads the
 // disk.
@@ -41,13 +42,15 @@ pub spec fn are_holders(
 ) -> Bool {
   (every line: List<u8> {
     if by_line.get(line) is some(holders) {
-      holders.size > 0 and is_rising(holders, size) and not is_ignored(line, patterns)
+      holders.items().size > 0
+        and is_rising(holders.items(), size)
+        and not is_ignored(line, patterns)
     }
   })
     and every line: List<u8> {
       every at, digest in digests {
         if at < size and not is_ignored(line, patterns) {
-          (by_line.get(line) is some(holders) and holders.has(at))
+          (by_line.get(line) is some(holders) and holders.items().has(at))
             == lines_of(contents.stored(digest)).has(line)
         }
       }
@@ -73,7 +76,7 @@ pub fn body_of(content: [u8]) -> [u8]? {
 
 // For each line that isn't ignored, the positions in a list of digests of the contents that have
 // it.
-pub type Holders = Map<List<u8>, List<Size>>
+pub type Holders = Map<List<u8>, Positions>
 
 // Only one content is in memory at a time, and a line that many have is kept once.
 pub fn holders_by_line(digests: [Digest], patterns: [Text], contents: any Contents) -> Holders {
@@ -99,9 +102,9 @@ spec fn has_added(
   every line: List<u8> {
     match before.get(line) {
       some(holders) => after.get(line) is some(now)
-        and now == if added.has(line) { holders + [at] } else { holders }
+        and now.items() == if added.has(line) { holders.items() + [at] } else { holders.items() }
       none => if added.has(line) and not is_ignored(line, patterns) {
-        after.get(line) is some(now) and now == [at]
+        after.get(line) is some(now) and now.items() == [at]
       } else {
         not after.has(line)
       }
@@ -110,7 +113,12 @@ spec fn has_added(
 }
 
 fn add_lines(edit by_line: Holders, content: [u8], at: Size, patterns: [Text]) {
-  spec is_next = every line: List<u8> { (old by_line).get(line)?.last() != at }
+  spec is_next = every line: List<u8> {
+    if (old by_line).get(line) is some(holders) {
+      every earlier in holders.items() { earlier < at }
+    }
+  }
+
   claim if is_next {
     has_added(old by_line, by_line, lines_of(content), at, patterns)
   }
@@ -126,25 +134,31 @@ fn add_lines(edit by_line: Holders, content: [u8], at: Size, patterns: [Text]) {
 
     spec done += 1
     if edit by_line.get(line) is some(holders) {
-      if holders.last() != at { holders.push(at) }
+      holders.add(at)
     } else if not matcher.matches(line.trim()) {
-      by_line[line] = [at]
+      var holders = Positions()
+      holders.add(at)
+      by_line[line] = holders
     }
   }
 }
 
 // Each set of contents that are the only ones to have some line, in the order of their least lines.
-pub fn blocks(by_line: Holders) -> List<List<Size>> {
+pub fn blocks(by_line: Holders) -> List<Positions> {
   claim every _, holders in by_line { result.has(holders) }
   claim every holders in result {
     any _, other in by_line { other == holders }
   }
 
-  var least = Map<List<Size>, [u8]>()
+  var least = Map<Positions, [u8]>()
   for line, holders in by_line {
     edit so_far = least.get_or_insert(holders, line)
     if line < so_far { so_far = line }
   }
 
-  least.into_list().sorted_by(block => block.1).map(block => block.0)
+  // There may be millions, so they're moved and not copied.
+  var in_order = least.into_list(), found = List<Positions>()
+  in_order.sort_by(block => block.1)
+  for (holders, _) in take in_order { found.push(holders) }
+  found
 }

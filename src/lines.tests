@@ -28,9 +28,10 @@ expect lines_in("id = 1\n\tid = 2\r\n \npool = 5", ["id = ?", ""]) == ["pool = 5
 
 test "a line's holders are each listed once" {
   by_line = holders_in(["a\nb\na\n", "b\nb", "", "c\na"])
-  expect ["a", "b", "c"].map(line => by_line[line]) == [[0, 3], [0, 1], [3]]
+  expect ["a", "b", "c"].map(line => by_line[line].list()) == [[0, 3], [0, 1], [3]]
 }
 
 test "lines with the same holders are one block, and the least line decides its place" {
-  expect blocks(holders_in(["z\nboth\nA\n", "é\nboth\nc\n"])) == [[0], [0, 1], [1]]
+  expect blocks(holders_in(["z\nboth\nA\n", "é\nboth\nc\n"])).map(block => block.list())
+    == [[0], [0, 1], [1]]
 }

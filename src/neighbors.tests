@@ -1,8 +1,10 @@
+import ./positions { Positions }
+
 // As in "1a 2b | 4d", for each number. The lines that start with # are ignored.
 fn sketch_around(content: Str, numbers: [Size], context: Context) -> List<Text> {
   var by_line: Holders = Map()
   for line in content.split('\n') {
-    if not line.starts_with("#") { by_line[line.bytes] = [0] }
+    if not line.starts_with("#") { by_line[line.bytes] = Positions() }
   }
 
   around(content, by_line, numbers, context).map(near => {

@@ -46,6 +46,6 @@ def shared_in_any_way(service, seed):
 with Service() as running:
     a_long_blocklist(running)
 
-for drawn in range(2):
+for drawn in range(3):
     with Service(memory="256M") as running:
         shared_in_any_way(running, drawn)

@@ -70,7 +70,10 @@ proof fn its_blocks_account_for_a_file(
 ) {
   require are_its_contents(digests, fleet, file), are_leans(leans, fleet, file, digests)
   require are_its_lines(by_line, digests, fleet, rules, contents, file)
-  require every _, holders in by_line { keeps_block(found, wanted, file, digests, leans, holders) }
+  require every _, holders in by_line {
+    keeps_block(found, wanted, file, digests, leans, holders.items())
+  }
+
   claim accounts_for(found, wanted, fleet, rules, contents, file)
 
   prove every line: List<u8> {
@@ -105,13 +108,17 @@ proof fn its_block_accounts_for_a_line(
 ) {
   require are_its_contents(digests, fleet, file), are_leans(leans, fleet, file, digests)
   require are_its_lines(by_line, digests, fleet, rules, contents, file)
-  require every _, holders in by_line { keeps_block(found, wanted, file, digests, leans, holders) }
+  require every _, holders in by_line {
+    keeps_block(found, wanted, file, digests, leans, holders.items())
+  }
+
   claim if deserves_listing(fleet, rules, contents, file, line, points_to) {
     keeps_line(found, wanted, fleet, contents, file, line, points_to)
   }
 
   if not deserves_listing(fleet, rules, contents, file, line, points_to) { return }
-  if by_line.get(line) is some(holders) {
+  if by_line.get(line) is some(block) {
+    holders = block.items()
     having = holders.map(at => digests.get(at) else [0; 32])
     total = holders.sum(at => leans.get(at) else 0)
     prove stands_for(having, fleet, contents, file, line)
