@@ -18,6 +18,7 @@
 12. Asking for context never changes which entries are listed, their order, their counts or their own lines.
 13. The commander can let in, shut out or hand command to anyone with an account, whatever their name, and it's only ever that person. Command goes only to a responder.
 14. However full the service is, I can make room by deleting, and nothing that I didn't delete is lost.
+15. A ranking within README.md's limits doesn't run out of memory.
 
 ## Other rules
 - A pair is two variants that a server has together. An explanation may point to either side, so "the healthy servers have both" covers an outage with two separate causes.
@@ -48,7 +49,7 @@
 - Entries that tie go by path, then failing before healthy, then by their least line, even one that isn't shown. Names, paths and lines sort by their bytes.
 - A shown line's neighbors are the `context` nearest lines on each side that aren't ignored, or as many as there are. Blank lines, repeats and the entry's other lines all count. An empty `context=` gets 400.
 - `/lines?path=` gets 400 for an empty or invalid path, as `/variants` does. A path that only `unknown` servers have gives an empty list, and not 404.
-- An incident that's too large for `/lines` to finish gets an error, and never a partial list. README.md gives the limit, which is on time and memory, so where it falls depends on the machine.
+- An incident that's too large for a ranking to finish gets an error, and never a partial list. README.md gives the limits on time and memory. Where the first falls depends on the machine.
 - An outsider gets 404 for an incident, and a responder gets 403 for what only the commander may do. A write that would pass a quota gets 409 and saves nothing.
 - Someone who commands 100 incidents can't open another, but can still be handed one. A commander has to hand over command before they can be removed.
 - A deleted incident or server is out of reach at once, but its files may stay in the data folder for a day. While memory is full, large contents may stay longer and count in `usage`, until deleting has made room to remove them.

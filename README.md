@@ -79,7 +79,7 @@ The best score comes first. Ties go by path, then `failing` before `healthy`, th
 
 `context` is a whole number from 0 to 10, and any other value gets 400. Above 0, it gives each of an entry's `lines` two lists, `before` and `after`, with that many of the nearest lines on that side in the same download, in the file's order. A list is shorter near the file's start or end, and may be empty. Each neighbor has its own `number`, and a `text` and `is_cut` as above. Blank lines, repeats and the entry's other lines all count, but **an ignored line is passed over**, which leaves a gap in the numbers. Nothing else in the reply changes.
 
-**The limit is 30 s and 1 GiB of memory for each request.** Past the first it gets 504, and past the second 507, and never a partial list. The memory holds one path's different lines at a time, and has room for about 5 million of 40 bytes, or fewer if they're longer or the machine is short of memory. On four cores, 500 servers of 1,000 files, where 20 files of 200 lines differ on every server, take 0.3 s, with or without `context=10`. A full 1 GiB in 35 million different lines takes 10 s, and one in 150 million runs out of time. A path that's the same on every server isn't read. `context` takes another pass over each entry's file, which can add seconds if they have a million lines. If an incident is too large, ask for one `path` at a time. After a 507, you can also ignore `*` in the file that has so many lines.
+**The limit is 30 s for each request.** Past that it gets 504, and never a partial list. [Memory](#memory) has the other limit. On four cores, 500 servers of 1,000 files, where 20 files of 200 lines differ on every server, take 0.3 s, with or without `context=10`. A full 1 GiB in 35 million different lines takes 10 s, and one in 150 million runs out of time. A path that's the same on every server isn't read. `context` takes another pass over each entry's file, which can add seconds if they have a million lines. If an incident is too large, ask for one `path` at a time.
 
 ## Routes
 
@@ -112,7 +112,37 @@ Only the commander may use these:
 
 A list that has a `next` goes on at `?from=` that value. A write that repeats an `Idempotency-Key` header gets its first reply for a day, even if the sender has since been shut out or the incident deleted. Retry a 429 or a 503, which means that the service is busy.
 
-A request may upload 40 MiB, and a server may have 10,000 files and 128 MiB. An incident may have 2,000 servers, 2 million files (200,000 distinct in path or content), 1 GiB of distinct contents, 200 ignore rules and 1,000 responders. On four cores, ranking 500 servers of 1,000 files takes 0.2 s, and 2,000 servers about 1 s. A full 1 GiB of distinct text takes 5 s under ten ignore rules and 12 s under 200. A rule is only tried on the lines that have its longest word, so one whose word is in most lines, like the `=` of `* = ?`, adds a few seconds. So does one with a `?`, if most lines aren't ASCII. A ranking that would take over 30 s gets 504.
+A request may upload 40 MiB, and a server may have 10,000 files and 128 MiB. An incident may have 2,000 servers, 2 million files (200,000 distinct in path or content), 1 GiB of distinct contents, 200 ignore rules and 1,000 responders. On four cores, ranking 500 servers of 1,000 files takes 0.2 s, and 2,000 servers about 1 s, or 7 s with 190,000 different paths. A full 1 GiB of distinct text takes 5 s under ten ignore rules and 12 s under 200. A rule is only tried on the lines that have its longest word, so one whose word is in most lines, like the `=` of `* = ?`, adds a few seconds. So does one with a `?`, if most lines aren't ASCII. A ranking that would take over 30 s gets 504.
+
+## Memory
+
+`STET_MEMORY` is the service's limit, as in `STET_MEMORY=2G`. Without it, that's the container's limit or the machine's memory. Contents are on disk, but the list of every incident's files is in memory, at about 100 bytes a file, and more as paths get longer.
+
+| An incident of | Its files take | A ranking takes | Set at least |
+|-|-|-|-|
+| 500 servers of 1,000 files | 60 MB | 100 MB | 1G, which holds about ten |
+| 2 million files with 1,024-byte paths, the largest | 2.6 GB | up to 1 GiB | 6G |
+
+### When it's full
+
+Uploads get 507, or 503, once stored data takes 65% of the limit, and other writes that add data from 75%. No quota covers the whole service, so one account can fill it for everyone.
+
+Delete servers or incidents that you no longer need, or restart with a larger `STET_MEMORY`. Deleting works however full it has become. A server's room is back at once, and an incident's usually within a minute. If logging in gets 507 too, use a token that you have, or restart with more memory.
+
+### When a ranking can run out
+
+A ranking may use 1 GiB, so long as the whole service stays under 75% of its limit, counting other rankings that are running. Past either it gets 507 or 503, and never a partial list. Given that room, an incident within its quotas can only run out in these ways:
+
+- **`/lines`, if one path has too many different lines.** It holds one path's at a time. Count them across the failing and healthy servers, as with `cat */app.conf | sort -u | wc`, leaving out ignored ones. They fit if they total under 200 MB and meet a row of the table below. To get around it, ask for another `path`, or ignore the lines that differ.
+- **`/lines` without a `path`, if an incident is large in both ways.** Its list of files then shares the memory, and takes about 100 bytes a file, and 600 plus twice the length for each path. That's 650 MB at most.
+- **Either one, with a large `offset`.** Up to 1,000 fits in `/lines`, and up to 100,000 in `/explanations`.
+- **Either one, if ignore rules apply to the files in over 1,000 different combinations.** That takes at least ten rules, each with a different `path`.
+
+| Different lines at one path | If on average each is in this many of the path's different contents |
+|-|-|
+| 5 million | 1 |
+| 3 million | up to 8 |
+| 500,000 | any number |
 
 ## What's proved, and what's only tested
 
@@ -168,4 +198,4 @@ Lines:
 - That an upload is saved whole or not at all through races, crashes, power loss and a failing disk, and that a deleted incident's files leave the disk within a day.
 - That a deleted server's files and contents do get cleared, through races and crashes too. test/full_memory.py fills a small service with each kind of server, and checks that deleting works and brings the room back.
 - That each quota admits what fits and refuses one more. An incident's 2 million files and 1 GiB are only filled by slow/limits.py, which isn't part of the gate.
-- Size: test/load.py runs 500 servers through the built program, and test/ignoring_time.py checks that repeated files and more rules add little to a ranking's time. test/refusing.py checks that hard links to a stored file don't hold up other writes. test/lines.py ranks the lines of 500 servers with and without `context`, asks for the most neighbors that a reply can have, and checks that the service outlasts a request that runs out of memory. Only slow/limits.py runs one out of time.
+- Size: test/load.py runs 500 servers through the built program, and test/ignoring_time.py checks that repeated files and more rules add little to a ranking's time. test/refusing.py checks that hard links to a stored file don't hold up other writes. test/scattered.py and test/shared_lines.py rank files that few servers have and lines that many do, and check the memory that takes. test/lines.py ranks the lines of 500 servers with and without `context`, asks for the most neighbors that a reply can have, and checks that the service outlasts a request that runs out of memory. Only slow/limits.py runs one out of time.
