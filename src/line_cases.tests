@@ -305,3 +305,13 @@ test "an ignored line is never a neighbor" {
       == ["2 timeout = 30, 4 [db] <6 timeout = 5> "]
   })
 }
+
+test "the next nearest line takes the place of an ignored one" {
+  with_server(() => {
+    ann = sign_up("ann")
+    incident = incident_with(ann, "x", [("f1", "a\nhost = f\nbad\n"), ("h1", "a\nhost = h\n")])
+    _ = ann.post("{incident}/ignores", `{"path":"*","line":"host = *"}`)
+    expect ranked(ann, incident, "context=1").explanations.map(entry => entry.in_context())
+      == [["1 a <3 bad> "]]
+  })
+}
