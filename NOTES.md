@@ -1,7 +1,7 @@
 # Notes
 
 ## Open questions about the spec
-- Should `context` show ignored lines? Its ticket asks for the nearest lines and doesn't mention ignored ones, but rule 8 says that a line I'm shown is never an ignored one. Rule 8 is kept: an ignored line is passed over, even a blank one, and the next nearest takes its place. The gap shows in the neighbors' numbers.
+None.
 
 ## What must always hold
 1. A file that's missing from a finished upload counts as a variant. One that's missing from an unfinished upload is unknown, and is never evidence for or against anything.
@@ -25,7 +25,7 @@
 - Separating well is the share of all (failing, healthy) pairs of servers that are told apart correctly, less the share that are got backward. So three failing servers weigh as much as three hundred healthy ones.
 - Anyone who can reach the service may make an account. Names that differ only in case are one name. Whoever opens an incident commands it, and chooses its responders.
 - A file that two incidents share is stored once in each, so that neither can learn anything about the other.
-- The quotas are for each incident, so one account may store 100 GiB.
+- The quotas are for each incident, so one account may store 100 GiB, and more if it hands incidents over.
 - A repeat of an `Idempotency-Key` gets its first reply even after its sender is shut out or the incident is deleted, and changes nothing. The reply may have a title, a rule or a server's name, which can then stay in the data folder for two days.
 - A ranking is worked out when it's asked for, so it never lags behind the uploads. An incident within its quotas can still get 504, as with near 1 GiB of text under many rules that have no rare word, or if rules for different paths give one large file hundreds of different sets of patterns.
 - A file's owner or mode isn't a difference, and nor is an empty directory or what a link leads to outside the folder. So an outage that a `chmod` caused has no explanation.
@@ -47,11 +47,11 @@
 - A server has a line if it's anywhere in its file at that path. It lacks the line if that file doesn't have it or is missing from its finished upload, and is otherwise pending.
 - An entry is the lines of one path, apart from ignored ones, that exactly the same failing and healthy servers have. Each side's representative is its supporter whose name sorts first.
 - Entries that tie go by path, then failing before healthy, then by their least line, even one that isn't shown. Names, paths and lines sort by their bytes.
-- A shown line's neighbors are the `context` nearest lines on each side that aren't ignored, or as many as there are. Blank lines, repeats and the entry's other lines all count. An empty `context=` gets 400.
+- A shown line's neighbors are the `context` nearest lines on each side that aren't ignored, or as many as there are. An ignored line is never shown, and the next nearest takes its place. Blank lines, repeats and the entry's other lines all count. An empty `context=` gets 400.
 - `/lines?path=` gets 400 for an empty or invalid path, as `/variants` does. A path that only `unknown` servers have gives an empty list, and not 404.
 - An incident that's too large for a ranking to finish gets an error, and never a partial list. README.md gives the limits on time and memory. Where the first falls depends on the machine.
 - An outsider gets 404 for an incident, and a responder gets 403 for what only the commander may do. A write that would pass a quota gets 409 and saves nothing.
-- Someone who commands 100 incidents can't open another, but can still be handed one. A commander has to hand over command before they can be removed.
+- Someone who commands 100 incidents can't open another, but can still be handed one. Nobody is asked before they're let in or handed command, so a stranger can use up someone's 100. A commander has to hand over command before they can be removed.
 - A deleted incident or server is out of reach at once, but its files may stay in the data folder for a day. While memory is full, large contents may stay longer and count in `usage`, until deleting has made room to remove them.
 - Uploads get 507 once stored data takes 65% of the memory limit. Labels, rules and new incidents go on to 75%.
 - A server of over 256 files is cleared in several steps before its `DELETE` replies. An upload or a label for that name gets 503 meanwhile, or just after a crash in the middle of one.

@@ -61,11 +61,11 @@ A *variant* is one path's content without its ignored lines, named by the SHA-25
 | `score` | The share of all (failing, healthy) pairings of servers that it tells apart correctly, less the share that it gets backward. 1 is perfect, and only scores above 0 are listed |
 | `representatives` | A typical supporter from each side, with the address of each of its files in the explanation |
 
-A pair is listed only if it beats both of its variants alone, and each has been seen without the other on the opposite side. The search stops after 100 million pairs for each side, which takes over 14,000 variants that all divide the servers differently. `searched_all_pairs` is then false.
+A pair is listed only if it beats both of its variants alone, and each has been seen without the other on the opposite side. The search stops after 100 million pairs for each side, which takes over 14,000 variants that all divide the servers differently. `searched_all_pairs` is then false, and even a perfect pair may be missing.
 
 ## Reading the lines
 
-`/lines` replies with `servers`, a list of entries as `explanations`, and `has_more`. An entry is the lines of one path that exactly the same failing and healthy servers have, wherever they are in the file. Spaces and carriage returns count. Ignored lines are never listed, and a file with a NUL byte has no lines.
+`/lines` replies with `servers`, a list of entries as `explanations`, and `has_more`. An entry is the lines of one path that exactly the same failing and healthy servers have, wherever they are in the file. Spaces and carriage returns count. Ignored lines are never listed, and a file with a NUL byte has no lines. So if the list is empty, try `/explanations`, which also finds a line that has only moved, or a change to a binary or UTF-16 file.
 
 | Field | Meaning |
 |-|-|
@@ -73,7 +73,7 @@ A pair is listed only if it beats both of its variants alone, and each has been 
 | `score`, `failing`, `healthy` | As in an explanation. A server lacks the lines if its file does, or if that's missing from its finished upload |
 | `representatives` | Each side's supporter whose name sorts first, as `server`, with a `download` if it sent the file |
 | `line_count` | How many different lines the entry has |
-| `lines` | The first 20, in the order of the file of the representative on the `points_to` side. `number` is where one first comes in that download, counting from 1. `text` shows bytes that aren't UTF-8 as U+FFFD, and stops after 500 characters, with `is_cut` true if there was more |
+| `lines` | The first 20, in the order of the file of the representative on the `points_to` side. `number` is where one first comes in that download, counting from 1. `text` shows bytes that aren't UTF-8 as U+FFFD, and stops after 500 characters, with `is_cut` true if there was more. Two cut lines can look the same, so compare their downloads |
 
 The best score comes first. Ties go by path, then `failing` before `healthy`, then by the entry's least line.
 
@@ -109,6 +109,8 @@ Only the commander may use these:
 | `PUT /responders/:name`, `DELETE /responders/:name` | Lets someone in, or shuts them out |
 | `PUT /commander` | Hands command to the responder with that `name` |
 | `DELETE` | Deletes the incident and its files |
+
+Don't delete a server between two of its batches: the next one adds it again, and the earlier files then count as missing. An option that's misspelled, or that a route doesn't have, is dropped without an error, so check the `label`, `is_finished` and `files` in an upload's reply.
 
 A list that has a `next` goes on at `?from=` that value. A write that repeats an `Idempotency-Key` header gets its first reply for a day, even if the sender has since been shut out or the incident deleted. Retry a 429 or a 503, which means that the service is busy.
 
