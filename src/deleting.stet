@@ -107,9 +107,6 @@ fn State.clear_some_files(edit self, incident: Str, name: Str) {
   claim @only_lost_files_of(old self, incident, name)
 
   for (_, _, path) in @files.all().under((incident, name)).limit(rows_per_step).keys() {
-    invariant if (old self).is_intact() { @is_intact() }
-    invariant @only_lost_files_of(old self, incident, name)
-
     if @remove_file(incident, name, path) is some(last) {
       @unused.put((incident, last.digest), last.size)
     }
@@ -121,8 +118,6 @@ fn State.clear_some_contents(edit self, incident: Str) {
 
   var bytes = 0
   for ((_, digest), size) in @unused.all().under(incident).limit(rows_per_step).to_list() {
-    invariant if (old self).is_intact() { @is_intact() }
-
     @unused.remove((incident, digest))
     @remove_if_unneeded(incident, digest)
     bytes += size

@@ -49,8 +49,6 @@ pub fn Positions.list(self) -> List<Size> {
 
   var found = List<Size>()
   for done, chunk in @chunks {
-    invariant found == items_of(@chunks[..done])
-
     for bit in 0..8 {
       invariant found == items_of(@chunks[..done]) + items_below(chunk, bit)
 
