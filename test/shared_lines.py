@@ -30,7 +30,7 @@ def a_long_blocklist(service):
 def shared_in_any_way(service, seed):
     """The memory follows the number of different lines, whichever servers have each."""
     rng = random.Random(seed)
-    servers, lines = 10 * rng.randint(110, 200), [f"{n:x}\n" for n in range(15_000)]
+    servers, lines = 10 * rng.randint(110, 200), [f"{n}\n" for n in range(15_000)]
     share = rng.choice([50, 90, 100])
     is_kept = bytes(byte < 256 * share // 100 for byte in range(256))
 
