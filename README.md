@@ -198,6 +198,6 @@ Lines:
 - That letting a responder in, shutting one out and handing over command each reach the person who's named and nobody else, on random names that `/join` accepts.
 - That each route shows only that incident's data, and that no reply to an outsider depends on whether an incident exists, or on its servers, files or rules. How long a reply takes isn't compared.
 - That an upload is saved whole or not at all through races, crashes, power loss and a failing disk, and that a deleted incident's files leave the disk within a day.
-- That a deleted server's files and contents do get cleared, through races and crashes too. test/full_memory.py fills a small service with each kind of server, and checks that deleting works and brings the room back.
+- That a deleted server's files and contents do get cleared, through races and crashes too. test/full_memory.py and test/full_of_anything.py fill a small service with each kind of server, and check that deleting works and brings the room back.
 - That each quota admits what fits and refuses one more. An incident's 2 million files and 1 GiB are only filled by slow/limits.py, which isn't part of the gate.
 - Size: test/load.py runs 500 servers through the built program, and test/ignoring_time.py checks that repeated files and more rules add little to a ranking's time. test/refusing.py checks that hard links to a stored file don't hold up other writes. test/scattered.py and test/shared_lines.py rank files that few servers have and lines that many do, and check the memory that takes. test/lines.py ranks the lines of 500 servers with and without `context`, asks for the most neighbors that a reply can have, and checks that the service outlasts a request that runs out of memory. Only slow/limits.py runs one out of time.

@@ -7,7 +7,6 @@ import random
 import sys
 
 sys.path.insert(0, str(pathlib.Path(__file__).resolve().parent.parent / "test"))
-from support.filling import deleting_makes_room
 from support.harness import Service, copies, entry, planted_outage, scattered_files, tar, timed
 
 
@@ -130,21 +129,7 @@ def too_many_lines(service):
     assert service.call("GET", f"{incident}/lines?path=3")["explanations"][0]["line_count"] == 3_000_001
 
 
-def full_memory(service):
-    service.settings["STET_MEMORY"] = "1G"
-    service.restart()
-    deleting_makes_room(service, restarts=False)
-
-
-def full_memory_and_a_restart(service):
-    service.settings["STET_MEMORY"] = "1G"
-    service.restart()
-    deleting_makes_room(service, restarts=True)
-
-
 for case in [
-    full_memory,
-    full_memory_and_a_restart,
     most_files,
     most_paths,
     most_pairs,
