@@ -53,5 +53,5 @@ None.
 - An outsider gets 404 for an incident, and a responder gets 403 for what only the commander may do. A write that would pass a quota gets 409 and saves nothing.
 - Someone who commands 100 incidents can't open another, but can still be handed one. Nobody is asked before they're let in or handed command, so a stranger can use up someone's 100. A commander has to hand over command before they can be removed.
 - A deleted incident or server is out of reach at once, but its files may stay in the data folder for a day. While memory is full, large contents may stay longer and count in `usage`, until deleting has made room to remove them.
-- Uploads get 507 once stored data takes 65% of the memory limit. Labels, rules and new incidents go on to 75%.
+- Uploads get 507 once stored data takes 65% of the memory limit. If deleted files are being cleared, one first waits up to 10 s for the room. Labels, rules and new incidents go on to 75%.
 - A server of over 256 files is cleared in several steps before its `DELETE` replies. An upload or a label for that name gets 503 meanwhile, or just after a crash in the middle of one.

@@ -54,6 +54,12 @@ fn State.has_leftovers(self, incident: Str, name: Str) -> Bool {
   not @servers.has((incident, name)) and @files.count_under((incident, name)) > 0
 }
 
+// Whether any of the memory in use is about to be freed.
+pub fn State.is_clearing_files(self) -> Bool {
+  @deleted.size() > 0
+    or @leaving.all().keys().any(((incident, name)) => @has_leftovers(incident, name))
+}
+
 // ## Clearing up
 
 // Runs for as long as the server does.
