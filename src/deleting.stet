@@ -99,7 +99,8 @@ fn State.clear_more(edit self, edit tx: Tx, server: (Text, Text)) {
   tx.allow_when_full()
   if @has_leftovers(incident, name) {
     @clear_some_files(incident, name)
-  } else if @unused.count_under(incident) > 0 {
+  } else if @unused.count_under(incident) > 0 and @leaving.count_under(incident) == 1 {
+    // Only the last does this, since many that failed at it would hold up the others' files.
     @clear_some_contents(incident)
   } else {
     return @leaving.remove(server)

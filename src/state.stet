@@ -145,7 +145,7 @@ pub State is saved_state.Stored {
         }
       })
       and leaving.all_changes(before.leaving, ((incident, _), _, now) => {
-        now is not none or unused.count_under(incident) == 0
+        now is not none or unused.count_under(incident) == 0 or leaving.count_under(incident) > 0
       })
       and contents.all_changes(before.contents, ((incident, digest), _, _) => {
         after.stores_just_if_needed(incident, digest)
