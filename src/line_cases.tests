@@ -1,9 +1,9 @@
 // Worked examples of `GET /incidents/:id/lines`.
 import json
-import server/scenarios { TestClient, kill, start }
+import server/scenarios { TestClient }
 import ./line_report { Entry, LineReport, Neighbor, ShownLine, Supporter }
 import ./report { Testimony, Totals }
-import ./scenes { open_incident, put_file, sign_up, upload, with_server }
+import ./scenes { crash_and_restart, open_incident, put_file, sign_up, upload, with_server }
 
 with scenarios
 
@@ -92,8 +92,7 @@ test "the ranking of lines follows a rule, an unfinished upload and a new label"
     _ = ann.post("{incident}/ignores", `{"path":"*.conf","line":"node = *"}`)
     before = ranked(ann, incident)
     expect before.summary() == ["pool = 5 @2: failing 1.00", "pool = 50 @2: healthy 1.00"]
-    kill()
-    start([])
+    crash_and_restart()
     expect ranked(ann, incident) == before
 
     _ = upload(ann, incident, "f3", "label=failing", [("motd", "hello\n")])

@@ -1,8 +1,7 @@
 import random
 import ./line_sketches { random_incident, stored }
 import ./plain_lines
-
-fn address(server: Str, path: Str) -> Text { "{server}/{path}" }
+import ./sketches { address }
 
 test "each page is the model's" (seed: u64) {
   (offset, limit) = each((0, 100), (0, 1), (2, 3), (1_000, 1))

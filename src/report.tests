@@ -1,6 +1,4 @@
-import ./sketches { random_sketch, sketch }
-
-fn address(server: Str, path: Str) -> Text { "{server}/{path}" }
+import ./sketches { address, random_sketch, sketch }
 
 // `finding` panics if they differ.
 test "the ranking's counts are the same as the evidence's" (seed: u64) {

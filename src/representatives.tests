@@ -1,6 +1,4 @@
-import ./sketches { sketch }
-
-fn address(server: Str, path: Str) -> Text { "{server}/{path}" }
+import ./sketches { address, sketch }
 
 test "a representative is a typical supporter, and never an opponent" {
   explanation = Explanation { points_to: :failing, clues: [sketches.clue(0, 'a')] }

@@ -1,11 +1,16 @@
 // Steps that the tests of the routes share. They run the real server on a simulated network, disk
 // and clock.
 import json
-import server/scenarios { Reply, TestClient, anonymous, as_user }
+import server/scenarios { Reply, TestClient, anonymous, as_user, kill, start }
 import ./main
 import ./tar_writer { tar_of_files }
 
 pub fn with_server(scene: fn()) { scenarios.run(main.main, scene) }
+
+pub fn crash_and_restart() {
+  kill()
+  start([])
+}
 
 pub fn sign_up(name: Str) -> TestClient { as_user(name).with_login(join(name)) }
 

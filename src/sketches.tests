@@ -29,6 +29,9 @@ pub fn clue(file: Size, letter: u8) -> Clue {
   Clue { file, variant: if letter == '-' { :missing } else { :content([letter; 32]) } }
 }
 
+// Stands in for a file's download address.
+pub fn address(server: Str, path: Str) -> Text { "{server}/{path}" }
+
 // Most are small, so that there are ties. Some have more servers than fit in a word of a BitSet.
 pub fn random_sketch(seed: u64) -> List<Text> {
   var rng = random.new(seed), rows = List<Text>()

@@ -4,7 +4,7 @@ import codec
 import json
 import random
 import sha256
-import server/scenarios { TestClient, kill, start }
+import server/scenarios { TestClient }
 import ./differences { Difference, Differences, Names, PathVariants }
 import ./evidence { Side }
 import ./fleet { Label }
@@ -13,7 +13,7 @@ import ./plain_incident { Host, Ignore, Incident }
 import ./plain_lines
 import ./plain_ranking { Mark }
 import ./report { Finding, Page, Report, Testimony, Totals }
-import ./scenes { open_incident, put_file, sign_up, upload, with_server }
+import ./scenes { crash_and_restart, open_incident, put_file, sign_up, upload, with_server }
 import ./state { FileView, ServerView }
 
 // Some names start with others, and their order isn't the one in which they're listed.
@@ -45,10 +45,7 @@ test "the server agrees with a model, whatever is done to an incident" (seed: u6
         outages[if rng.below(5) == 0 { 1 } else { 0 }].take_step(edit rng)
       }
 
-      if rng.below(4) == 0 {
-        kill()
-        start([])
-      }
+      if rng.below(4) == 0 { crash_and_restart() }
 
       for outage in outages {
         outage.expect_files()

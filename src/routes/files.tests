@@ -1,7 +1,7 @@
 import runtime
 import tasks
-import server/scenarios { Reply, TestClient, kill, start }
-import /src/scenes { open_incident, put_file, sign_up, upload, with_server }
+import server/scenarios { Reply, TestClient }
+import /src/scenes { crash_and_restart, open_incident, put_file, sign_up, upload, with_server }
 import /src/tar_writer { tar_of_files }
 
 with scenarios
@@ -15,8 +15,7 @@ test "a file comes back byte for byte, even after a crash" {
     expect put_file(ann, incident, "web1", "empty", "").int_at("files") == 2
     expect put_file(ann, incident, "web1", "../passwd", "").status() == 400
 
-    kill()
-    start([])
+    crash_and_restart()
     web1 = "{incident}/servers/web1"
     expect ann.get("{web1}/file?path={path.percent_encode()}").bytes() == content
     expect ann.get("{web1}/file?path=empty").body == ""

@@ -1,7 +1,7 @@
 import json
 import random
-import server/scenarios { TestClient, as_user, count_files_containing, kill, start, wait }
-import /src/scenes { join, open_incident, sign_up, upload, with_server }
+import server/scenarios { TestClient, as_user, count_files_containing, wait }
+import /src/scenes { crash_and_restart, join, open_incident, sign_up, upload, with_server }
 
 with scenarios
 
@@ -15,8 +15,7 @@ test "an incident is seen only by its responders, and outlasts a crash" {
     expect ann.put("{incident}/responders/nobody", "").status() == 404
     expect ann.put("{incident}/responders/bo", "").status() == 204
 
-    kill()
-    start([])
+    crash_and_restart()
     expect bo.get(incident).json_at("responders") == `["ann","bo"]`
     expect bo.get("/incidents").text_at("incidents.0.commander") == "ann"
 
@@ -67,8 +66,7 @@ test "someone whose name has an @ is handed command, and shut out of what they o
     _ = bob.put("{incident}/responders/ann", "")
     expect bob.put("{incident}/commander", `{"name":"ann"}`).status() == 204
 
-    kill()
-    start([])
+    crash_and_restart()
     expect ann.put("{incident}/commander", `{"name":"bob@ops"}`).status() == 204
     expect ann.get(incident).text_at("commander") == "bob@ops"
     expect bob.put("{incident}/commander", `{"name":"ann"}`).status() == 204
@@ -167,10 +165,7 @@ test "a deleted incident's bytes leave the disk within a day, even if the server
 
     expect count_files_containing("swordfish") > 0
     expect ann.delete(incident).status() == 204
-    if each(false, true) {
-      kill()
-      start([])
-    }
+    if each(false, true) { crash_and_restart() }
 
     wait(24h + 1m)
     expect count_files_containing("swordfish") == 0
