@@ -1,8 +1,10 @@
 import json
 import server/scenarios { TestClient }
+import /src/differences { Difference }
 import /src/line_report { Entry, LineReport, Neighbor, ShownLine, Supporter }
 import /src/report { Testimony, Totals }
 import /src/scenes { crash_and_restart, open_incident, put_file, sign_up, upload, with_server }
+import /src/tar_writer
 
 with scenarios
 
@@ -52,6 +54,57 @@ test "an empty file isn't a missing one" {
     _ = upload(ann, incident, "web1", "finish=true", [("a", "")])
     _ = upload(ann, incident, "web2", "finish=true", [])
     expect ann.get("{incident}/variants?path=a").int_at("variants.size") == 2
+  })
+}
+
+test "differences are listed 1,000 paths at a time" {
+  with_server(() => {
+    ann = sign_up("ann")
+    incident = open_incident(ann)
+    paths = List.filled_by(1_001, n => "p{n.zero_pad(4)}")
+    _ = upload(ann, incident, "f1", "label=failing&finish=true", paths.map(path => (path[..], "")))
+    _ = upload(ann, incident, "h1", "label=healthy&finish=true", [])
+
+    all = paths.map(path => Difference { path, variants: 2 })
+    expect json.decode<Differences>(ann.get("{incident}/differences").body)
+      == Differences { paths: all[..1_000], next: "p1000" }
+    expect ann.get("{incident}/differences?from=p1000").body
+      == `{"paths":[{"path":"p1000","variants":2}]}`
+  })
+}
+
+fn expect_nothing_listed(client: TestClient, incident: Str) {
+  expect client.get("{incident}/differences").json_at("paths") == "[]"
+  explained = client.get("{incident}/explanations")
+  for kind in ["singles", "pairs"] { expect explained.json_at("{kind}.explanations") == "[]" }
+  expect client.get("{incident}/lines").json_at("explanations") == "[]"
+}
+
+test "a symbolic link is the same variant as a file that says where it leads" {
+  with_server(() => {
+    ann = sign_up("ann")
+    incident = incident_with(ann, "x", [("h1", "symbolic link to b\n")])
+    link = tar_writer.tar([tar_writer.entry('2', "x", link: "b")])
+    _ = ann.call_with_bytes("POST", "{incident}/servers/f1/files?label=failing&finish=true", link)
+
+    said = ann.get("{incident}/variants?path=x")
+    expect said.int_at("variants.size") == 1
+    expect said.json_at("variants.0.servers") == `{"failing":["f1"],"healthy":["h1"],"unknown":[]}`
+    expect_nothing_listed(ann, incident)
+  })
+}
+
+test "a carriage return doesn't end a line, so one rule can hide a whole file" {
+  with_server(() => {
+    ann = sign_up("ann")
+    sent = "host = f1\rpool = 5\r"
+    incident = incident_with(ann, "x", [("f1", sent), ("h1", "host = h1\rpool = 50\r")])
+    expect ann.get("{incident}/differences").json_at("paths") == `[{"path":"x","variants":2}]`
+    expect ann.get("{incident}/lines").int_at("explanations.size") == 2
+
+    _ = ann.post("{incident}/ignores", `{"path":"*","line":"host = *"}`)
+    expect_nothing_listed(ann, incident)
+    expect ann.get("{incident}/servers/f1/file?path=x").body == sent
   })
 }
 

@@ -136,3 +136,23 @@ test "an upload that there's no room for saves nothing, and isn't what an outsid
     expect send_folder(bo, incident, 1).status() == 404
   })
 }
+
+test "a repeat gets its first reply and saves nothing, even once its sender is shut out" {
+  with_server(() => {
+    (ann, bo) = (sign_up("ann"), sign_up("bo"))
+    incident = open_incident(ann)
+    _ = ann.put("{incident}/responders/bo", "")
+    with_key = bo.with_header("idempotency-key", "key-1")
+    first = put_file(with_key, incident, "web1", "a", "1")
+    expect first.status() == 200
+
+    expect ann.delete("{incident}/servers/web1").status() == 204
+    expect ann.delete("{incident}/responders/bo").status() == 204
+    repeat = put_file(with_key, incident, "web1", "a", "1")
+    expect repeat.status() == 200 and repeat.body == first.body
+    expect ann.get("{incident}/servers").int_at("servers.size") == 0
+
+    expect put_file(bo, incident, "web1", "a", "1").status() == 404
+    expect ann.delete("{incident}/responders/bo").status() == 404
+  })
+}

@@ -1,3 +1,4 @@
+import json
 import tasks
 import server/scenarios
 import /src/scenes { open_incident, sign_up, upload, with_server }
@@ -45,5 +46,16 @@ test "an incident has at most 200 rules, even if several are sent at once" with 
     expect listed.int_at("ignores.size") == 200
     _ = ann.delete("{full}/{listed.text_at("ignores.0.id")}")
     expect ann.post(full, rule).status() == 201
+  })
+}
+
+test "a rule's pattern is one line of up to 1,024 letters" with scenarios {
+  with_server(() => {
+    ann = sign_up("ann")
+    ignores = "{open_incident(ann)}/ignores"
+    for (line, status) in [("a".repeat(1_024), 201), ("a".repeat(1_025), 400), ("a\nb", 400)] {
+      rule = json.object().put("path", "*").put("line", line).finish()
+      expect ann.post(ignores, rule).status() == status
+    }
   })
 }

@@ -192,3 +192,33 @@ test "someone who commands 100 incidents can't open another until they give one 
     expect ann.post("/incidents", `{"title":"Two more"}`).status() == 409
   })
 }
+
+fn open_titled(commander: TestClient, title: Str) -> scenarios.Reply {
+  commander.post("/incidents", json.object().put("title", title).finish())
+}
+
+fn titles_in(page: scenarios.Reply) -> List<Text> {
+  List.filled_by(page.int_at("incidents.size"), at => page.text_at("incidents.{at}.title"))
+}
+
+test "incidents are listed newest first, 100 at a time" {
+  with_server(() => {
+    (ann, bo) = (sign_up("ann"), sign_up("bo"))
+    for n in 1..=100 { _ = open_titled(ann, "{n}") }
+    _ = bo.put("/incidents/{open_titled(bo, "101").text_at("id")}/responders/ann", "")
+
+    first = ann.get("/incidents")
+    expect titles_in(first) == List.filled_by(100, at => "{101 - at}")
+    last = ann.get("/incidents?from={first.text_at("next").percent_encode()}")
+    expect titles_in(last) == ["1"] and not last.contains(`"next"`)
+  })
+}
+
+test "a title has up to 1,000 letters, and isn't blank" {
+  with_server(() => {
+    ann = sign_up("ann")
+    expect open_titled(ann, "a".repeat(1_000)).status() == 201
+    expect open_titled(ann, "a".repeat(1_001)).status() == 400
+    expect open_titled(ann, "   ").status() == 400
+  })
+}

@@ -22,6 +22,19 @@ test "a server is labeled, finished, labeled again and removed" {
   })
 }
 
+test "a server's name has up to 253 letters, with no space and no dot in front" {
+  with_server(() => {
+    ann = sign_up("ann")
+    (servers, label) = ("{open_incident(ann)}/servers", `{"label":"failing"}`)
+    for name in ["a".repeat(254), ".a", "a%20b"] {
+      expect ann.put("{servers}/{name}", label).status() == 404
+    }
+
+    expect ann.get(servers).int_at("servers.size") == 0
+    expect ann.put("{servers}/{"a".repeat(253)}", label).status() == 200
+  })
+}
+
 // It has too many files to clear in one change.
 fn send_large(client: TestClient, incident: Str, server: Str) -> Reply {
   names = List.filled_by(300, i => "file {i}")
