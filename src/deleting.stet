@@ -1,6 +1,12 @@
 // Deleting incidents and servers. Either is out of reach at once, and what it held is cleared after
 // that, since configuration files hold secrets and deleting is the only way to make room.
 //
+// The clearing goes down through three tables:
+// 1. An incident stays in `deleted_incidents` until each of its servers has been deleted.
+// 2. A server stays in `deleted_servers` until its files have been removed.
+// 3. A content that loses its last file that way waits in `unused_contents`. The incident's last
+//    deleted server stays listed until those have been removed too.
+//
 // It has to work while memory is full. A change may then use only about a hundredth of it, and has
 // to remove more than it adds. So each step clears just a few rows. And the steps that free memory
 // never read the table of contents, where even a small row can bring a large one with it.
@@ -9,15 +15,19 @@ part of state
 const rows_per_step = 256
 const bytes_per_step = 1 << 20  // of contents, unless one alone is larger
 
-data DeletedIndexes { due: store.Due }
+// `jobs.when_due` saves a step only if it removes its row or changes the row's time. Adding this
+// much counts as a change, and has the next step follow at once.
+const until_next_step = 1ms
 
-DeletedIndexes is store.Indexes<Text, Moment> {
+data DeletedIncidentIndexes { due: store.Due }
+
+DeletedIncidentIndexes is store.Indexes<Text, Moment> {
   fn add_keys(edit self, _incident: Text, due: Moment) { @due.add(due) }
 }
 
-data LeavingIndexes { due: store.Due }
+data DeletedServerIndexes { due: store.Due }
 
-LeavingIndexes is store.Indexes<(Text, Text), Moment> {
+DeletedServerIndexes is store.Indexes<(Text, Text), Moment> {
   fn add_keys(edit self, _server: (Text, Text), due: Moment) { @due.add(due) }
 }
 
@@ -25,7 +35,7 @@ pub fn State.delete_incident(edit self, by: Commander, now: Moment) {
   @incidents.remove(by.incident)
   _ = @responders.remove_range(:under(by.incident))
   _ = @ignore_rules.remove_range(:under(by.incident))
-  @deleted.put(by.incident, now)
+  @deleted_incidents.put(by.incident, now)
 }
 
 // Clears its first files too, so a small server's name is free at once.
@@ -37,7 +47,7 @@ pub fn State.remove_server(edit self, by: Responder, name: Str, now: Moment) {
 
   if not @servers.has((by.incident, name)) { fail error.not_found() }
   @servers.remove((by.incident, name))
-  @leaving.put((by.incident, name), now)
+  @deleted_servers.put((by.incident, name), now)
   @clear_some_files(by.incident, name)
 }
 
@@ -56,28 +66,38 @@ fn State.has_leftovers(self, incident: Str, name: Str) -> Bool {
 
 // Whether any of the memory in use is about to be freed.
 pub fn State.is_clearing_files(self) -> Bool {
-  @deleted.size() > 0
-    or @leaving.all().keys().any(((incident, name)) => @has_leftovers(incident, name))
+  @deleted_incidents.size() > 0
+    or @deleted_servers.all().keys().any(((incident, name)) => @has_leftovers(incident, name))
 }
 
 // ## Clearing up
 
 // Runs for as long as the server does.
 pub fn clear_deleted_incidents() {
-  jobs.when_due(database, state => state.deleted.times(it => it.due), State.clear_one_server)
+  jobs.when_due(
+    database,
+    state => state.deleted_incidents.times(it => it.due),
+    State.clear_more_of_incident,
+  )
 }
 
-fn State.clear_one_server(edit self, edit tx: Tx, incident: Str) {
-  due = @deleted.get(incident) else panic("a row that's due is there")
+// Deletes one more of its servers, or forgets the incident if it has none left.
+fn State.clear_more_of_incident(edit self, edit tx: Tx, incident: Str) {
+  due = @deleted_incidents.get(incident) else panic("a row that's due is there")
   tx.allow_when_full()
-  [(_, name)] = @servers.all().under(incident).limit(1).keys() else return @deleted.remove(incident)
+  [(_, name)] =
+    @servers.all().under(incident).limit(1).keys() else return @deleted_incidents.remove(incident)
   @remove_server(Responder { incident }, name, tx.now)
-  @deleted.put(incident, due + 1ms)
+  @deleted_incidents.put(incident, due + until_next_step)
 }
 
 // Runs for as long as the server does.
 pub fn clear_deleted_servers() {
-  jobs.when_due(database, state => state.leaving.times(it => it.due), State.clear_more)
+  jobs.when_due(
+    database,
+    state => state.deleted_servers.times(it => it.due),
+    State.clear_more_of_server,
+  )
 }
 
 // Doesn't wait for the background, so that the server's name and its share of the quotas are free
@@ -85,28 +105,36 @@ pub fn clear_deleted_servers() {
 pub fn clear_server_now(incident: Str, name: Str) {
   // Running out of memory would otherwise end the request, though its server is deleted.
   tasks.isolated(() => {
-    while database.state().leaving.has((incident, name)) {
-      database.change(rules.no_caller(), (state, tx) => state.clear_more(edit tx, (incident, name)))
+    while database.state().deleted_servers.has((incident, name)) {
+      database.change(
+        rules.no_caller(),
+        (state, tx) => state.clear_more_of_server(edit tx, (incident, name)),
+      )
     }
   }) catch problem {
     Log.line("the rest of a deleted server will be cleared in the background: {problem}")
   }
 }
 
-fn State.clear_more(edit self, edit tx: Tx, server: (Text, Text)) {
+// Removes some of its files, or else some unused contents, or else forgets the server.
+fn State.clear_more_of_server(edit self, edit tx: Tx, server: (Text, Text)) {
   (incident, name) = server
-  due = @leaving.get(server) else return  // The request and the background may both get here.
+
+  // The request and the background may both get here.
+  due = @deleted_servers.get(server) else return
   tx.allow_when_full()
   if @has_leftovers(incident, name) {
     @clear_some_files(incident, name)
-  } else if @unused.count_under(incident) > 0 and @leaving.count_under(incident) == 1 {
-    // Only the last does this, since many that failed at it would hold up the others' files.
+  } else if @unused_contents.count_under(incident) > 0
+      and @deleted_servers.count_under(incident) == 1 {
+    // Only the incident's last deleted server does this. It can fail while memory is full, and
+    // many servers that failed at it would hold up the others' files.
     @clear_some_contents(incident)
   } else {
-    return @leaving.remove(server)
+    return @deleted_servers.remove(server)
   }
 
-  @leaving.put(server, due + 1ms)
+  @deleted_servers.put(server, due + until_next_step)
 }
 
 fn State.clear_some_files(edit self, incident: Str, name: Str) {
@@ -115,7 +143,7 @@ fn State.clear_some_files(edit self, incident: Str, name: Str) {
 
   for (_, _, path) in @files.all().under((incident, name)).limit(rows_per_step).keys() {
     if @remove_file(incident, name, path) is some(last) {
-      @unused.put((incident, last.digest), last.size)
+      @unused_contents.put((incident, last.digest), last.size)
     }
   }
 }
@@ -124,8 +152,8 @@ fn State.clear_some_contents(edit self, incident: Str) {
   claim if (old self).is_intact() { @is_intact() }
 
   var bytes = 0
-  for ((_, digest), size) in @unused.all().under(incident).limit(rows_per_step).to_list() {
-    @unused.remove((incident, digest))
+  for ((_, digest), size) in @unused_contents.all().under(incident).limit(rows_per_step).to_list() {
+    @unused_contents.remove((incident, digest))
     @remove_if_unneeded(incident, digest)
     bytes += size
     if bytes >= bytes_per_step { break }

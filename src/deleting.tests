@@ -12,7 +12,7 @@ test "a deleted server's files are out of reach, and are never forgotten or inhe
   }
 
   rule = "a file is removed once its server is, and only then"
-  expect broken_in(state, "bo", after => after.leaving.remove(key)) == rule
+  expect broken_in(state, "bo", after => after.deleted_servers.remove(key)) == rule
   expect broken_in(state, "bo", after => after.servers.put(key, Status {})) == rule
   expect broken_in(state, "", after => clear_all(edit after)) == ""
 }
@@ -20,7 +20,7 @@ test "a deleted server's files are out of reach, and are never forgotten or inhe
 test "a content that's uploaded again before it's cleared is kept" {
   var state = partly_cleared()
   state.upload(responder(), "open", one_file("b", "file 0"))
-  expect state.unused.has(("outage", sha256.sha256("file 0")))
+  expect state.unused_contents.has(("outage", sha256.sha256("file 0")))
   clear_all(edit state)
   expect state.download(responder(), "open", "b") == "file 0".bytes
   expect state.usage("outage") == Usage { files: 3, stored_files: 2, stored_bytes: 7 }
@@ -40,12 +40,12 @@ test "a deleted incident leaves no row behind" {
     files,
     versions,
     contents,
-    deleted,
-    leaving,
-    unused,
+    deleted_incidents,
+    deleted_servers,
+    unused_contents,
   } = state
 
   expect incidents.size() + responders.size() + ignore_rules.size() + servers.size() == 0
   expect files.size() + versions.size() + contents.size() == 0
-  expect deleted.size() + leaving.size() + unused.size() == 0
+  expect deleted_incidents.size() + deleted_servers.size() + unused_contents.size() == 0
 }

@@ -61,7 +61,7 @@ fn State.needs(self, incident: Str, digest: Digest) -> Bool {
 // A content that no file has may stay until its turn to be removed.
 fn State.stores_just_if_needed(self, incident: Str, digest: Digest) -> Bool {
   if @needs(incident, digest) { return @contents.has((incident, digest)) }
-  @unused.has((incident, digest)) or not @contents.has((incident, digest))
+  @unused_contents.has((incident, digest)) or not @contents.has((incident, digest))
 }
 
 // Adds the folder's files to an unfinished upload, in place of any at the same paths.

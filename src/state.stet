@@ -40,17 +40,24 @@ pub type State {
   contents: store.Table<(Text, Digest), List<u8>, store.OnDisk, ContentIndexes> = store.Table(),
 
   // The deleted incidents that may still have servers. A row is when to remove the next.
-  deleted: store.Table<Text, Moment, store.InMemory, DeletedIndexes> = store.Table(),
+  deleted_incidents: store.Table<Text, Moment, store.InMemory, DeletedIncidentIndexes> =
+    store.Table(),
 
   // By incident and name, the deleted servers that are being cleared. A row is when to clear more.
-  leaving: store.Table<(Text, Text), Moment, store.InMemory, LeavingIndexes> = store.Table(),
+  deleted_servers: store.Table<(Text, Text), Moment, store.InMemory, DeletedServerIndexes> =
+    store.Table(),
 
   // The contents whose last file was a deleted server's. They're removed after its files, unless
   // they've been uploaded again. A row is the content's size.
-  unused: store.Table<(Text, Digest), Size> = store.Table(),
+  unused_contents: store.Table<(Text, Digest), Size> = store.Table(),
 }
 
-pub State is store.Tables
+// These three are saved under their first names, so that older data folders open.
+pub State is store.Tables {
+  deleted_incidents as "deleted"
+  deleted_servers as "leaving"
+  unused_contents as "unused"
+}
 
 pub const database = saved_state.Database<State>.new()
 
@@ -67,15 +74,15 @@ pub State is saved_state.Stored {
       files,
       versions,
       contents,
-      deleted,
-      leaving,
-      unused,
+      deleted_incidents,
+      deleted_servers,
+      unused_contents,
     } = after
 
     user = tx.user_id
 
     by_commander = incidents.all_old_rows(before.incidents, row => row.commander_id == user)
-      and deleted.all_changes(before.deleted, (incident, was, _) => {
+      and deleted_incidents.all_changes(before.deleted_incidents, (incident, was, _) => {
         was is not none or before.is_commander(incident, user)
       })
       and responders.all_changes(before.responders, ((incident, _), _, _) => {
@@ -95,7 +102,8 @@ pub State is saved_state.Stored {
     proved require kept_commander_ignores
 
     by_responder = servers.all_changes(before.servers, ((incident, _), _, now) => {
-      before.responders.has((incident, user)) or (now is none and before.deleted.has(incident))
+      before.responders.has((incident, user))
+        or (now is none and before.deleted_incidents.has(incident))
     })
       and files.all_changes(before.files, ((incident, server, _), _, now) => {
         before.responders.has((incident, user))
@@ -121,10 +129,10 @@ pub State is saved_state.Stored {
       (now is not none) == servers.has((incident, server))
     })
       and servers.all_changes(before.servers, (key, was, now) => {
-        (now is not none or leaving.has(key) or files.count_under(key) == 0)
+        (now is not none or deleted_servers.has(key) or files.count_under(key) == 0)
           and (was is not none or before.files.count_under(key) == 0)
       })
-      and leaving.all_changes(before.leaving, (key, _, now) => {
+      and deleted_servers.all_changes(before.deleted_servers, (key, _, now) => {
         now is not none or servers.has(key) or files.count_under(key) == 0
       })
 
@@ -137,15 +145,17 @@ pub State is saved_state.Stored {
       before.needs(incident, digest) == after.needs(incident, digest)
         or after.stores_just_if_needed(incident, digest)
     })
-      and unused.all_changes(before.unused, ((incident, digest), _, now) => {
+      and unused_contents.all_changes(before.unused_contents, ((incident, digest), _, now) => {
         if now is none {
           after.stores_just_if_needed(incident, digest)
         } else {
-          leaving.count_under(incident) > 0
+          deleted_servers.count_under(incident) > 0
         }
       })
-      and leaving.all_changes(before.leaving, ((incident, _), _, now) => {
-        now is not none or unused.count_under(incident) == 0 or leaving.count_under(incident) > 0
+      and deleted_servers.all_changes(before.deleted_servers, ((incident, _), _, now) => {
+        now is not none
+          or unused_contents.count_under(incident) == 0
+          or deleted_servers.count_under(incident) > 0
       })
       and contents.all_changes(before.contents, ((incident, digest), _, _) => {
         after.stores_just_if_needed(incident, digest)

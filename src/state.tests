@@ -35,8 +35,13 @@ fn remove(edit state: State, server: Str) {
 // Does what the background would.
 fn clear_all(edit state: State) {
   var tx = saved_state.fake_tx("", Moment.epoch())
-  while state.deleted.all().keys().first() is some(id) { state.clear_one_server(edit tx, id) }
-  while state.leaving.all().keys().first() is some(key) { state.clear_more(edit tx, key) }
+  while state.deleted_incidents.all().keys().first() is some(id) {
+    state.clear_more_of_incident(edit tx, id)
+  }
+
+  while state.deleted_servers.all().keys().first() is some(key) {
+    state.clear_more_of_server(edit tx, key)
+  }
 }
 
 // The server "large" has been deleted, but still has files.
@@ -85,7 +90,7 @@ fn is_allowed(user_id: Str, make_edit: fn(edit State)) -> Bool {
 test "only its commander can change an incident" {
   expect is_allowed("ann", state => state.incidents.remove("outage"))
   expect not is_allowed("bo", state => state.incidents.remove("outage"))
-  expect not is_allowed("bo", state => state.deleted.put("outage", Moment.epoch()))
+  expect not is_allowed("bo", state => state.deleted_incidents.put("outage", Moment.epoch()))
 }
 
 test "only the commander chooses the responders" {
@@ -132,15 +137,15 @@ test "a content is stored for just as long as a file has it" {
   expect broken_by("bo", state => state.versions.remove(("outage", stored, "a"))) == rule
 
   // One that's waiting to be cleared can't be forgotten.
-  expect broken_by("bo", state => state.unused.put(("outage", stored), 1)) == rule
+  expect broken_by("bo", state => state.unused_contents.put(("outage", stored), 1)) == rule
   var emptied = example()
   for server in ["open", "done"] { remove(edit emptied, server) }
-  expect broken_in(emptied, "bo", state => state.leaving.clear()) == rule
+  expect broken_in(emptied, "bo", state => state.deleted_servers.clear()) == rule
 
   expect broken_in(
     partly_cleared(),
     "bo",
-    state => state.unused.remove(state.unused.all().keys()[0]),
+    state => state.unused_contents.remove(state.unused_contents.all().keys()[0]),
   ) == rule
 }
 
