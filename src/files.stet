@@ -58,12 +58,6 @@ fn State.needs(self, incident: Str, digest: Digest) -> Bool {
   @versions.count_under((incident, digest)) > 0
 }
 
-// A content that no file has may stay until its turn to be removed.
-fn State.stores_just_if_needed(self, incident: Str, digest: Digest) -> Bool {
-  if @needs(incident, digest) { return @contents.has((incident, digest)) }
-  @unused_contents.has((incident, digest)) or not @contents.has((incident, digest))
-}
-
 // Adds the folder's files to an unfinished upload, in place of any at the same paths.
 pub fn State.upload(edit self, by: Responder, server: ServerName, folder: Folder) {
   claim if (old self).is_intact() { @is_intact() }
