@@ -4,7 +4,7 @@ import ./fleet { Fleet }
 import ./folder { Digest }
 import ./ignoring { Rule, is_ignored, patterns_for }
 import ./line_evidence { has_line, is_ignored_in, sent }
-import ./lines { Contents, Holders, is_rising }
+import ./lines { Contents, HoldersByLine, is_rising }
 
 // Files that have the same patterns, and the same contents on the failing and healthy servers.
 pub data Batch { files: List<Size>, digests: List<Digest> }
@@ -29,7 +29,7 @@ pub spec fn are_its_contents(digests: [Digest], fleet: Fleet, file: Int) -> Bool
 // Whether a server has a line just if it sent the content at one of the line's holders, and no line
 // that counts is left out.
 pub spec fn are_its_lines(
-  by_line: Holders,
+  by_line: HoldersByLine,
   digests: [Digest],
   fleet: Fleet,
   rules: [Rule],
@@ -151,7 +151,12 @@ fn digests_of(fleet: Fleet, file: Size) -> List<Digest> {
   digests.keys().sorted()
 }
 
-pub fn Batch.read_lines(self, fleet: Fleet, rules: [Rule], contents: any Contents) -> Holders {
+pub fn Batch.read_lines(
+  self,
+  fleet: Fleet,
+  rules: [Rule],
+  contents: any Contents,
+) -> HoldersByLine {
   claim every file in @files {
     if @serves(fleet, rules, file) {
       are_its_lines(result, @digests, fleet, rules, contents, file)

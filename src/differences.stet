@@ -53,13 +53,13 @@ pub data PathVariants is Json { path: Text, variants: List<Group>, pending: Name
 // The commonest variant comes first.
 pub fn variants_of(copies: Copies, servers: [Server]) -> PathVariants {
   claim result.path == copies.path
-  claim result.pending.are_those_of(servers, copies.holders(servers, none))
+  claim result.pending.are_those_of(servers, copies.servers_with(servers, none))
   claim every group in result.variants {
     any variant: Variant { group.is_that_of(variant, copies, servers) }
   }
 
   claim every variant: Variant {
-    copies.holders(servers, variant).size == 0
+    copies.servers_with(servers, variant).size == 0
       or any group in result.variants { group.is_that_of(variant, copies, servers) }
   }
 
@@ -70,7 +70,7 @@ pub fn variants_of(copies: Copies, servers: [Server]) -> PathVariants {
 
   var pending = List<Size>()
   for at in 0..servers.size {
-    invariant pending == copies.holders_among(servers, none, at)
+    invariant pending == copies.servers_with_among(servers, none, at)
 
     if copies.variant_on(servers, at) is none { pending.push(at) }
   }
@@ -79,8 +79,8 @@ pub fn variants_of(copies: Copies, servers: [Server]) -> PathVariants {
 }
 
 spec fn Group.is_that_of(self, variant: Variant, copies: Copies, servers: [Server]) -> Bool {
-  holders = copies.holders(servers, variant)
-  holders.size > 0 and @variant == variant_name(variant) and @servers.are_those_of(servers, holders)
+  group = copies.servers_with(servers, variant)
+  group.size > 0 and @variant == variant_name(variant) and @servers.are_those_of(servers, group)
 }
 
 pub data Difference is Json { path: Text, variants: Size }

@@ -118,7 +118,7 @@ pub proof fn a_single_divides_the_known_servers(
     single.clues[0].file < fleet.files.size
 
   spec clue = single.clues[0]
-  spec having = fleet.files[clue.file].holders_among(fleet.servers, clue.variant, size)
+  spec having = fleet.files[clue.file].servers_with_among(fleet.servers, clue.variant, size)
     .count(at => fleet.servers.get(at)?.label == side.label)
   claim witnesses_among(
     fleet,

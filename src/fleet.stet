@@ -29,12 +29,17 @@ pub fn Copies.variant_on(self, servers: [Server], at: Size) -> Variant? {
 }
 
 // The positions of the servers that have this variant, or for none, whose variant is unknown.
-pub spec fn Copies.holders(self, servers: [Server], variant: Variant?) -> [Int] {
-  @holders_among(servers, variant, servers.size)
+pub spec fn Copies.servers_with(self, servers: [Server], variant: Variant?) -> [Int] {
+  @servers_with_among(servers, variant, servers.size)
 }
 
 // The same, among just the first `size` servers.
-pub spec fn Copies.holders_among(self, servers: [Server], variant: Variant?, size: Int) -> [Int] {
+pub spec fn Copies.servers_with_among(
+  self,
+  servers: [Server],
+  variant: Variant?,
+  size: Int,
+) -> [Int] {
   range_list(0, size).filter(at => match variant {
     some(:content(fingerprint)) => @fingerprints.get(at) == fingerprint
     some(:missing) => not @fingerprints.has(at) and servers.get(at)?.is_finished == true
@@ -46,8 +51,8 @@ pub spec fn Copies.holders_among(self, servers: [Server], variant: Variant?, siz
 pub fn Copies.groups(self, servers: [Server]) -> Map<Variant, List<Size>> {
   claim every variant: Variant {
     match result.get(variant) {
-      some(group) => group.size > 0 and group == @holders(servers, variant)
-      none => @holders(servers, variant).size == 0
+      some(group) => group.size > 0 and group == @servers_with(servers, variant)
+      none => @servers_with(servers, variant).size == 0
     }
   }
 
@@ -55,8 +60,8 @@ pub fn Copies.groups(self, servers: [Server]) -> Map<Variant, List<Size>> {
   for at in 0..servers.size {
     invariant every variant: Variant {
       match groups.get(variant) {
-        some(group) => group.size > 0 and group == @holders_among(servers, variant, at)
-        none => @holders_among(servers, variant, at).size == 0
+        some(group) => group.size > 0 and group == @servers_with_among(servers, variant, at)
+        none => @servers_with_among(servers, variant, at).size == 0
       }
     }
 

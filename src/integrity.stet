@@ -7,7 +7,7 @@ spec fn State.is_intact(self) -> Bool {
 }
 
 // How many of the incident's servers have this content at this path.
-spec fn State.holders(self, version: (Text, Digest, Text)) -> Int {
+spec fn State.server_count(self, version: (Text, Digest, Text)) -> Int {
   @files.entries().count(((key, file)) => {
     key.0 == version.0 and file.digest == version.1 and key.2 == version.2
   })
@@ -16,8 +16,8 @@ spec fn State.holders(self, version: (Text, Digest, Text)) -> Int {
 spec fn State.counts_its_files(self) -> Bool {
   every version: (Text, Digest, Text) {
     match @versions.row(version) {
-      some(copies) => copies > 0 and copies == @holders(version)
-      none => @holders(version) == 0
+      some(copies) => copies > 0 and copies == @server_count(version)
+      none => @server_count(version) == 0
     }
   }
 }
@@ -47,7 +47,7 @@ pub proof fn every_file_has_its_content(state: State, incident: Text, server: Te
   }
 
   if state.files.row((incident, server, path)) is some(file) {
-    prove state.holders((incident, file.digest, path)) > 0
+    prove state.server_count((incident, file.digest, path)) > 0
   }
 }
 

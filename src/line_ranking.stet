@@ -10,7 +10,7 @@ import ./fleet { Fleet }
 import ./folder { Digest }
 import ./ignoring { Rule }
 import ./line_evidence { is_ignored_in, lean, senders, stands_for, true_separation }
-import ./lines { Contents, Holders, is_rising, lines_of }
+import ./lines { Contents, HoldersByLine, is_rising, lines_of }
 import ./positions { Positions }
 
 // The lines of one file that just the contents in `having` have.

@@ -12,7 +12,7 @@ import ./line_evidence {
   is_ignored_in, sent, stands_for, true_separation, true_witnesses, witnesses_by_content,
 }
 import ./line_ranking { Ranked, deserves_listing, keeps }
-import ./lines { Contents, Holders, lines_of }
+import ./lines { Contents, HoldersByLine, lines_of }
 import ./neighbors { Context, Numbered }
 import ./positions { Positions }
 import ./report { Testimony, Totals }
@@ -335,7 +335,7 @@ fn entry(
   rules: [Rule],
   ranked: Ranked,
   digests: [Digest],
-  by_line: Holders,
+  by_line: HoldersByLine,
   contents: any Contents,
   context: Context,
   locate: Locate,
@@ -514,7 +514,12 @@ fn supporter(fleet: Fleet, file: Size, at: Size, locate: Locate) -> Supporter {
   }
 }
 
-spec fn is_from(shown: ShownLine, content: [u8], by_line: Holders, holders: Positions) -> Bool {
+spec fn is_from(
+  shown: ShownLine,
+  content: [u8],
+  by_line: HoldersByLine,
+  holders: Positions,
+) -> Bool {
   lines_of(content).get(shown.number - 1) is some(line)
     and shows(shown.text, shown.is_cut, line)
     and by_line.get(line) is some(found)
@@ -524,7 +529,7 @@ spec fn is_from(shown: ShownLine, content: [u8], by_line: Holders, holders: Posi
 // The first `wanted` of the content's lines that have exactly these holders, each once.
 fn first_lines(
   content: [u8],
-  by_line: Holders,
+  by_line: HoldersByLine,
   holders: Positions,
   wanted: Size,
 ) -> List<ShownLine> {
@@ -552,7 +557,7 @@ fn first_lines(
 spec fn has_kept_neighbors(
   shown: ShownLine,
   content: [u8],
-  by_line: Holders,
+  by_line: HoldersByLine,
   context: Context,
 ) -> Bool {
   opaque
@@ -564,7 +569,7 @@ spec fn has_kept_neighbors(
 fn with_context(
   take shown: List<ShownLine>,
   content: [u8],
-  by_line: Holders,
+  by_line: HoldersByLine,
   context: Context,
 ) -> List<ShownLine> {
   // The lines themselves are left as they were.

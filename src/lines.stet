@@ -1,4 +1,5 @@
-// Which of a path's contents have each line.
+// Which of a path's contents have each line. Those are the line's holders, and each is given by its
+// position in a list of the contents' digests.
 import ./folder { Digest }
 import ./ignoring { is_ignored }
 import ./matching { Matcher }
@@ -34,7 +35,7 @@ pub spec fn is_rising(positions: [Int], size: Int) -> Bool {
 // Whether these are just the lines that the first `size` contents have and that aren't ignored,
 // each with just the contents that have it.
 pub spec fn are_holders(
-  by_line: Holders,
+  by_line: HoldersByLine,
   digests: [Digest],
   patterns: [Text],
   contents: any Contents,
@@ -74,15 +75,18 @@ pub fn body_of(content: [u8]) -> [u8]? {
   content.strip_suffix("\n") else content
 }
 
-// For each line that isn't ignored, the positions in a list of digests of the contents that have
-// it.
-pub type Holders = Map<List<u8>, Positions>
+// It has just the lines that aren't ignored.
+pub type HoldersByLine = Map<List<u8>, Positions>
 
 // Only one content is in memory at a time, and a line that many have is kept once.
-pub fn holders_by_line(digests: [Digest], patterns: [Text], contents: any Contents) -> Holders {
+pub fn holders_by_line(
+  digests: [Digest],
+  patterns: [Text],
+  contents: any Contents,
+) -> HoldersByLine {
   claim are_holders(result, digests, patterns, contents, digests.size)
 
-  var by_line: Holders = Map()
+  var by_line: HoldersByLine = Map()
   for at, digest in digests {
     invariant are_holders(by_line, digests, patterns, contents, at)
 
@@ -93,8 +97,8 @@ pub fn holders_by_line(digests: [Digest], patterns: [Text], contents: any Conten
 }
 
 spec fn has_added(
-  before: Holders,
-  after: Holders,
+  before: HoldersByLine,
+  after: HoldersByLine,
   added: [[u8]],
   at: Int,
   patterns: [Text],
@@ -112,7 +116,7 @@ spec fn has_added(
   }
 }
 
-fn add_lines(edit by_line: Holders, content: [u8], at: Size, patterns: [Text]) {
+fn add_lines(edit by_line: HoldersByLine, content: [u8], at: Size, patterns: [Text]) {
   spec is_next = every line: List<u8> {
     if (old by_line).get(line) is some(holders) {
       every earlier in holders.items() { earlier < at }
@@ -144,7 +148,7 @@ fn add_lines(edit by_line: Holders, content: [u8], at: Size, patterns: [Text]) {
 }
 
 // Each set of contents that are the only ones to have some line, in the order of their least lines.
-pub fn blocks(by_line: Holders) -> List<Positions> {
+pub fn blocks(by_line: HoldersByLine) -> List<Positions> {
   claim every _, holders in by_line { result.has(holders) }
   claim every holders in result {
     any _, other in by_line { other == holders }

@@ -6,7 +6,7 @@ Listed is Contents {
   fn content(self, digest: Digest) -> List<u8> { @texts[digest[0]].bytes }
 }
 
-fn holders_in(contents: [Text], patterns: [Text] = []) -> Holders {
+fn holders_in(contents: [Text], patterns: [Text] = []) -> HoldersByLine {
   digests = List.filled_by(contents.size, at => [u8(at); 32])
   holders_by_line(digests, patterns, Listed { texts: contents })
 }

@@ -1,5 +1,5 @@
 // Finds the lines around some of a file's lines.
-import ./lines { Holders, lines_of }
+import ./lines { HoldersByLine, lines_of }
 
 // How many lines to show on each side.
 pub type Context = Int where 0 <= it <= 10
@@ -11,7 +11,7 @@ pub data Around { before: List<Numbered>, after: List<Numbered> }
 // ## What should be found
 
 // The numbers in `from..to` of the lines that aren't ignored.
-pub spec fn kept(content: [u8], by_line: Holders, from: Int, to: Int) -> [Int] {
+pub spec fn kept(content: [u8], by_line: HoldersByLine, from: Int, to: Int) -> [Int] {
   range_list(from, to).filter(number => {
     lines_of(content).get(number - 1) is some(line) and by_line.has(line)
   })
@@ -27,7 +27,7 @@ pub spec fn are_lines_at(side: [Numbered], content: [u8], numbers: [Int]) -> Boo
 pub spec fn Around.is_nearest(
   self,
   content: [u8],
-  by_line: Holders,
+  by_line: HoldersByLine,
   number: Int,
   context: Context,
   size: Int,
@@ -46,7 +46,12 @@ pub spec fn Around.is_nearest(
 // isn't in `by_line` is an ignored one, and is passed over.
 //
 // A file may have tens of millions of lines, so this reads it once and keeps only those it needs.
-pub fn around(content: [u8], by_line: Holders, numbers: [Size], context: Context) -> List<Around> {
+pub fn around(
+  content: [u8],
+  by_line: HoldersByLine,
+  numbers: [Size],
+  context: Context,
+) -> List<Around> {
   claim result.size <= numbers.size and every i, near in result {
     near.is_nearest(content, by_line, numbers[i], context, lines_of(content).size)
   }
@@ -103,7 +108,7 @@ fn add_after(edit found: List<Around>, next: Numbered, context: Context) {
   }
 }
 
-proof fn kept_joins(content: [u8], by_line: Holders, from: Int, middle: Int, to: Int) {
+proof fn kept_joins(content: [u8], by_line: HoldersByLine, from: Int, middle: Int, to: Int) {
   require from <= middle <= to
   claim kept(content, by_line, from, to)
     == kept(content, by_line, from, middle) + kept(content, by_line, middle, to)

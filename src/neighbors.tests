@@ -2,7 +2,7 @@ import ./positions { Positions }
 
 // As in "1a 2b | 4d", for each number. The lines that start with # are ignored.
 fn sketch_around(content: Str, numbers: [Size], context: Context) -> List<Text> {
-  var by_line: Holders = Map()
+  var by_line: HoldersByLine = Map()
   for line in content.split('\n') {
     if not line.starts_with("#") { by_line[line.bytes] = Positions() }
   }

@@ -104,7 +104,7 @@ fn singles_of(fleet: Fleet, file: Size) -> List<Scored> {
 // The clue's separation if it points to failing. `group` is the servers that have it.
 fn lean_of(fleet: Fleet, clue: Clue, group: [Size], known: (Size, Size)) -> Int {
   proved require clue.file < fleet.files.size
-    and group == fleet.files[clue.file].holders(fleet.servers, clue.variant)
+    and group == fleet.files[clue.file].servers_with(fleet.servers, clue.variant)
   proved require known.0 == evidence.known_among(fleet, clue.file, :failing, fleet.servers.size)
   proved require known.1 == evidence.known_among(fleet, clue.file, :healthy, fleet.servers.size)
   claim every single: Explanation {

@@ -66,7 +66,7 @@ proof fn its_blocks_account_for_a_file(
   file: Int,
   digests: [Digest],
   leans: [Int],
-  by_line: Holders,
+  by_line: HoldersByLine,
 ) {
   require are_its_contents(digests, fleet, file), are_leans(leans, fleet, file, digests)
   require are_its_lines(by_line, digests, fleet, rules, contents, file)
@@ -102,7 +102,7 @@ proof fn its_block_accounts_for_a_line(
   file: Int,
   digests: [Digest],
   leans: [Int],
-  by_line: Holders,
+  by_line: HoldersByLine,
   line: List<u8>,
   points_to: Side,
 ) {

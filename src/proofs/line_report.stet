@@ -11,7 +11,7 @@ proof fn a_kept_line_is_true(
   context: Context,
   file: Int,
   content: [u8],
-  by_line: Holders,
+  by_line: HoldersByLine,
 ) {
   require every line in lines_of(content) {
     by_line.has(line) == not is_ignored_in(fleet, rules, file, line)
@@ -41,7 +41,7 @@ proof fn kept_lines_are_the_unignored(
   rules: [Rule],
   file: Int,
   content: [u8],
-  by_line: Holders,
+  by_line: HoldersByLine,
   from: Int,
   to: Int,
 ) {
