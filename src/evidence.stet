@@ -1,5 +1,5 @@
 // What each server says about an explanation, and how that adds up to a score.
-import ./fleet { Fleet, Label, Variant }
+import ./fleet { Fleet, Label, Server, Variant }
 import ./folder { Digest }
 
 pub table Side | label: Label {
@@ -97,12 +97,17 @@ pub proof fn each_server_has_one_verdict(
   }
 }
 
-// How many of the first `size` servers are on `side`, and are known to have some variant of the
-// file.
-pub spec fn known_among(fleet: Fleet, file: Int, side: Side, size: Int) -> Int {
+// How many of the first `size` servers are on `side`, and have either sent a file or finished
+// without it. `sent_by` has the positions of those that sent it.
+pub spec fn known_among(
+  servers: [Server],
+  sent_by: Map<Size, Digest>,
+  side: Side,
+  size: Int,
+) -> Int {
   range_list(0, size).count(at => {
-    fleet.servers.get(at)?.label == side.label
-      and (has_finished(fleet, at) or fleet.files.get(file)?.fingerprints.has(at) == true)
+    servers.get(at)?.label == side.label
+      and (servers.get(at)?.is_finished == true or sent_by.has(at))
   })
 }
 
@@ -133,7 +138,7 @@ pub proof fn a_single_divides_the_known_servers(
     side,
     if side == single.points_to { :contradicts } else { :supports },
     size,
-  ).size == known_among(fleet, clue.file, side, size) - having
+  ).size == known_among(fleet.servers, fleet.files[clue.file].fingerprints, side, size) - having
 
   if size > 0 {
     a_single_divides_the_known_servers(fleet, single, side, size - 1)
@@ -142,15 +147,14 @@ pub proof fn a_single_divides_the_known_servers(
 
 // ## The code
 
-// How many of the servers on `side` are known to have some variant of the file.
-pub fn known_on(fleet: Fleet, file: Size, side: Side) -> Size {
-  require file < fleet.files.size
-  claim result == known_among(fleet, file, side, fleet.servers.size)
+// How many of the servers on `side` have either sent a file or finished without it.
+pub fn known_on(servers: [Server], sent_by: Map<Size, Digest>, side: Side) -> Size {
+  claim result == known_among(servers, sent_by, side, servers.size)
 
   var known = 0
-  for at, server in fleet.servers {
+  for at, server in servers {
     if server.label != side.label { continue }
-    if server.is_finished or fleet.files[file].fingerprints.has(at) { known += 1 }
+    if server.is_finished or sent_by.has(at) { known += 1 }
   }
 
   known

@@ -6,8 +6,8 @@ pub type Label = failing | healthy | unknown
 // A server's upload is finished once a responder says that all of its files have been sent.
 pub data Server { name: Text, label: Label, is_finished: Bool }
 
-// The copies of one path, by their server's position. Those with the same fingerprint are one
-// variant.
+// The copies of one path, by their server's position. A fingerprint is the hash of a copy without
+// its ignored lines, so those with the same one are one variant.
 pub data Copies { path: Text, fingerprints: Map<Size, Digest> = Map() }
 
 // The servers are in the order of their names, and the files in that of their paths.

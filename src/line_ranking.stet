@@ -1,17 +1,14 @@
 // Finds the lines that best separate the failing servers from the healthy ones. This only chooses
 // and orders them. line_report.stet counts the servers again, and checks that the two agree.
-//
-// The fleet here is as it was uploaded, so its fingerprints are the digests of whole contents.
 part proofs/line_ranking
 
 import ./batches { Batch, are_its_contents, are_its_lines, batches_of }
 import ./evidence { Side, known_on }
-import ./fleet { Fleet }
 import ./folder { Digest }
-import ./ignoring { Rule }
 import ./line_evidence { is_ignored_in, lean, senders, stands_for, true_separation }
 import ./lines { Contents, HoldersByLine, is_rising, lines_of }
 import ./positions { Positions }
+import ./uploads { Uploads }
 
 // The lines of one file that just the contents in `having` have.
 pub data Ranked { file: Size, having: List<Digest>, points_to: Side, separation: Int }
@@ -24,29 +21,25 @@ pub spec fn is_best_first(ranked: [Ranked]) -> Bool {
 }
 
 pub spec fn deserves_listing(
-  fleet: Fleet,
-  rules: [Rule],
-  contents: any Contents,
+  uploads: Uploads<any Contents>,
   file: Int,
   line: [u8],
   points_to: Side,
 ) -> Bool {
-  not is_ignored_in(fleet, rules, file, line)
-    and true_separation(fleet, contents, file, line, points_to) > 0
+  not is_ignored_in(uploads, file, line) and true_separation(uploads, file, line, points_to) > 0
 }
 
 pub spec fn Ranked.is_for(
   self,
-  fleet: Fleet,
-  contents: any Contents,
+  uploads: Uploads<any Contents>,
   file: Int,
   line: [u8],
   points_to: Side,
 ) -> Bool {
   @file == file
     and @points_to == points_to
-    and stands_for(@having, fleet, contents, file, line)
-    and @separation == true_separation(fleet, contents, file, line, points_to)
+    and stands_for(@having, uploads, file, line)
+    and @separation == true_separation(uploads, file, line, points_to)
 }
 
 // Whether the entry is in the list, or that starts with `wanted` others that are at least as good.
@@ -58,29 +51,26 @@ pub spec fn keeps(found: [Ranked], wanted: Int, entry: Ranked) -> Bool {
 pub spec fn keeps_line(
   found: [Ranked],
   wanted: Int,
-  fleet: Fleet,
-  contents: any Contents,
+  uploads: Uploads<any Contents>,
   file: Int,
   line: [u8],
   points_to: Side,
 ) -> Bool {
   any entry: Ranked {
-    entry.is_for(fleet, contents, file, line, points_to) and keeps(found, wanted, entry)
+    entry.is_for(uploads, file, line, points_to) and keeps(found, wanted, entry)
   }
 }
 
 pub spec fn accounts_for(
   found: [Ranked],
   wanted: Int,
-  fleet: Fleet,
-  rules: [Rule],
-  contents: any Contents,
+  uploads: Uploads<any Contents>,
   file: Int,
 ) -> Bool {
   every line: List<u8> {
     every points_to: Side {
-      if deserves_listing(fleet, rules, contents, file, line, points_to) {
-        keeps_line(found, wanted, fleet, contents, file, line, points_to)
+      if deserves_listing(uploads, file, line, points_to) {
+        keeps_line(found, wanted, uploads, file, line, points_to)
       }
     }
   }
@@ -89,125 +79,93 @@ pub spec fn accounts_for(
 // ## The code
 
 // Returns the `wanted` best entries.
-pub fn best_entries(
-  fleet: Fleet,
-  rules: [Rule],
-  contents: any Contents,
-  wanted: Size,
-) -> List<Ranked> {
+pub fn best_entries(uploads: Uploads<any Contents>, wanted: Size) -> List<Ranked> {
   claim is_best_first(result) and result.size <= wanted
-  claim every file in 0..fleet.files.size {
-    accounts_for(result, wanted, fleet, rules, contents, file)
-  }
+  claim every file in 0..uploads.files.size { accounts_for(result, wanted, uploads, file) }
 
-  batches = batches_of(fleet, rules, List.filled_by(fleet.files.size, file => file))
+  batches = batches_of(uploads, List.filled_by(uploads.files.size, file => file))
   var found = List<Ranked>()
   for done, batch in batches {
     invariant every earlier in batches[..done] {
-      every file in earlier.files { accounts_for(found, wanted, fleet, rules, contents, file) }
+      every file in earlier.files { accounts_for(found, wanted, uploads, file) }
     }
 
-    add_batch(edit found, wanted, fleet, rules, contents, batch)
+    add_batch(edit found, wanted, uploads, batch)
   }
 
   keep_best(edit found, wanted)
   found
 }
 
-fn add_batch(
-  edit found: List<Ranked>,
-  wanted: Size,
-  fleet: Fleet,
-  rules: [Rule],
-  contents: any Contents,
-  batch: Batch,
-) {
+fn add_batch(edit found: List<Ranked>, wanted: Size, uploads: Uploads<any Contents>, batch: Batch) {
   claim every entry: Ranked {
     if keeps(old found, wanted, entry) { keeps(found, wanted, entry) }
   }
 
   claim every file in batch.files {
-    if batch.serves(fleet, rules, file) {
-      accounts_for(found, wanted, fleet, rules, contents, file)
-    }
+    if batch.serves(uploads, file) { accounts_for(found, wanted, uploads, file) }
   }
 
   var leans = List<List<Int>>()
   for done, file in batch.files {
     invariant leans.size == done
-      and every at, of_file in leans { are_leans(of_file, fleet, batch.files[at], batch.digests) }
+      and every at, of_file in leans { are_leans(of_file, uploads, batch.files[at], batch.digests) }
 
-    leans.push(leans_of(fleet, file, batch.digests))
+    leans.push(leans_of(uploads, file, batch.digests))
   }
 
   // Most paths are the same everywhere, and needn't be read.
   if leans.all(of_file => of_file.all(of_content => of_content == 0)) {
     prove every at, file in batch.files {
-      if batch.serves(fleet, rules, file) {
-        accounts_for(found, wanted, fleet, rules, contents, file)
-      }
+      if batch.serves(uploads, file) { accounts_for(found, wanted, uploads, file) }
     } by {
-      without_leans_nothing_is_listed(
-        found,
-        wanted,
-        fleet,
-        rules,
-        contents,
-        file,
-        batch.digests,
-        leans[at],
-      )
+      without_leans_nothing_is_listed(found, wanted, uploads, file, batch.digests, leans[at])
     }
 
     return
   }
 
-  by_line = batch.read_lines(fleet, rules, contents)
+  by_line = batch.read_lines(uploads)
   blocks = lines.blocks(by_line)
   for at, file in batch.files {
     invariant every earlier in batch.files[..at] {
-      if batch.serves(fleet, rules, earlier) {
-        accounts_for(found, wanted, fleet, rules, contents, earlier)
-      }
+      if batch.serves(uploads, earlier) { accounts_for(found, wanted, uploads, earlier) }
     }
 
     add_file(edit found, wanted, file, batch.digests, leans[at], blocks)
-    proof if batch.serves(fleet, rules, file) {
-      its_blocks_account_for_a_file(
-        found,
-        wanted,
-        fleet,
-        rules,
-        contents,
-        file,
-        batch.digests,
-        leans[at],
-        by_line,
-      )
+    proof if batch.serves(uploads, file) {
+      its_blocks_account_for_a_file(found, wanted, uploads, file, batch.digests, leans[at], by_line)
     }
   }
 }
 
-spec fn are_leans(leans: [Int], fleet: Fleet, file: Int, digests: [Digest]) -> Bool {
+spec fn are_leans(
+  leans: [Int],
+  uploads: Uploads<any Contents>,
+  file: Int,
+  digests: [Digest],
+) -> Bool {
   leans.size == digests.size
-    and every at, digest in digests { leans[at] == lean(fleet, file, [digest]) }
+    and every at, digest in digests { leans[at] == lean(uploads, file, [digest]) }
 }
 
 // The separation of a line that only one content has, if it points to failing, for each content. A
 // line's own is the sum of its holders', since the pairings in which both servers have it cancel.
-fn leans_of(fleet: Fleet, file: Size, digests: [Digest]) -> List<Int> {
-  claim are_leans(result, fleet, file, digests)
+fn leans_of(uploads: Uploads<any Contents>, file: Size, digests: [Digest]) -> List<Int> {
+  claim are_leans(result, uploads, file, digests)
 
-  (failing, healthy) = (known_on(fleet, file, :failing), known_on(fleet, file, :healthy))
+  sent_by = uploads.files[file].digests
+  failing = known_on(uploads.servers, sent_by, :failing)
+  healthy = known_on(uploads.servers, sent_by, :healthy)
   var leans = Map<Digest, Int>()
-  for at, server in fleet.servers {
+  for at, server in uploads.servers {
     invariant every digest: Digest {
       (leans.get(digest) else 0)
-        == senders(fleet, file, [digest], :failing, at) * healthy
-          - senders(fleet, file, [digest], :healthy, at) * failing
+        == senders(uploads, file, [digest], :failing, at) * healthy
+          - senders(uploads, file, [digest], :healthy, at) * failing
     }
 
-    digest = fleet.files[file].fingerprints.get(at) else continue
+    digest = sent_by.get(at) else continue
     match server.label {
       :failing => leans.get_or_insert(digest, 0) += healthy
       :healthy => leans.get_or_insert(digest, 0) -= failing

@@ -1,13 +1,10 @@
-// What responders are told about the lines that best separate the servers. The fleet here is as it
-// was uploaded, so its fingerprints are the digests of whole contents.
+// What responders are told about the lines that best separate the servers.
 part proofs/line_report
 
 import json { Json }
 import ./batches { are_its_contents, are_its_lines, batches_of }
 import ./evidence { Side, Verdict, separation }
-import ./fleet { Fleet }
 import ./folder { Digest }
-import ./ignoring { Rule }
 import ./line_evidence {
   is_ignored_in, sent, stands_for, true_separation, true_witnesses, witnesses_by_content,
 }
@@ -17,6 +14,7 @@ import ./neighbors { Context, Numbered }
 import ./positions { Positions }
 import ./report { Testimony, Totals }
 import ./representatives { Locate }
+import ./uploads { Uploads }
 
 const max_shown_lines = 20
 const max_shown_chars = 500
@@ -51,24 +49,16 @@ pub data Neighbor is Json { text: Text, is_cut: Bool, number: Size }
 // ## What a true entry is
 
 // Whether the entry's counts, score and representatives are those of this line.
-spec fn is_exact_for(
-  said: Entry,
-  fleet: Fleet,
-  contents: any Contents,
-  file: Int,
-  line: [u8],
-) -> Bool {
+spec fn is_exact_for(said: Entry, uploads: Uploads<any Contents>, file: Int, line: [u8]) -> Bool {
   opaque
-  pairings = fleet.servers.count(server => server.label is :failing)
-    * fleet.servers.count(server => server.label is :healthy)
-  fleet.files.get(file)?.path == said.path
+  pairings = uploads.servers.count(server => server.label is :failing)
+    * uploads.servers.count(server => server.label is :healthy)
+  uploads.files.get(file)?.path == said.path
     and is_side_exact(
-      said.failing, said.representatives.failing, fleet, contents, file, line, said.points_to,
-      :failing,
+      said.failing, said.representatives.failing, uploads, file, line, said.points_to, :failing,
     )
     and is_side_exact(
-      said.healthy, said.representatives.healthy, fleet, contents, file, line, said.points_to,
-      :healthy,
+      said.healthy, said.representatives.healthy, uploads, file, line, said.points_to, :healthy,
     )
     and identical(said.score, F64(shown_separation(said)) / F64(pairings))
 }
@@ -76,24 +66,23 @@ spec fn is_exact_for(
 spec fn is_side_exact(
   said: Testimony,
   first: Supporter,
-  fleet: Fleet,
-  contents: any Contents,
+  uploads: Uploads<any Contents>,
   file: Int,
   line: [u8],
   points_to: Side,
   side: Side,
 ) -> Bool {
-  supporting = true_witnesses(fleet, contents, file, line, points_to, side, :supports)
-  against = true_witnesses(fleet, contents, file, line, points_to, side, :contradicts)
-  pending = true_witnesses(fleet, contents, file, line, points_to, side, :pending)
-  counts(said, fleet, supporting, against, pending)
+  supporting = true_witnesses(uploads, file, line, points_to, side, :supports)
+  against = true_witnesses(uploads, file, line, points_to, side, :contradicts)
+  pending = true_witnesses(uploads, file, line, points_to, side, :pending)
+  counts(said, uploads, supporting, against, pending)
     and supporting.first() is some(at)
-    and names(first, fleet, file, at)
+    and names(first, uploads, file, at)
 }
 
 spec fn counts(
   said: Testimony,
-  fleet: Fleet,
+  uploads: Uploads<any Contents>,
   supporting: [Int],
   against: [Int],
   pending: [Int],
@@ -102,12 +91,14 @@ spec fn counts(
     and said.pending == pending.size
     and said.contradicting == against.size
     and said.contradicting_servers.size == against.size
-    and every i, at in against { fleet.servers.get(at)?.name == said.contradicting_servers[i] }
+    and every i, at in against {
+      uploads.servers.get(at)?.name == said.contradicting_servers[i]
+    }
 }
 
-spec fn names(said: Supporter, fleet: Fleet, file: Int, at: Int) -> Bool {
-  fleet.servers.get(at)?.name == said.server
-    and (said.download is none) == (sent(fleet, file, at) is none)
+spec fn names(said: Supporter, uploads: Uploads<any Contents>, file: Int, at: Int) -> Bool {
+  uploads.servers.get(at)?.name == said.server
+    and (said.download is none) == (sent(uploads, file, at) is none)
 }
 
 spec fn shown_separation(said: Entry) -> Int {
@@ -117,53 +108,43 @@ spec fn shown_separation(said: Entry) -> Int {
 
 // Whether each line that's shown is in the representative's file at its number, isn't ignored, has
 // the entry's counts, and has its neighbors from that file.
-spec fn is_true(
-  said: Entry,
-  fleet: Fleet,
-  rules: [Rule],
-  contents: any Contents,
-  context: Context,
-) -> Bool {
+spec fn is_true(said: Entry, uploads: Uploads<any Contents>, context: Context) -> Bool {
   opaque
   any file: Size {
-    any at: Size { is_true_of(said, fleet, rules, contents, context, file, at) }
+    any at: Size { is_true_of(said, uploads, context, file, at) }
   }
 }
 
 spec fn is_true_of(
   said: Entry,
-  fleet: Fleet,
-  rules: [Rule],
-  contents: any Contents,
+  uploads: Uploads<any Contents>,
   context: Context,
   file: Int,
   at: Int,
 ) -> Bool {
   sides = said.representatives
-  names(if said.points_to is :failing { sides.failing } else { sides.healthy }, fleet, file, at)
-    and sent(fleet, file, at) is some(digest)
+  names(if said.points_to is :failing { sides.failing } else { sides.healthy }, uploads, file, at)
+    and sent(uploads, file, at) is some(digest)
     and every shown in said.lines {
-      is_true_line(shown, said, fleet, rules, contents, context, file, contents.stored(digest))
+      is_true_line(shown, said, uploads, context, file, uploads.contents.stored(digest))
     }
 }
 
 spec fn is_true_line(
   shown: ShownLine,
   said: Entry,
-  fleet: Fleet,
-  rules: [Rule],
-  contents: any Contents,
+  uploads: Uploads<any Contents>,
   context: Context,
   file: Int,
   content: [u8],
 ) -> Bool {
   opaque
-  earlier = unignored(fleet, rules, file, content, 1, shown.number)
-  later = unignored(fleet, rules, file, content, shown.number + 1, lines_of(content).size + 1)
+  earlier = unignored(uploads, file, content, 1, shown.number)
+  later = unignored(uploads, file, content, shown.number + 1, lines_of(content).size + 1)
   lines_of(content).get(shown.number - 1) is some(line)
     and shows(shown.text, shown.is_cut, line)
-    and not is_ignored_in(fleet, rules, file, line)
-    and is_exact_for(said, fleet, contents, file, line)
+    and not is_ignored_in(uploads, file, line)
+    and is_exact_for(said, uploads, file, line)
     and has_neighbors(shown, content, context, earlier, later)
 }
 
@@ -173,15 +154,14 @@ spec fn shows(text: Str, is_cut: Bool, line: [u8]) -> Bool {
 
 // The numbers in `from..to` of the content's lines that no rule ignores.
 spec fn unignored(
-  fleet: Fleet,
-  rules: [Rule],
+  uploads: Uploads<any Contents>,
   file: Int,
   content: [u8],
   from: Int,
   to: Int,
 ) -> [Int] {
   range_list(from, to).filter(number => {
-    lines_of(content).get(number - 1) is some(line) and not is_ignored_in(fleet, rules, file, line)
+    lines_of(content).get(number - 1) is some(line) and not is_ignored_in(uploads, file, line)
   })
 }
 
@@ -208,10 +188,10 @@ spec fn are_neighbors(side: [Neighbor], content: [u8], numbers: [Int]) -> Bool {
   }
 }
 
-spec fn describes(said: Entry, ranked: Ranked, fleet: Fleet, contents: any Contents) -> Bool {
+spec fn describes(said: Entry, ranked: Ranked, uploads: Uploads<any Contents>) -> Bool {
   said.points_to == ranked.points_to and every line: List<u8> {
-    if stands_for(ranked.having, fleet, contents, ranked.file, line) {
-      is_exact_for(said, fleet, contents, ranked.file, line)
+    if stands_for(ranked.having, uploads, ranked.file, line) {
+      is_exact_for(said, uploads, ranked.file, line)
     }
   }
 }
@@ -228,16 +208,14 @@ spec fn is_for_another_page(page: LineReport, offset: Int, limit: Int, its_own: 
 // ## The code
 
 pub fn line_report(
-  fleet: Fleet,
-  rules: [Rule],
-  contents: any Contents,
+  uploads: Uploads<any Contents>,
   offset: Size,
   limit: Size,
   context: Context,
   locate: Locate,
 ) -> LineReport {
   claim every said in result.explanations {
-    is_true(said, fleet, rules, contents, context) and shown_separation(said) > 0
+    is_true(said, uploads, context) and shown_separation(said) > 0
   }
 
   claim every i in 1..result.explanations.size {
@@ -245,18 +223,18 @@ pub fn line_report(
   }
 
   // A line that separates the sides has its entry here, unless that belongs on another page.
-  claim every file in 0..fleet.files.size {
+  claim every file in 0..uploads.files.size {
     every line: List<u8> {
       every points_to: Side {
-        if deserves_listing(fleet, rules, contents, file, line, points_to) {
+        if deserves_listing(uploads, file, line, points_to) {
           (any said in result.explanations {
-            said.points_to == points_to and is_exact_for(said, fleet, contents, file, line)
+            said.points_to == points_to and is_exact_for(said, uploads, file, line)
           })
             or is_for_another_page(
               result,
               offset,
               limit,
-              true_separation(fleet, contents, file, line, points_to),
+              true_separation(uploads, file, line, points_to),
             )
         }
       }
@@ -264,23 +242,23 @@ pub fn line_report(
   }
 
   wanted = offset + limit + 1  // The last shows whether there are more.
-  ranked = line_ranking.best_entries(fleet, rules, contents, wanted)
+  ranked = line_ranking.best_entries(uploads, wanted)
   rest = ranked[min(offset, ranked.size)..]
   page = LineReport {
-    servers: report.totals(fleet),
-    explanations: entries(fleet, rules, contents, rest.first_items(limit), context, locate),
+    servers: report.totals(uploads.servers),
+    explanations: entries(uploads, rest.first_items(limit), context, locate),
     has_more: rest.size > limit,
   }
 
   prove every kept: Ranked {
     if keeps(ranked, wanted, kept) {
-      (any said in page.explanations { describes(said, kept, fleet, contents) })
+      (any said in page.explanations { describes(said, kept, uploads) })
         or is_for_another_page(page, offset, limit, kept.separation)
     }
   } by {
     if ranked.find(kept) is some(at) and offset <= at < offset + limit {
       // This page shows it.
-      prove describes(page.explanations[at - offset], kept, fleet, contents)
+      prove describes(page.explanations[at - offset], kept, uploads)
     } else {
       prove every i, said in page.explanations {
         shown_separation(said) == ranked[offset + i].separation
@@ -295,9 +273,7 @@ pub fn line_report(
 
 // The ranking keeps no lines, since they could fill the memory. So the page's paths are read again.
 fn entries(
-  fleet: Fleet,
-  rules: [Rule],
-  contents: any Contents,
+  uploads: Uploads<any Contents>,
   page: [Ranked],
   context: Context,
   locate: Locate,
@@ -305,24 +281,23 @@ fn entries(
   claim result.size == page.size
   claim every place, said in result { shown_separation(said) == page[place].separation }
   claim every place, said in result {
-    is_true(said, fleet, rules, contents, context) and describes(said, page[place], fleet, contents)
+    is_true(said, uploads, context) and describes(said, page[place], uploads)
   }
 
   var by_place = Map<Size, Entry>()
-  for batch in batches_of(fleet, rules, page.map(ranked => ranked.file)) {
+  for batch in batches_of(uploads, page.map(ranked => ranked.file)) {
     invariant every i, said in by_place {
       i < page.size and shown_separation(said) == page[i].separation
     }
 
-    by_line = batch.read_lines(fleet, rules, contents)
+    by_line = batch.read_lines(uploads)
     for place, ranked in page {
       invariant every i, said in by_place {
-        is_true(said, fleet, rules, contents, context) and describes(said, page[i], fleet, contents)
+        is_true(said, uploads, context) and describes(said, page[i], uploads)
       }
 
       if batch.files.has(ranked.file) {
-        by_place[place] =
-          entry(fleet, rules, ranked, batch.digests, by_line, contents, context, locate)
+        by_place[place] = entry(uploads, ranked, batch.digests, by_line, context, locate)
       }
     }
   }
@@ -331,102 +306,94 @@ fn entries(
 }
 
 fn entry(
-  fleet: Fleet,
-  rules: [Rule],
+  uploads: Uploads<any Contents>,
   ranked: Ranked,
   digests: [Digest],
   by_line: HoldersByLine,
-  contents: any Contents,
   context: Context,
   locate: Locate,
 ) -> Entry {
   claim shown_separation(result) == ranked.separation
-  claim describes(result, ranked, fleet, contents)
-  claim if are_its_lines(by_line, digests, fleet, rules, contents, ranked.file)
-      and are_its_contents(digests, fleet, ranked.file) {
-    is_true(result, fleet, rules, contents, context)
+  claim describes(result, ranked, uploads)
+  claim if are_its_lines(by_line, digests, uploads, ranked.file)
+      and are_its_contents(digests, uploads, ranked.file) {
+    is_true(result, uploads, context)
   }
 
-  (failing, first_failing) = hear(fleet, ranked, :failing)
-  (healthy, first_healthy) = hear(fleet, ranked, :healthy)
+  (failing, first_failing) = hear(uploads, ranked, :failing)
+  (healthy, first_healthy) = hear(uploads, ranked, :healthy)
   if separation(failing.tally(), healthy.tally()) != ranked.separation {
     panic("the ranking's counts are the same as the evidence's")
   }
 
-  copies = fleet.files[ranked.file]
+  sent_file = uploads.files[ranked.file]
   shown_from = if ranked.points_to is :failing { first_failing } else { first_healthy }
   holders = positions_of(ranked.having, digests)
   line_count = by_line.count((_, of_line) => of_line == holders)
-  content = contents.content(copies.fingerprints[shown_from])
+  content = uploads.contents.content(sent_file.digests[shown_from])
   own_lines = first_lines(content, by_line, holders, min(line_count, max_shown_lines))
-  totals = report.totals(fleet)
+  totals = report.totals(uploads.servers)
   said = Entry {
-    path: copies.path,
+    path: sent_file.path,
     points_to: ranked.points_to,
     score: F64(ranked.separation) / F64(totals.failing * totals.healthy),
     failing,
     healthy,
     representatives: Supporters {
-      failing: supporter(fleet, ranked.file, first_failing, locate),
-      healthy: supporter(fleet, ranked.file, first_healthy, locate),
+      failing: supporter(uploads, ranked.file, first_failing, locate),
+      healthy: supporter(uploads, ranked.file, first_healthy, locate),
     },
     line_count,
     lines: with_context(own_lines, content, by_line, context),
   }
 
   prove every line: List<u8> {
-    if stands_for(ranked.having, fleet, contents, ranked.file, line) {
-      is_exact_for(said, fleet, contents, ranked.file, line)
+    if stands_for(ranked.having, uploads, ranked.file, line) {
+      is_exact_for(said, uploads, ranked.file, line)
     }
   } by {
     line_evidence.contents_give_the_true_witnesses(
-      fleet, contents, ranked.file, line, ranked.having, ranked.points_to, :failing,
+      uploads, ranked.file, line, ranked.having, ranked.points_to, :failing,
     )
     line_evidence.contents_give_the_true_witnesses(
-      fleet, contents, ranked.file, line, ranked.having, ranked.points_to, :healthy,
+      uploads, ranked.file, line, ranked.having, ranked.points_to, :healthy,
     )
   }
 
-  prove if are_its_lines(by_line, digests, fleet, rules, contents, ranked.file)
-      and are_its_contents(digests, fleet, ranked.file) {
-    is_true_of(said, fleet, rules, contents, context, ranked.file, shown_from)
+  prove if are_its_lines(by_line, digests, uploads, ranked.file)
+      and are_its_contents(digests, uploads, ranked.file) {
+    is_true_of(said, uploads, context, ranked.file, shown_from)
   } by {
     prove every line: List<u8> {
       if by_line.get(line) is some(found) and found == holders {
-        stands_for(ranked.having, fleet, contents, ranked.file, line)
+        stands_for(ranked.having, uploads, ranked.file, line)
       }
     }
 
     prove every line in lines_of(content) {
-      by_line.has(line) == not is_ignored_in(fleet, rules, ranked.file, line)
+      by_line.has(line) == not is_ignored_in(uploads, ranked.file, line)
     }
 
     prove every shown in said.lines { is_from(shown, content, by_line, holders) }
     prove every shown in said.lines {
-      is_true_line(shown, said, fleet, rules, contents, context, ranked.file, content)
+      is_true_line(shown, said, uploads, context, ranked.file, content)
     } by {
-      a_kept_line_is_true(
-        shown, said, fleet, rules, contents, context, ranked.file, content, by_line,
-      )
+      a_kept_line_is_true(shown, said, uploads, context, ranked.file, content, by_line)
     }
   }
 
-  proof is_true_if_shown_from(said, fleet, rules, contents, context, ranked.file, shown_from)
+  proof is_true_if_shown_from(said, uploads, context, ranked.file, shown_from)
   said
 }
 
 proof fn is_true_if_shown_from(
   said: Entry,
-  fleet: Fleet,
-  rules: [Rule],
-  contents: any Contents,
+  uploads: Uploads<any Contents>,
   context: Context,
   file: Size,
   at: Size,
 ) {
-  claim if is_true_of(said, fleet, rules, contents, context, file, at) {
-    is_true(said, fleet, rules, contents, context)
-  }
+  claim if is_true_of(said, uploads, context, file, at) { is_true(said, uploads, context) }
 }
 
 fn positions_of(some_digests: [Digest], digests: [Digest]) -> Positions {
@@ -445,59 +412,71 @@ fn positions_of(some_digests: [Digest], digests: [Digest]) -> Positions {
 }
 
 // What one side says about an entry, and the position of its first supporter.
-fn hear(fleet: Fleet, ranked: Ranked, side: Side) -> (Testimony, Size) {
+fn hear(uploads: Uploads<any Contents>, ranked: Ranked, side: Side) -> (Testimony, Size) {
   claim counts(
     result.0,
-    fleet,
-    witnesses_of(fleet, ranked, side, :supports),
-    witnesses_of(fleet, ranked, side, :contradicts),
-    witnesses_of(fleet, ranked, side, :pending),
+    uploads,
+    witnesses_of(uploads, ranked, side, :supports),
+    witnesses_of(uploads, ranked, side, :contradicts),
+    witnesses_of(uploads, ranked, side, :pending),
   )
-  claim witnesses_of(fleet, ranked, side, :supports).first() == result.1
+  claim witnesses_of(uploads, ranked, side, :supports).first() == result.1
 
-  supporting = witnesses(fleet, ranked, side, :supports)
-  against = witnesses(fleet, ranked, side, :contradicts)
+  supporting = witnesses(uploads, ranked, side, :supports)
+  against = witnesses(uploads, ranked, side, :contradicts)
   testimony = Testimony {
     supporting: supporting.size,
     contradicting: against.size,
-    pending: witnesses(fleet, ranked, side, :pending).size,
-    contradicting_servers: against.map(at => fleet.servers[at].name),
+    pending: witnesses(uploads, ranked, side, :pending).size,
+    contradicting_servers: against.map(at => uploads.servers[at].name),
   }
 
   (testimony, supporting.first() else panic("a ranked entry has a supporter on each side"))
 }
 
-spec fn witnesses_of(fleet: Fleet, ranked: Ranked, side: Side, verdict: Verdict) -> [Int] {
+spec fn witnesses_of(
+  uploads: Uploads<any Contents>,
+  ranked: Ranked,
+  side: Side,
+  verdict: Verdict,
+) -> [Int] {
   witnesses_by_content(
-    fleet, ranked.file, ranked.having, ranked.points_to, side, verdict, fleet.servers.size,
+    uploads, ranked.file, ranked.having, ranked.points_to, side, verdict, uploads.servers.size,
   )
 }
 
 // The positions of the servers on `side` that give this verdict.
-fn witnesses(fleet: Fleet, ranked: Ranked, side: Side, verdict: Verdict) -> List<Size> {
-  claim result == witnesses_of(fleet, ranked, side, verdict)
+fn witnesses(
+  uploads: Uploads<any Contents>,
+  ranked: Ranked,
+  side: Side,
+  verdict: Verdict,
+) -> List<Size> {
+  claim result == witnesses_of(uploads, ranked, side, verdict)
 
   // No server is cited on the strength of a file that it just hasn't sent yet.
   claim every at in result {
     verdict is :pending
-      or fleet.servers[at].is_finished
-      or fleet.files[ranked.file].fingerprints.has(at)
+      or uploads.servers[at].is_finished
+      or uploads.files[ranked.file].digests.has(at)
   }
 
   having = Set.of(ranked.having)
   var found = List<Size>()
-  for at, server in fleet.servers {
+  for at, server in uploads.servers {
     invariant found == witnesses_by_content(
-      fleet, ranked.file, ranked.having, ranked.points_to, side, verdict, at,
+      uploads, ranked.file, ranked.having, ranked.points_to, side, verdict, at,
     )
 
     if server.label != side.label { continue }
-    given: Verdict = match fleet.files[ranked.file].variant_on(fleet.servers, at) {
-      none => :pending
-      some(variant) => {
-        has_lines = variant is :content(digest) and having.has(digest)
-        if has_lines == (side == ranked.points_to) { :supports } else { :contradicts }
-      }
+    digest = uploads.files[ranked.file].digests.get(at)
+    has_lines = digest is some(its_own) and having.has(its_own)
+    given: Verdict = if digest is none and not server.is_finished {
+      :pending
+    } else if has_lines == (side == ranked.points_to) {
+      :supports
+    } else {
+      :contradicts
     }
 
     if given == verdict { found.push(at) }
@@ -506,11 +485,11 @@ fn witnesses(fleet: Fleet, ranked: Ranked, side: Side, verdict: Verdict) -> List
   found
 }
 
-fn supporter(fleet: Fleet, file: Size, at: Size, locate: Locate) -> Supporter {
-  (server, copies) = (fleet.servers[at].name, fleet.files[file])
+fn supporter(uploads: Uploads<any Contents>, file: Size, at: Size, locate: Locate) -> Supporter {
+  (server, sent_file) = (uploads.servers[at].name, uploads.files[file])
   Supporter {
     server,
-    download: if copies.fingerprints.has(at) { locate(server, copies.path) } else { none },
+    download: if sent_file.digests.has(at) { locate(server, sent_file.path) } else { none },
   }
 }
 

@@ -1,11 +1,13 @@
 // Makes up incidents whose servers share some lines, and reads them without a store.
 import random
 import sha256
-import ./fleet { Copies, Fleet, Label, Server }
+import ./fleet { Label, Server }
 import ./folder { Digest }
 import ./ignoring { Rule }
 import ./lines { Contents }
 import ./plain_incident { Host, Ignore, Incident }
+import ./sketches { sketch }
+import ./uploads { SentFile, Uploads }
 
 const paths: List<Text> = ["b.conf", "a", "a.conf", "é", "B"]
 const texts: List<Text> = ["on", "id = 1", "", "on\r", " id = é", "é", "On", "o"]
@@ -38,26 +40,33 @@ pub fn random_incident(seed: u64) -> Incident {
   incident
 }
 
-pub data Stored { fleet: Fleet, rules: List<Rule>, contents: Map<Digest, List<u8>> }
+pub data Stored { by_digest: Map<Digest, List<u8>> = Map() }
 
 pub Stored is Contents {
-  spec fn stored(self, digest: Digest) -> [u8] { @contents.get(digest) else [] }
-  fn content(self, digest: Digest) -> List<u8> { @contents[digest] }
+  spec fn stored(self, digest: Digest) -> [u8] { @by_digest.get(digest) else [] }
+  fn content(self, digest: Digest) -> List<u8> { @by_digest[digest] }
 }
 
-pub fn stored(incident: Incident) -> Stored {
-  var servers = List<Server>(), contents = Map<Digest, List<u8>>()
-  var files = incident.paths().map(path => Copies { path })
+pub fn uploads_of(incident: Incident) -> Uploads<Stored> {
+  var servers = List<Server>(), contents = Stored {}
+  var files = incident.paths().map(path => SentFile { path })
   for at, name in incident.names() {
     host = incident.hosts[name]
     servers.push(Server { name, label: host.label, is_finished: host.is_finished })
-    for edit copies in files {
-      content = host.files.get(copies.path) else continue
-      copies.fingerprints[at] = sha256.sha256(content)
-      contents[sha256.sha256(content)] = content.bytes
+    for edit sent in files {
+      content = host.files.get(sent.path) else continue
+      sent.digests[at] = sha256.sha256(content)
+      contents.by_digest[sha256.sha256(content)] = content.bytes
     }
   }
 
   rules = incident.ignores.map(rule => Rule { path: rule.path, line: rule.line })
-  Stored { fleet: Fleet { servers, files }, rules, contents }
+  Uploads { servers, files, rules, contents }
+}
+
+// The uploads in a sketch (see sketches.tests). Reading any of their contents panics.
+pub fn unreadable_uploads(rows: [Text], rules: [Rule] = []) -> Uploads<Stored> {
+  fleet = sketch(rows)
+  files = fleet.files.map(copies => SentFile { path: copies.path, digests: copies.fingerprints })
+  Uploads { servers: fleet.servers, files, rules, contents: Stored {} }
 }

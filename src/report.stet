@@ -2,7 +2,7 @@
 import json { Json }
 import ./differences { variant_name }
 import ./evidence { Explanation, Side, Tally, separation, true_separation, true_witnesses }
-import ./fleet { Fleet, Label }
+import ./fleet { Fleet, Label, Server }
 import ./ranking { Scored, deserves_listing, is_best_first }
 import ./representatives { Locate, Representative, shows_a_supporter }
 
@@ -46,24 +46,22 @@ pub fn report(fleet: Fleet, offset: Size, limit: Size, locate: Locate) -> Report
   wanted = offset + limit + 1  // The last shows whether there are more.
   pairs = ranking.best_pairs(fleet, wanted)
   Report {
-    servers: totals(fleet),
+    servers: totals(fleet.servers),
     singles: page(fleet, ranking.best_singles(fleet, wanted), offset, limit, locate),
     pairs: page(fleet, pairs.best, offset, limit, locate),
     searched_all_pairs: pairs.is_complete,
   }
 }
 
-pub fn totals(fleet: Fleet) -> Totals {
+pub fn totals(servers: [Server]) -> Totals {
   Totals {
-    failing: total(fleet, :failing),
-    healthy: total(fleet, :healthy),
-    unknown: total(fleet, :unknown),
+    failing: total(servers, :failing),
+    healthy: total(servers, :healthy),
+    unknown: total(servers, :unknown),
   }
 }
 
-fn total(fleet: Fleet, label: Label) -> Size {
-  fleet.servers.count(server => server.label == label)
-}
+fn total(servers: [Server], label: Label) -> Size { servers.count(server => server.label == label) }
 
 fn page(fleet: Fleet, ranked: [Scored], offset: Size, limit: Size, locate: Locate) -> Page {
   proved require is_best_first(ranked)
@@ -94,7 +92,7 @@ fn finding(fleet: Fleet, scored: Scored, locate: Locate) -> Finding {
     panic("the ranking's counts are the same as the evidence's")
   }
 
-  pairings = total(fleet, :failing) * total(fleet, :healthy)
+  pairings = total(fleet.servers, :failing) * total(fleet.servers, :healthy)
   Finding {
     score: F64(scored.separation) / F64(pairings),
     points_to: explanation.points_to,
@@ -114,7 +112,8 @@ fn testimony(fleet: Fleet, explanation: Explanation, side: Side) -> Testimony {
   claim is_exact(result, fleet, explanation, side)
 
   // No server is counted twice, or left out.
-  claim result.supporting + result.contradicting + result.pending == total(fleet, side.label)
+  claim result.supporting + result.contradicting + result.pending
+    == total(fleet.servers, side.label)
 
   proof evidence.each_server_has_one_verdict(fleet, explanation, side, fleet.servers.size)
   against = explanation.witnesses(fleet, side, :contradicts)

@@ -62,7 +62,8 @@ fn singles_of(fleet: Fleet, file: Size) -> List<Scored> {
   }
 
   groups = fleet.files[file].groups(fleet.servers)
-  known = (known_on(fleet, file, :failing), known_on(fleet, file, :healthy))
+  sent_by = fleet.files[file].fingerprints
+  known = (known_on(fleet.servers, sent_by, :failing), known_on(fleet.servers, sent_by, :healthy))
 
   // Of two variants, the healthy one would only repeat what the failing one says.
   lists_healthy =
@@ -105,8 +106,18 @@ fn singles_of(fleet: Fleet, file: Size) -> List<Scored> {
 fn lean_of(fleet: Fleet, clue: Clue, group: [Size], known: (Size, Size)) -> Int {
   proved require clue.file < fleet.files.size
     and group == fleet.files[clue.file].servers_with(fleet.servers, clue.variant)
-  proved require known.0 == evidence.known_among(fleet, clue.file, :failing, fleet.servers.size)
-  proved require known.1 == evidence.known_among(fleet, clue.file, :healthy, fleet.servers.size)
+  proved require known.0 == evidence.known_among(
+    fleet.servers,
+    fleet.files[clue.file].fingerprints,
+    :failing,
+    fleet.servers.size,
+  )
+  proved require known.1 == evidence.known_among(
+    fleet.servers,
+    fleet.files[clue.file].fingerprints,
+    :healthy,
+    fleet.servers.size,
+  )
   claim every single: Explanation {
     if single.clues == [clue] {
       true_separation(fleet, single) == if single.points_to is :failing { result } else { -result }

@@ -96,12 +96,31 @@ pub fn State.fleet(self, by: Responder) -> Fleet {
   servers = @fleet_servers(by)
   rules = @rules_of(by)
   var files = List<Copies>(), known: Known = Map()
-  for path, digests in take @digests_by_path(by, servers) {
-    files.push(@fingerprinted(by, rules, path, digests, edit known))
+  for sent in take @sent_files(by, servers) {
+    files.push(@fingerprinted(by, rules, sent, edit known))
   }
 
-  files.sort_by(copies => copies.path[..])
   Fleet { servers, files }
+}
+
+// Every path that any of these servers has, in order.
+fn State.sent_files(self, by: Responder, servers: [Server]) -> List<SentFile> {
+  claim every sent in result {
+    @has_digests(by, servers, servers.size, sent.path, sent.digests)
+  }
+
+  claim every i in 1..result.size { result[i - 1].path <= result[i].path }
+  claim every server in servers {
+    every path: Text {
+      @files.row((by.incident, server.name, path)) is none
+        or any sent in result { sent.path == path }
+    }
+  }
+
+  var files = List<SentFile>()
+  for path, digests in take @digests_by_path(by, servers) { files.push(SentFile { path, digests }) }
+  files.sort_by(sent => sent.path[..])
+  files
 }
 
 fn State.digests_by_path(self, by: Responder, servers: [Server]) -> Map<Text, Map<Size, Digest>> {
@@ -150,10 +169,10 @@ pub fn State.copies(self, by: Responder, servers: [Server], path: Str) -> Copies
   }
 
   var known: Known = Map()
-  @fingerprinted(by, @rules_of(by), path, @digests_at(by, servers, path), edit known)
+  @fingerprinted(by, @rules_of(by), @sent_file(by, servers, path), edit known)
 }
 
-fn State.digests_at(self, by: Responder, servers: [Server], path: Str) -> Map<Size, Digest> {
+fn State.sent_file(self, by: Responder, servers: [Server], path: Str) -> SentFile {
   var digests = Map<Size, Digest>()
   for at, server in servers {
     invariant @has_digests(by, servers, at, path, digests)
@@ -162,22 +181,24 @@ fn State.digests_at(self, by: Responder, servers: [Server], path: Str) -> Map<Si
   }
 
   if digests.is_empty() { fail error.not_found("no server has that path") }
-  digests
+  SentFile { path, digests }
 }
 
-// The fleet with no line ignored, so that each fingerprint is a digest for `contents_of`. If
-// there's a path, it has just that one.
-pub fn State.as_uploaded(self, by: Responder, only: Text?) -> Fleet {
+// If there's a path in `only`, the result has just that file.
+pub fn State.uploads(self, by: Responder, only: Text?) -> Uploads<IncidentContents> {
   claim fails
     == (only is some(path) and every name: Text {
       @servers.row((by.incident, name)) is none or @files.row((by.incident, name, path)) is none
     })
 
-  claim if succeeds { @has_servers(by, result.servers) }
   claim if succeeds {
-    every copies in result.files {
-      @has_digests(by, result.servers, result.servers.size, copies.path, copies.fingerprints)
-        and (only is none or only == copies.path)
+    @has_servers(by, result.servers) and result.rules == @rules_of(by)
+  }
+
+  claim if succeeds {
+    every sent in result.files {
+      @has_digests(by, result.servers, result.servers.size, sent.path, sent.digests)
+        and (only is none or only == sent.path)
     }
   }
 
@@ -187,24 +208,20 @@ pub fn State.as_uploaded(self, by: Responder, only: Text?) -> Fleet {
       every path: Text {
         if @files.row((by.incident, server.name, path)) is not none
             and (only is none or only == path) {
-          any copies in result.files { copies.path == path }
+          any sent in result.files { sent.path == path }
         }
       }
     }
   }
 
   servers = @fleet_servers(by)
-  if only is some(path) {
-    return Fleet { servers, files: [Copies { path, fingerprints: @digests_at(by, servers, path) }] }
+  files: List<SentFile> = match only {
+    some(path) => [@sent_file(by, servers, path)]
+    none => @sent_files(by, servers)
   }
 
-  var files = List<Copies>()
-  for path, fingerprints in take @digests_by_path(by, servers) {
-    files.push(Copies { path, fingerprints })
-  }
-
-  files.sort_by(copies => copies.path[..])
-  Fleet { servers, files }
+  contents = IncidentContents { state: self, incident: by.incident }
+  Uploads { servers, files, rules: @rules_of(by), contents }
 }
 
 pub type IncidentContents { state: read State, incident: Text }
@@ -212,10 +229,6 @@ pub type IncidentContents { state: read State, incident: Text }
 pub IncidentContents is Contents {
   spec fn stored(self, digest: Digest) -> [u8] { @state.contents.row((@incident, digest)) else [] }
   fn content(self, digest: Digest) -> List<u8> { @state.content(@incident, digest) }
-}
-
-pub fn State.contents_of(self, by: Responder) -> IncidentContents {
-  IncidentContents { state: self, incident: by.incident }
 }
 
 pub fn State.fleet_servers(self, by: Responder) -> List<Server> {
@@ -226,7 +239,7 @@ pub fn State.fleet_servers(self, by: Responder) -> List<Server> {
   })
 }
 
-pub fn State.rules_of(self, by: Responder) -> List<Rule> {
+fn State.rules_of(self, by: Responder) -> List<Rule> {
   claim every rule in result {
     any (key, row) in @ignore_rules.entries() { key.0 == by.incident and row == rule }
   }
@@ -243,35 +256,36 @@ fn State.fingerprinted(
   self,
   by: Responder,
   rules: [Rule],
-  path: Str,
-  take digests: Map<Size, Digest>,
+  take sent: SentFile,
   edit known: Known,
 ) -> Copies {
   proved require @are_fingerprints(by, known)
   claim @are_fingerprints(by, known)
-  claim result.path == path
+  claim result.path == (old sent).path
   claim every at: Size {
-    match (old digests).get(at) {
+    match (old sent).digests.get(at) {
       some(digest) => result.fingerprints.get(at) is some(found)
-        and @is_fingerprint(by, ignoring.patterns_for(rules, path), digest, found)
+        and @is_fingerprint(by, ignoring.patterns_for(rules, result.path), digest, found)
       none => not result.fingerprints.has(at)
     }
   }
 
-  patterns = ignoring.patterns_for(rules, path)
+  patterns = ignoring.patterns_for(rules, sent.path)
   if patterns.is_empty() {
     prove every content: List<u8> { ignoring.compared(content, patterns) == content } by {
       ignoring.with_no_patterns_all_is_compared(content, patterns)
     }
 
-    return Copies { path, fingerprints: digests }
+    return Copies { path: sent.path, fingerprints: sent.digests }
   }
 
   edit by_digest = known.get_or_insert(patterns, Map())
-  for _, edit digest in digests {
+
+  // Each digest is replaced by its fingerprint where it is, which saves building another Map.
+  for _, edit digest in sent.digests {
     invariant every stored, found in by_digest { @is_fingerprint(by, patterns, stored, found) }
-    invariant every at, stored in old digests {
-      digests.get(at) is some(found)
+    invariant every at, stored in (old sent).digests {
+      sent.digests.get(at) is some(found)
         and if _rest.has(at) {
           found == stored
         } else {
@@ -285,5 +299,5 @@ fn State.fingerprinted(
     )
   }
 
-  Copies { path, fingerprints: digests }
+  Copies { path: sent.path, fingerprints: sent.digests }
 }

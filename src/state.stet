@@ -17,6 +17,7 @@ import ./fleet { Copies, Fleet, Label, Server }
 import ./folder { Digest, Folder }
 import ./ignoring { Rule }
 import ./lines { Contents }
+import ./uploads { SentFile, Uploads }
 
 pub type State {
   incidents: store.Table<Text, Incident, store.InMemory, IncidentIndexes> = store.Table(),

@@ -18,77 +18,72 @@ proof fn sorting_keeps_the_leaders(before: [Ranked], after: [Ranked], wanted: In
 proof fn without_leans_nothing_is_listed(
   found: [Ranked],
   wanted: Int,
-  fleet: Fleet,
-  rules: [Rule],
-  contents: any Contents,
+  uploads: Uploads<any Contents>,
   file: Int,
   digests: [Digest],
   leans: [Int],
 ) {
-  require are_its_contents(digests, fleet, file), are_leans(leans, fleet, file, digests)
+  require are_its_contents(digests, uploads, file), are_leans(leans, uploads, file, digests)
   require every of_content in leans { of_content == 0 }
-  claim accounts_for(found, wanted, fleet, rules, contents, file)
+  claim accounts_for(found, wanted, uploads, file)
 
   prove every line: List<u8> {
-    every points_to: Side { true_separation(fleet, contents, file, line, points_to) == 0 }
+    every points_to: Side { true_separation(uploads, file, line, points_to) == 0 }
   } by {
-    without_leans_nothing_separates(fleet, contents, file, digests, leans, line, :failing)
-    without_leans_nothing_separates(fleet, contents, file, digests, leans, line, :healthy)
+    without_leans_nothing_separates(uploads, file, digests, leans, line, :failing)
+    without_leans_nothing_separates(uploads, file, digests, leans, line, :healthy)
   }
 }
 
 proof fn without_leans_nothing_separates(
-  fleet: Fleet,
-  contents: any Contents,
+  uploads: Uploads<any Contents>,
   file: Int,
   digests: [Digest],
   leans: [Int],
   line: List<u8>,
   points_to: Side,
 ) {
-  require are_its_contents(digests, fleet, file), are_leans(leans, fleet, file, digests)
+  require are_its_contents(digests, uploads, file), are_leans(leans, uploads, file, digests)
   require every of_content in leans { of_content == 0 }
-  claim true_separation(fleet, contents, file, line, points_to) == 0
+  claim true_separation(uploads, file, line, points_to) == 0
 
-  having = digests.filter(digest => lines_of(contents.stored(digest)).has(line))
-  line_evidence.leans_add_up(fleet, file, having)
-  prove every digest in digests { lean(fleet, file, [digest]) == 0 }
-  prove lean(fleet, file, having) == 0
-  line_evidence.the_lean_is_the_separation(fleet, contents, file, line, having, points_to)
+  having = digests.filter(digest => lines_of(uploads.contents.stored(digest)).has(line))
+  line_evidence.leans_add_up(uploads, file, having)
+  prove every digest in digests { lean(uploads, file, [digest]) == 0 }
+  prove lean(uploads, file, having) == 0
+  line_evidence.the_lean_is_the_separation(uploads, file, line, having, points_to)
 }
 
 proof fn its_blocks_account_for_a_file(
   found: [Ranked],
   wanted: Int,
-  fleet: Fleet,
-  rules: [Rule],
-  contents: any Contents,
+  uploads: Uploads<any Contents>,
   file: Int,
   digests: [Digest],
   leans: [Int],
   by_line: HoldersByLine,
 ) {
-  require are_its_contents(digests, fleet, file), are_leans(leans, fleet, file, digests)
-  require are_its_lines(by_line, digests, fleet, rules, contents, file)
+  require are_its_contents(digests, uploads, file), are_leans(leans, uploads, file, digests)
+  require are_its_lines(by_line, digests, uploads, file)
   require every _, holders in by_line {
     keeps_block(found, wanted, file, digests, leans, holders.items())
   }
 
-  claim accounts_for(found, wanted, fleet, rules, contents, file)
+  claim accounts_for(found, wanted, uploads, file)
 
   prove every line: List<u8> {
-    (if deserves_listing(fleet, rules, contents, file, line, :failing) {
-      keeps_line(found, wanted, fleet, contents, file, line, :failing)
+    (if deserves_listing(uploads, file, line, :failing) {
+      keeps_line(found, wanted, uploads, file, line, :failing)
     })
-      and if deserves_listing(fleet, rules, contents, file, line, :healthy) {
-        keeps_line(found, wanted, fleet, contents, file, line, :healthy)
+      and if deserves_listing(uploads, file, line, :healthy) {
+        keeps_line(found, wanted, uploads, file, line, :healthy)
       }
   } by {
     its_block_accounts_for_a_line(
-      found, wanted, fleet, rules, contents, file, digests, leans, by_line, line, :failing,
+      found, wanted, uploads, file, digests, leans, by_line, line, :failing,
     )
     its_block_accounts_for_a_line(
-      found, wanted, fleet, rules, contents, file, digests, leans, by_line, line, :healthy,
+      found, wanted, uploads, file, digests, leans, by_line, line, :healthy,
     )
   }
 }
@@ -96,9 +91,7 @@ proof fn its_blocks_account_for_a_file(
 proof fn its_block_accounts_for_a_line(
   found: [Ranked],
   wanted: Int,
-  fleet: Fleet,
-  rules: [Rule],
-  contents: any Contents,
+  uploads: Uploads<any Contents>,
   file: Int,
   digests: [Digest],
   leans: [Int],
@@ -106,32 +99,32 @@ proof fn its_block_accounts_for_a_line(
   line: List<u8>,
   points_to: Side,
 ) {
-  require are_its_contents(digests, fleet, file), are_leans(leans, fleet, file, digests)
-  require are_its_lines(by_line, digests, fleet, rules, contents, file)
+  require are_its_contents(digests, uploads, file), are_leans(leans, uploads, file, digests)
+  require are_its_lines(by_line, digests, uploads, file)
   require every _, holders in by_line {
     keeps_block(found, wanted, file, digests, leans, holders.items())
   }
 
-  claim if deserves_listing(fleet, rules, contents, file, line, points_to) {
-    keeps_line(found, wanted, fleet, contents, file, line, points_to)
+  claim if deserves_listing(uploads, file, line, points_to) {
+    keeps_line(found, wanted, uploads, file, line, points_to)
   }
 
-  if not deserves_listing(fleet, rules, contents, file, line, points_to) { return }
+  if not deserves_listing(uploads, file, line, points_to) { return }
   if by_line.get(line) is some(block) {
     holders = block.items()
     having = holders.map(at => digests.get(at) else [0; 32])
     total = holders.sum(at => leans.get(at) else 0)
-    prove stands_for(having, fleet, contents, file, line)
-    line_evidence.leans_add_up(fleet, file, having)
-    prove total == lean(fleet, file, having)
-    line_evidence.the_lean_is_the_separation(fleet, contents, file, line, having, points_to)
+    prove stands_for(having, uploads, file, line)
+    line_evidence.leans_add_up(uploads, file, having)
+    prove total == lean(uploads, file, having)
+    line_evidence.the_lean_is_the_separation(uploads, file, line, having, points_to)
     prove every entry: Ranked {
       if is_block(entry, file, digests, holders, total) {
-        entry.having == having and entry.is_for(fleet, contents, file, line, points_to)
+        entry.having == having and entry.is_for(uploads, file, line, points_to)
       }
     }
   } else {
-    line_evidence.leans_add_up(fleet, file, [])
-    line_evidence.the_lean_is_the_separation(fleet, contents, file, line, [], points_to)
+    line_evidence.leans_add_up(uploads, file, [])
+    line_evidence.the_lean_is_the_separation(uploads, file, line, [], points_to)
   }
 }

@@ -5,29 +5,26 @@ part of line_report
 proof fn a_kept_line_is_true(
   shown: ShownLine,
   said: Entry,
-  fleet: Fleet,
-  rules: [Rule],
-  contents: any Contents,
+  uploads: Uploads<any Contents>,
   context: Context,
   file: Int,
   content: [u8],
   by_line: HoldersByLine,
 ) {
   require every line in lines_of(content) {
-    by_line.has(line) == not is_ignored_in(fleet, rules, file, line)
+    by_line.has(line) == not is_ignored_in(uploads, file, line)
   }
 
   require lines_of(content).get(shown.number - 1) is some(line)
     and shows(shown.text, shown.is_cut, line)
     and by_line.has(line)
-    and is_exact_for(said, fleet, contents, file, line)
+    and is_exact_for(said, uploads, file, line)
   require has_kept_neighbors(shown, content, by_line, context)
-  claim is_true_line(shown, said, fleet, rules, contents, context, file, content)
+  claim is_true_line(shown, said, uploads, context, file, content)
 
-  kept_lines_are_the_unignored(fleet, rules, file, content, by_line, 1, shown.number)
+  kept_lines_are_the_unignored(uploads, file, content, by_line, 1, shown.number)
   kept_lines_are_the_unignored(
-    fleet,
-    rules,
+    uploads,
     file,
     content,
     by_line,
@@ -37,8 +34,7 @@ proof fn a_kept_line_is_true(
 }
 
 proof fn kept_lines_are_the_unignored(
-  fleet: Fleet,
-  rules: [Rule],
+  uploads: Uploads<any Contents>,
   file: Int,
   content: [u8],
   by_line: HoldersByLine,
@@ -46,14 +42,13 @@ proof fn kept_lines_are_the_unignored(
   to: Int,
 ) {
   require every line in lines_of(content) {
-    by_line.has(line) == not is_ignored_in(fleet, rules, file, line)
+    by_line.has(line) == not is_ignored_in(uploads, file, line)
   }
 
-  claim neighbors.kept(content, by_line, from, to)
-    == unignored(fleet, rules, file, content, from, to)
+  claim neighbors.kept(content, by_line, from, to) == unignored(uploads, file, content, from, to)
   decreases to - from
 
   if from < to {
-    kept_lines_are_the_unignored(fleet, rules, file, content, by_line, from, to - 1)
+    kept_lines_are_the_unignored(uploads, file, content, by_line, from, to - 1)
   }
 }

@@ -73,11 +73,8 @@ fn rank_lines(
   asked: WithContext,
 ) -> http.Response {
   database.read(request, state => {
-    responder = state.reader(caller, id)
     page = line_report.line_report(
-      state.as_uploaded(responder, only.path),
-      state.rules_of(responder),
-      state.contents_of(responder),
+      state.uploads(state.reader(caller, id), only.path),
       window.offset,
       window.limit,
       asked.context,
