@@ -3,7 +3,7 @@ part proofs/line_report
 
 import json { Json }
 import ./batches { are_its_contents, are_its_lines, batches_of }
-import ./evidence { Side, Verdict, separation }
+import ./evidence { Side, Verdict }
 import ./folder { Digest }
 import ./line_evidence {
   is_ignored_in, sent, stands_for, true_separation, true_witnesses, witnesses_by_content,
@@ -11,9 +11,10 @@ import ./line_evidence {
 import ./line_ranking { Ranked, deserves_listing, keeps }
 import ./lines { Contents, HoldersByLine, lines_of }
 import ./neighbors { Context, Numbered }
+import ./paging
 import ./positions { Positions }
-import ./report { Testimony, Totals }
 import ./representatives { Locate }
+import ./testimony { Testimony, Totals, checked_score }
 import ./uploads { Uploads }
 
 const max_shown_lines = 20
@@ -241,13 +242,13 @@ pub fn line_report(
     }
   }
 
-  wanted = offset + limit + 1  // The last shows whether there are more.
+  wanted = paging.wanted(offset, limit)
   ranked = line_ranking.best_entries(uploads, wanted)
-  rest = ranked[min(offset, ranked.size)..]
+  (shown, has_more) = paging.cut(ranked, offset, limit)
   page = LineReport {
-    servers: report.totals(uploads.servers),
-    explanations: entries(uploads, rest.first_items(limit), context, locate),
-    has_more: rest.size > limit,
+    servers: Totals.of(uploads.servers),
+    explanations: entries(uploads, shown, context, locate),
+    has_more,
   }
 
   prove every kept: Ranked {
@@ -320,11 +321,9 @@ fn entry(
     is_true(result, uploads, context)
   }
 
-  (failing, first_failing) = hear(uploads, ranked, :failing)
-  (healthy, first_healthy) = hear(uploads, ranked, :healthy)
-  if separation(failing.tally(), healthy.tally()) != ranked.separation {
-    panic("the ranking's counts are the same as the evidence's")
-  }
+  (failing, first_failing) = recount(uploads, ranked, :failing)
+  (healthy, first_healthy) = recount(uploads, ranked, :healthy)
+  score = checked_score(uploads.servers, failing, healthy, ranked.separation)
 
   sent_file = uploads.files[ranked.file]
   shown_from = if ranked.points_to is :failing { first_failing } else { first_healthy }
@@ -332,11 +331,10 @@ fn entry(
   line_count = by_line.count((_, of_line) => of_line == holders)
   content = uploads.contents.content(sent_file.digests[shown_from])
   own_lines = first_lines(content, by_line, holders, min(line_count, max_shown_lines))
-  totals = report.totals(uploads.servers)
   said = Entry {
     path: sent_file.path,
     points_to: ranked.points_to,
-    score: F64(ranked.separation) / F64(totals.failing * totals.healthy),
+    score,
     failing,
     healthy,
     representatives: Supporters {
@@ -412,7 +410,7 @@ fn positions_of(some_digests: [Digest], digests: [Digest]) -> Positions {
 }
 
 // What one side says about an entry, and the position of its first supporter.
-fn hear(uploads: Uploads<any Contents>, ranked: Ranked, side: Side) -> (Testimony, Size) {
+fn recount(uploads: Uploads<any Contents>, ranked: Ranked, side: Side) -> (Testimony, Size) {
   claim counts(
     result.0,
     uploads,
@@ -423,15 +421,14 @@ fn hear(uploads: Uploads<any Contents>, ranked: Ranked, side: Side) -> (Testimon
   claim witnesses_of(uploads, ranked, side, :supports).first() == result.1
 
   supporting = witnesses(uploads, ranked, side, :supports)
-  against = witnesses(uploads, ranked, side, :contradicts)
-  testimony = Testimony {
-    supporting: supporting.size,
-    contradicting: against.size,
-    pending: witnesses(uploads, ranked, side, :pending).size,
-    contradicting_servers: against.map(at => uploads.servers[at].name),
-  }
+  said = Testimony.of(
+    uploads.servers,
+    supporting,
+    against: witnesses(uploads, ranked, side, :contradicts),
+    pending: witnesses(uploads, ranked, side, :pending),
+  )
 
-  (testimony, supporting.first() else panic("a ranked entry has a supporter on each side"))
+  (said, supporting.first() else panic("a ranked entry has a supporter on each side"))
 }
 
 spec fn witnesses_of(

@@ -4,8 +4,8 @@ import ./evidence { Side }
 import ./line_report { Entry, Neighbor, ShownLine, Supporter, Supporters }
 import ./plain_ignoring
 import ./plain_incident { Incident }
-import ./report { Testimony }
 import ./representatives { Locate }
+import ./testimony { Testimony }
 
 // `lines` has all of the entry's, in order of their bytes.
 pub data PlainEntry { path: Text, points_to: Side, separation: Int, lines: List<Text> }

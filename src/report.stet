@@ -1,13 +1,14 @@
 // What responders are told about the best explanations.
 import json { Json }
 import ./differences { variant_name }
-import ./evidence { Explanation, Side, Tally, separation, true_separation, true_witnesses }
-import ./fleet { Fleet, Label, Server }
+import ./evidence { Explanation, Side, true_separation, true_witnesses }
+import ./fleet { Fleet }
+import ./paging
 import ./ranking { Scored, deserves_listing, is_best_first }
 import ./representatives { Locate, Representative, shows_a_supporter }
+import ./testimony { Testimony, Totals, checked_score }
 
 pub data Report is Json { servers: Totals, singles: Page, pairs: Page, searched_all_pairs: Bool }
-pub data Totals is Json { failing: Size, healthy: Size, unknown: Size }
 pub data Page is Json { explanations: List<Finding>, has_more: Bool }
 
 pub data Finding is Json {
@@ -22,14 +23,6 @@ pub data Finding is Json {
 pub data Representatives is Json { failing: Representative, healthy: Representative }
 pub data NamedVariant is Json { path: Text, variant: Text }
 
-// What one side's servers say about an explanation.
-pub data Testimony is Json {
-  supporting: Size,
-  contradicting: Size,
-  pending: Size,
-  contradicting_servers: List<Text>,
-}
-
 pub fn report(fleet: Fleet, offset: Size, limit: Size, locate: Locate) -> Report {
   claim is_ranked(result.singles, fleet) and is_ranked(result.pairs, fleet)
   claim result.servers.failing == fleet.servers.count(server => server.label is :failing)
@@ -43,25 +36,15 @@ pub fn report(fleet: Fleet, offset: Size, limit: Size, locate: Locate) -> Report
     }
   }
 
-  wanted = offset + limit + 1  // The last shows whether there are more.
+  wanted = paging.wanted(offset, limit)
   pairs = ranking.best_pairs(fleet, wanted)
   Report {
-    servers: totals(fleet.servers),
+    servers: Totals.of(fleet.servers),
     singles: page(fleet, ranking.best_singles(fleet, wanted), offset, limit, locate),
     pairs: page(fleet, pairs.best, offset, limit, locate),
     searched_all_pairs: pairs.is_complete,
   }
 }
-
-pub fn totals(servers: [Server]) -> Totals {
-  Totals {
-    failing: total(servers, :failing),
-    healthy: total(servers, :healthy),
-    unknown: total(servers, :unknown),
-  }
-}
-
-fn total(servers: [Server], label: Label) -> Size { servers.count(server => server.label == label) }
 
 fn page(fleet: Fleet, ranked: [Scored], offset: Size, limit: Size, locate: Locate) -> Page {
   proved require is_best_first(ranked)
@@ -74,11 +57,8 @@ fn page(fleet: Fleet, ranked: [Scored], offset: Size, limit: Size, locate: Locat
     describes(said, fleet, ranked[offset + i].explanation)
   }
 
-  rest = ranked[min(offset, ranked.size)..]
-  Page {
-    explanations: rest.first_items(limit).map(scored => finding(fleet, scored, locate)),
-    has_more: rest.size > limit,
-  }
+  (shown, has_more) = paging.cut(ranked, offset, limit)
+  Page { explanations: shown.map(scored => finding(fleet, scored, locate)), has_more }
 }
 
 fn finding(fleet: Fleet, scored: Scored, locate: Locate) -> Finding {
@@ -86,15 +66,10 @@ fn finding(fleet: Fleet, scored: Scored, locate: Locate) -> Finding {
   claim shown_separation(result) == scored.separation
 
   explanation = scored.explanation
-  failing = testimony(fleet, explanation, :failing)
-  healthy = testimony(fleet, explanation, :healthy)
-  if separation(failing.tally(), healthy.tally()) != scored.separation {
-    panic("the ranking's counts are the same as the evidence's")
-  }
-
-  pairings = total(fleet.servers, :failing) * total(fleet.servers, :healthy)
+  failing = recount(fleet, explanation, :failing)
+  healthy = recount(fleet, explanation, :healthy)
   Finding {
-    score: F64(scored.separation) / F64(pairings),
+    score: checked_score(fleet.servers, failing, healthy, scored.separation),
     points_to: explanation.points_to,
     variants: explanation.clues.map(clue => {
       NamedVariant { path: fleet.files[clue.file].path, variant: variant_name(clue.variant) }
@@ -108,25 +83,20 @@ fn finding(fleet: Fleet, scored: Scored, locate: Locate) -> Finding {
   }
 }
 
-fn testimony(fleet: Fleet, explanation: Explanation, side: Side) -> Testimony {
+fn recount(fleet: Fleet, explanation: Explanation, side: Side) -> Testimony {
   claim is_exact(result, fleet, explanation, side)
 
   // No server is counted twice, or left out.
   claim result.supporting + result.contradicting + result.pending
-    == total(fleet.servers, side.label)
+    == fleet.servers.count(server => server.label == side.label)
 
   proof evidence.each_server_has_one_verdict(fleet, explanation, side, fleet.servers.size)
-  against = explanation.witnesses(fleet, side, :contradicts)
-  Testimony {
-    supporting: explanation.witnesses(fleet, side, :supports).size,
-    contradicting: against.size,
-    pending: explanation.witnesses(fleet, side, :pending).size,
-    contradicting_servers: against.map(at => fleet.servers[at].name),
-  }
-}
-
-pub fn Testimony.tally(self) -> Tally {
-  Tally { supporting: @supporting, contradicting: @contradicting }
+  Testimony.of(
+    fleet.servers,
+    supporting: explanation.witnesses(fleet, side, :supports),
+    against: explanation.witnesses(fleet, side, :contradicts),
+    pending: explanation.witnesses(fleet, side, :pending),
+  )
 }
 
 // Each finding is true, explains something, and is no better than the one above it.

@@ -12,9 +12,10 @@ import ./line_report { LineReport }
 import ./plain_incident { Host, Ignore, Incident }
 import ./plain_lines
 import ./plain_ranking { Mark }
-import ./report { Finding, Page, Report, Testimony, Totals }
+import ./report { Finding, Page, Report }
 import ./scenes { crash_and_restart, open_incident, put_file, sign_up, upload, with_server }
 import ./state { FileView, ServerView }
+import ./testimony { Testimony, Totals }
 
 // Some names start with others, and their order isn't the one in which they're listed.
 const servers: List<Text> = ["web2", "web1", "web10", "web1.eu", "Web1", "db:1", "db", "a"]

@@ -2,9 +2,9 @@ import json
 import server/scenarios { TestClient }
 import /src/differences { Difference }
 import /src/line_report { Entry, LineReport, Neighbor, ShownLine, Supporter }
-import /src/report { Testimony, Totals }
 import /src/scenes { crash_and_restart, open_incident, put_file, sign_up, upload, with_server }
 import /src/tar_writer
+import /src/testimony { Testimony, Totals }
 
 with scenarios
 
