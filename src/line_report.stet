@@ -537,8 +537,13 @@ spec fn has_kept_neighbors(
   context: Context,
 ) -> Bool {
   opaque
-  earlier = neighbors.kept(content, by_line, 1, shown.number)
-  later = neighbors.kept(content, by_line, shown.number + 1, lines_of(content).size + 1)
+  earlier = neighbors.kept(content, line => not by_line.has(line), 1, shown.number)
+  later = neighbors.kept(
+    content,
+    line => not by_line.has(line),
+    shown.number + 1,
+    lines_of(content).size + 1,
+  )
   has_neighbors(shown, content, context, earlier, later)
 }
 
@@ -560,7 +565,8 @@ fn with_context(
   }
 
   if context == 0 { return shown }
-  found = neighbors.around(content, by_line, shown.map(own => own.number), context)
+  found =
+    neighbors.around(content, line => not by_line.has(line), shown.map(own => own.number), context)
   List.filled_by(shown.size, at => ShownLine {
     ..shown[at],
     before: found[at].before.map(neighbor),

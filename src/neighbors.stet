@@ -1,5 +1,5 @@
 // Finds the lines around some of a file's lines.
-import ./lines { HoldersByLine, lines_of }
+import ./lines { lines_of }
 
 // How many lines to show on each side.
 pub type Context = Int where 0 <= it <= 10
@@ -11,9 +11,9 @@ pub data Around { before: List<Numbered>, after: List<Numbered> }
 // ## What should be found
 
 // The numbers in `from..to` of the lines that aren't ignored.
-pub spec fn kept(content: [u8], by_line: HoldersByLine, from: Int, to: Int) -> [Int] {
+pub spec fn kept(content: [u8], is_ignored: fn([u8]) -> Bool, from: Int, to: Int) -> [Int] {
   range_list(from, to).filter(number => {
-    lines_of(content).get(number - 1) is some(line) and by_line.has(line)
+    lines_of(content).get(number - 1) is some(line) and not is_ignored(line)
   })
 }
 
@@ -27,33 +27,33 @@ pub spec fn are_lines_at(side: [Numbered], content: [u8], numbers: [Int]) -> Boo
 pub spec fn Around.is_nearest(
   self,
   content: [u8],
-  by_line: HoldersByLine,
+  is_ignored: fn([u8]) -> Bool,
   number: Int,
   context: Context,
   size: Int,
 ) -> Bool {
-  are_lines_at(@before, content, kept(content, by_line, 1, number).last_items(context))
+  are_lines_at(@before, content, kept(content, is_ignored, 1, number).last_items(context))
     and are_lines_at(
       @after,
       content,
-      kept(content, by_line, number + 1, size + 1).first_items(context),
+      kept(content, is_ignored, number + 1, size + 1).first_items(context),
     )
 }
 
 // ## The code
 
-// The nearest lines on each side of each of these numbers, which have to be rising. A line that
-// isn't in `by_line` is an ignored one, and is passed over.
+// The nearest lines on each side of each of these numbers, which have to be rising. An ignored line
+// is passed over.
 //
 // A file may have tens of millions of lines, so this reads it once and keeps only those it needs.
 pub fn around(
   content: [u8],
-  by_line: HoldersByLine,
+  is_ignored: fn([u8]) -> Bool,
   numbers: [Size],
   context: Context,
 ) -> List<Around> {
   claim result.size <= numbers.size and every i, near in result {
-    near.is_nearest(content, by_line, numbers[i], context, lines_of(content).size)
+    near.is_nearest(content, is_ignored, numbers[i], context, lines_of(content).size)
   }
 
   body = lines.body_of(content) else return []
@@ -64,20 +64,22 @@ pub fn around(
     invariant are_lines_at(
       recent,
       content,
-      kept(content, by_line, 1, number + 1).last_items(context),
+      kept(content, is_ignored, 1, number + 1).last_items(context),
     )
     invariant found.size <= numbers.size and every i, near in found {
-      1 <= numbers[i] <= number and near.is_nearest(content, by_line, numbers[i], context, number)
+      1 <= numbers[i] <= number
+        and near.is_nearest(content, is_ignored, numbers[i], context, number)
     }
 
     if found.size == numbers.size and found.all(near => near.after.size == context) { break }
     number += 1
     prove every from in 1..=number {
-      kept(content, by_line, from, number + 1)
-        == kept(content, by_line, from, number) + if by_line.has(line) { [number] } else { [] }
+      kept(content, is_ignored, from, number + 1)
+        == kept(content, is_ignored, from, number)
+          + if not is_ignored(line) { [number] } else { [] }
     }
 
-    if not by_line.has(line) { continue }
+    if is_ignored(line) { continue }
 
     here = Numbered { number, line }
     add_after(edit found, here, context)
@@ -87,9 +89,9 @@ pub fn around(
   }
 
   prove every i, near in found {
-    near.is_nearest(content, by_line, numbers[i], context, lines_of(content).size)
+    near.is_nearest(content, is_ignored, numbers[i], context, lines_of(content).size)
   } by {
-    kept_joins(content, by_line, numbers[i] + 1, number + 1, lines_of(content).size + 1)
+    kept_joins(content, is_ignored, numbers[i] + 1, number + 1, lines_of(content).size + 1)
   }
 
   found
@@ -108,11 +110,11 @@ fn add_after(edit found: List<Around>, next: Numbered, context: Context) {
   }
 }
 
-proof fn kept_joins(content: [u8], by_line: HoldersByLine, from: Int, middle: Int, to: Int) {
+proof fn kept_joins(content: [u8], is_ignored: fn([u8]) -> Bool, from: Int, middle: Int, to: Int) {
   require from <= middle <= to
-  claim kept(content, by_line, from, to)
-    == kept(content, by_line, from, middle) + kept(content, by_line, middle, to)
+  claim kept(content, is_ignored, from, to)
+    == kept(content, is_ignored, from, middle) + kept(content, is_ignored, middle, to)
   decreases to - middle
 
-  if middle < to { kept_joins(content, by_line, from, middle, to - 1) }
+  if middle < to { kept_joins(content, is_ignored, from, middle, to - 1) }
 }

@@ -1,13 +1,6 @@
-import ./positions { Positions }
-
 // As in "1a 2b | 4d", for each number. The lines that start with # are ignored.
 fn sketch_around(content: Str, numbers: [Size], context: Context) -> List<Text> {
-  var by_line: HoldersByLine = Map()
-  for line in content.split('\n') {
-    if not line.starts_with("#") { by_line[line.bytes] = Positions() }
-  }
-
-  around(content, by_line, numbers, context).map(near => {
+  around(content, line => line.starts_with("#"), numbers, context).map(near => {
     [near.before, near.after]
       .map(side => side.map(it => "{it.number}{it.line.utf8_lossy()}").join(" "))
       .join(" | ")

@@ -45,7 +45,8 @@ proof fn kept_lines_are_the_unignored(
     by_line.has(line) == not is_ignored_in(uploads, file, line)
   }
 
-  claim neighbors.kept(content, by_line, from, to) == unignored(uploads, file, content, from, to)
+  claim neighbors.kept(content, line => not by_line.has(line), from, to)
+    == unignored(uploads, file, content, from, to)
   decreases to - from
 
   if from < to {
