@@ -3,22 +3,21 @@ part proofs/line_report
 
 import json { Json }
 import ./batches { are_its_contents, are_its_lines, batches_of }
-import ./evidence { Side, Verdict }
+import ./evidence { Side }
 import ./folder { Digest }
-import ./line_evidence {
-  is_ignored_in, sent, stands_for, true_separation, true_witnesses, witnesses_by_content,
-}
+import ./line_evidence { is_ignored_in, sent, stands_for, true_separation, true_witnesses }
 import ./line_ranking { Ranked, deserves_listing, keeps }
+import ./line_recount { counts, recount }
 import ./lines { Contents, HoldersByLine, lines_of }
-import ./neighbors { Context, Numbered }
+import ./neighbors { Context }
 import ./paging
 import ./positions { Positions }
 import ./representatives { Locate }
+import ./shown_lines {
+  ShownLine, first_lines, has_kept_neighbors, has_neighbors, is_from, shows, with_context,
+}
 import ./testimony { Testimony, Totals, checked_score }
 import ./uploads { Uploads }
-
-const max_shown_lines = 20
-const max_shown_chars = 500
 
 pub data LineReport is Json { servers: Totals, explanations: List<Entry>, has_more: Bool }
 
@@ -35,17 +34,6 @@ pub data Entry is Json {
 
 pub data Supporters is Json { failing: Supporter, healthy: Supporter }
 pub data Supporter is Json { server: Text, download: Text? }
-
-// The lists are left out unless context was asked for.
-pub data ShownLine is Json {
-  text: Text,
-  is_cut: Bool,
-  number: Size,
-  before: List<Neighbor>? = none,
-  after: List<Neighbor>? = none,
-}
-
-pub data Neighbor is Json { text: Text, is_cut: Bool, number: Size }
 
 // ## What a true entry is
 
@@ -79,22 +67,6 @@ spec fn is_side_exact(
   counts(said, uploads, supporting, against, pending)
     and supporting.first() is some(at)
     and names(first, uploads, file, at)
-}
-
-spec fn counts(
-  said: Testimony,
-  uploads: Uploads<any Contents>,
-  supporting: [Int],
-  against: [Int],
-  pending: [Int],
-) -> Bool {
-  said.supporting == supporting.size
-    and said.pending == pending.size
-    and said.contradicting == against.size
-    and said.contradicting_servers.size == against.size
-    and every i, at in against {
-      uploads.servers.get(at)?.name == said.contradicting_servers[i]
-    }
 }
 
 spec fn names(said: Supporter, uploads: Uploads<any Contents>, file: Int, at: Int) -> Bool {
@@ -149,10 +121,6 @@ spec fn is_true_line(
     and has_neighbors(shown, content, context, earlier, later)
 }
 
-spec fn shows(text: Str, is_cut: Bool, line: [u8]) -> Bool {
-  line.size <= Size.max_items() and text == text_of(line).0 and is_cut == text_of(line).1
-}
-
 // The numbers in `from..to` of the content's lines that no rule ignores.
 spec fn unignored(
   uploads: Uploads<any Contents>,
@@ -164,29 +132,6 @@ spec fn unignored(
   range_list(from, to).filter(number => {
     lines_of(content).get(number - 1) is some(line) and not is_ignored_in(uploads, file, line)
   })
-}
-
-// Whether the line's lists have the nearest of these earlier and later lines.
-spec fn has_neighbors(
-  shown: ShownLine,
-  content: [u8],
-  context: Context,
-  earlier: [Int],
-  later: [Int],
-) -> Bool {
-  if context == 0 { return shown.before is none and shown.after is none }
-  shown.before is some(before)
-    and shown.after is some(after)
-    and are_neighbors(before, content, earlier.last_items(context))
-    and are_neighbors(after, content, later.first_items(context))
-}
-
-spec fn are_neighbors(side: [Neighbor], content: [u8], numbers: [Int]) -> Bool {
-  side.size == numbers.size and every i, near in side {
-    near.number == numbers[i]
-      and lines_of(content).get(near.number - 1) is some(line)
-      and shows(near.text, near.is_cut, line)
-  }
 }
 
 spec fn describes(said: Entry, ranked: Ranked, uploads: Uploads<any Contents>) -> Bool {
@@ -330,7 +275,7 @@ fn entry(
   holders = positions_of(ranked.having, digests)
   line_count = by_line.count((_, of_line) => of_line == holders)
   content = uploads.contents.content(sent_file.digests[shown_from])
-  own_lines = first_lines(content, by_line, holders, min(line_count, max_shown_lines))
+  own_lines = first_lines(content, by_line, holders, line_count)
   said = Entry {
     path: sent_file.path,
     points_to: ranked.points_to,
@@ -409,180 +354,10 @@ fn positions_of(some_digests: [Digest], digests: [Digest]) -> Positions {
   found
 }
 
-// What one side says about an entry, and the position of its first supporter.
-fn recount(uploads: Uploads<any Contents>, ranked: Ranked, side: Side) -> (Testimony, Size) {
-  claim counts(
-    result.0,
-    uploads,
-    witnesses_of(uploads, ranked, side, :supports),
-    witnesses_of(uploads, ranked, side, :contradicts),
-    witnesses_of(uploads, ranked, side, :pending),
-  )
-  claim witnesses_of(uploads, ranked, side, :supports).first() == result.1
-
-  supporting = witnesses(uploads, ranked, side, :supports)
-  said = Testimony.of(
-    uploads.servers,
-    supporting,
-    against: witnesses(uploads, ranked, side, :contradicts),
-    pending: witnesses(uploads, ranked, side, :pending),
-  )
-
-  (said, supporting.first() else panic("a ranked entry has a supporter on each side"))
-}
-
-spec fn witnesses_of(
-  uploads: Uploads<any Contents>,
-  ranked: Ranked,
-  side: Side,
-  verdict: Verdict,
-) -> [Int] {
-  witnesses_by_content(
-    uploads, ranked.file, ranked.having, ranked.points_to, side, verdict, uploads.servers.size,
-  )
-}
-
-// The positions of the servers on `side` that give this verdict.
-fn witnesses(
-  uploads: Uploads<any Contents>,
-  ranked: Ranked,
-  side: Side,
-  verdict: Verdict,
-) -> List<Size> {
-  claim result == witnesses_of(uploads, ranked, side, verdict)
-
-  // No server is cited on the strength of a file that it just hasn't sent yet.
-  claim every at in result {
-    verdict is :pending
-      or uploads.servers[at].is_finished
-      or uploads.files[ranked.file].digests.has(at)
-  }
-
-  having = Set.of(ranked.having)
-  var found = List<Size>()
-  for at, server in uploads.servers {
-    invariant found == witnesses_by_content(
-      uploads, ranked.file, ranked.having, ranked.points_to, side, verdict, at,
-    )
-
-    if server.label != side.label { continue }
-    digest = uploads.files[ranked.file].digests.get(at)
-    has_lines = digest is some(its_own) and having.has(its_own)
-    given: Verdict = if digest is none and not server.is_finished {
-      :pending
-    } else if has_lines == (side == ranked.points_to) {
-      :supports
-    } else {
-      :contradicts
-    }
-
-    if given == verdict { found.push(at) }
-  }
-
-  found
-}
-
 fn supporter(uploads: Uploads<any Contents>, file: Size, at: Size, locate: Locate) -> Supporter {
   (server, sent_file) = (uploads.servers[at].name, uploads.files[file])
   Supporter {
     server,
     download: if sent_file.digests.has(at) { locate(server, sent_file.path) } else { none },
   }
-}
-
-spec fn is_from(
-  shown: ShownLine,
-  content: [u8],
-  by_line: HoldersByLine,
-  holders: Positions,
-) -> Bool {
-  lines_of(content).get(shown.number - 1) is some(line)
-    and shows(shown.text, shown.is_cut, line)
-    and by_line.get(line) is some(found)
-    and found == holders
-}
-
-// The first `wanted` of the content's lines that have exactly these holders, each once.
-fn first_lines(
-  content: [u8],
-  by_line: HoldersByLine,
-  holders: Positions,
-  wanted: Size,
-) -> List<ShownLine> {
-  claim every shown in result { is_from(shown, content, by_line, holders) }
-  claim every shown in result { shown.before is none and shown.after is none }
-
-  body = lines.body_of(content) else panic("a supporter's file has the entry's lines")
-  var shown = List<ShownLine>(), seen = List<[u8]>(), number = 0
-  for line in body.split('\n') {
-    invariant 0 <= number <= lines_of(content).size
-      and _rest.remaining() == lines_of(content)[number..]
-
-    if shown.size == wanted { break }
-    number += 1
-    if by_line.get(line) is some(found) and found == holders and not seen.has(line) {
-      seen.push(line)
-      (text, is_cut) = text_of(line)
-      shown.push(ShownLine { text, is_cut, number })
-    }
-  }
-
-  shown
-}
-
-spec fn has_kept_neighbors(
-  shown: ShownLine,
-  content: [u8],
-  by_line: HoldersByLine,
-  context: Context,
-) -> Bool {
-  opaque
-  earlier = neighbors.kept(content, line => not by_line.has(line), 1, shown.number)
-  later = neighbors.kept(
-    content,
-    line => not by_line.has(line),
-    shown.number + 1,
-    lines_of(content).size + 1,
-  )
-  has_neighbors(shown, content, context, earlier, later)
-}
-
-fn with_context(
-  take shown: List<ShownLine>,
-  content: [u8],
-  by_line: HoldersByLine,
-  context: Context,
-) -> List<ShownLine> {
-  // The lines themselves are left as they were.
-  claim result.size == (old shown).size and every at, own in old shown {
-    result[at].text == own.text
-      and result[at].is_cut == own.is_cut
-      and result[at].number == own.number
-  }
-
-  claim if every own in old shown { own.before is none and own.after is none } {
-    every own in result { has_kept_neighbors(own, content, by_line, context) }
-  }
-
-  if context == 0 { return shown }
-  found =
-    neighbors.around(content, line => not by_line.has(line), shown.map(own => own.number), context)
-  List.filled_by(shown.size, at => ShownLine {
-    ..shown[at],
-    before: found[at].before.map(neighbor),
-    after: found[at].after.map(neighbor),
-  })
-}
-
-fn neighbor(near: Numbered) -> Neighbor {
-  (text, is_cut) = text_of(near.line)
-  Neighbor { text, is_cut, number: near.number }
-}
-
-// What's shown of a line, and whether there was more.
-fn text_of(line: [u8]) -> (Text, Bool) {
-  // A character is at most four bytes, so this is enough to tell whether there's more.
-  start = line.first_items(4 * (max_shown_chars + 1)).utf8_lossy()
-  text = start.first_chars(max_shown_chars)
-  (text, text.size < start.size)
 }

@@ -1,10 +1,11 @@
 // A model of the ranking of lines, which asks every server about every line, and scores each on
 // every pairing of servers.
 import ./evidence { Side }
-import ./line_report { Entry, Neighbor, ShownLine, Supporter, Supporters }
+import ./line_report { Entry, Supporter, Supporters }
 import ./plain_ignoring
 import ./plain_incident { Incident }
 import ./representatives { Locate }
+import ./shown_lines { Neighbor, ShownLine }
 import ./testimony { Testimony }
 
 // `lines` has all of the entry's, in order of their bytes.

@@ -1,8 +1,9 @@
 import json
 import server/scenarios { TestClient }
 import /src/differences { Difference }
-import /src/line_report { Entry, LineReport, Neighbor, ShownLine, Supporter }
+import /src/line_report { Entry, LineReport, Supporter }
 import /src/scenes { crash_and_restart, open_incident, put_file, sign_up, upload, with_server }
+import /src/shown_lines { Neighbor, ShownLine }
 import /src/tar_writer
 import /src/testimony { Testimony, Totals }
 
