@@ -4,57 +4,64 @@
 //   just because the servers that contradict one half haven't sent the other yet.
 part of ranking
 
+// A try compares two Alikes, so this is enough for all the pairs of 14,000. It bounds the search's
+// time, and how many Candidates it has to keep.
+const max_tries_per_side = 100_000_000
+
 // `is_complete` is false if the search was cut short, so that a better pair may have been missed.
 pub data Pairs { best: List<Scored>, is_complete: Bool }
 
-// The positions of one side's servers that are known to have a clue, and known not to.
-data Split { present: BitSet, absent: BitSet }
+data BySide<T> { failing: T, healthy: T }
 
-// Clues that divide the servers in the same way, as the files of one upgrade do, are searched as
-// one. An incident may have 400,000 of these, so they have the sizes of their Splits and no sets.
-data Alike { clues: List<Clue> = [], failing: Sizes, healthy: Sizes }
-data Sizes { present: Size, absent: Size }
-
-fn Alike.on(self, side: Side) -> Sizes {
+fn BySide.on(self, side: Side) -> read T {
   if side is :failing { @failing } else { @healthy }
 }
 
+// How a clue divides one side: the positions of the servers that are known to have it, and of those
+// known to lack it. The search needs their counts at every try, so they're only counted once.
+data Split { having: BitSet, lacking: BitSet, counts: Counts }
+data Counts { have: Size, lack: Size }
+
+// Clues that divide the servers in the same way, as the files of one upgrade do, are searched as
+// one. An incident may have 400,000 of these, so they keep only the counts of their Splits.
+data Alike { clues: List<Clue> = [], counts: BySide<Counts> }
+
+// All that could be half of a pair, and how many of each side's servers are known to lack any of
+// it.
+data Survey { alikes: List<Alike>, lack_any: BySide<Size> }
+
 // An Alike that the search has reached. `own` is the side that the pair would point to, and `alone`
 // is the clues' separation as singles.
-data Candidate { own: Counted, other: Counted, alone: Int }
-
-data Counted { split: Split, present: Size, absent: Size }
-
-fn Split.sizes(self) -> Sizes { Sizes { present: @present.count(), absent: @absent.count() } }
-
-fn Split.counted(self) -> Counted {
-  Counted { split: self, present: @present.count(), absent: @absent.count() }
-}
+data Candidate { own: Split, other: Split, alone: Int }
 
 // Two candidates, by position.
 data Match { first: Size, second: Size, separation: Int }
 
-// One side's servers. `lacking` is those that are known to lack the clues of any Alike.
-data Roster { side: Side, finished: BitSet, lacking: BitSet = BitSet.new() }
+// One side, and the positions of its servers whose uploads are finished.
+data Roster { side: Side, finished: BitSet }
 
 // Returns the `wanted` best pairs, having tried at most `max_tries` for each side.
-pub fn best_pairs(fleet: Fleet, wanted: Size, max_tries: Int = 100_000_000) -> Pairs {
+pub fn best_pairs(fleet: Fleet, wanted: Size, max_tries: Int = max_tries_per_side) -> Pairs {
   require wanted > 0
   claim is_best_first(result.best)
 
-  var failing = Roster.of(fleet, :failing), healthy = Roster.of(fleet, :healthy)
-  classes = alike_clues(fleet, edit failing, edit healthy)
+  rosters = BySide { failing: Roster.of(fleet, :failing), healthy: Roster.of(fleet, :healthy) }
+  survey = Survey.of(fleet, rosters)
   var found = List<Scored>(), is_complete = true
   for points_to in Side.all {
-    own = if points_to is :failing { failing } else { healthy }
-    other = if points_to is :failing { healthy } else { failing }
+    own = rosters.on(points_to)
+    other = rosters.on(if points_to is :failing { :healthy } else { :failing })
 
     // Those that the most servers on their own side have come first.
-    var order = classes.filter(alike => alike.on(other.side).absent > 0)
-    order.sort_by(alike => -alike.on(own.side).present)
+    var order = survey.alikes.filter(alike => alike.counts.on(other.side).lack > 0)
+    order.sort_by(alike => -alike.counts.on(own.side).have)
 
     var leaders = Leaders { wanted }
-    if not search(fleet, order, own, other, edit leaders, max_tries) { is_complete = false }
+    most_others = survey.lack_any.on(other.side)
+    if not search(fleet, order, own, other, most_others, edit leaders, max_tries) {
+      is_complete = false
+    }
+
     leaders.trim()
     found.append(spell_out(leaders, order, points_to))
   }
@@ -73,28 +80,26 @@ fn Roster.of(fleet: Fleet, side: Side) -> Roster {
 
 // This visits only the servers that sent the file, which may be few.
 fn Roster.split(self, fleet: Fleet, clue: Clue) -> Split {
-  var split = if clue.variant is :missing {
-    Split { present: @finished, absent: BitSet.new() }
-  } else {
-    Split { present: BitSet.new(), absent: @finished }
-  }
-
+  var having = BitSet.new(), lacking = BitSet.new()
+  if clue.variant is :missing { having = @finished } else { lacking = @finished }
   for at, fingerprint in fleet.files[clue.file].fingerprints {
     if fleet.servers[at].label != @side.label { continue }
     if clue.variant == :content(fingerprint) {
-      split.present.add(at)
-      split.absent.remove(at)
+      having.add(at)
+      lacking.remove(at)
     } else {
-      split.absent.add(at)
-      split.present.remove(at)
+      lacking.add(at)
+      having.remove(at)
     }
   }
 
-  split
+  counts = Counts { have: having.count(), lack: lacking.count() }
+  Split { having, lacking, counts }
 }
 
-fn alike_clues(fleet: Fleet, edit failing: Roster, edit healthy: Roster) -> List<Alike> {
-  var classes = Map<Digest, Alike>()
+fn Survey.of(fleet: Fleet, rosters: BySide<Roster>) -> Survey {
+  var alikes = Map<Digest, Alike>()
+  var lacking_any = BySide { failing: BitSet.new(), healthy: BitSet.new() }
   for file, copies in fleet.files {
     for variant, group in copies.groups(fleet.servers) {
       // Each half of a pair is seen on both sides, which rules out what's unique to one server.
@@ -103,28 +108,30 @@ fn alike_clues(fleet: Fleet, edit failing: Roster, edit healthy: Roster) -> List
       }
 
       clue = Clue { file, variant }
-      (on_failing, on_healthy) = (failing.split(fleet, clue), healthy.split(fleet, clue))
-      failing.lacking.add_all(on_failing.absent)
-      healthy.lacking.add_all(on_healthy.absent)
-      classes
-        .get_or_insert_by(hash_of(on_failing, on_healthy), () => Alike {
-          failing: on_failing.sizes(),
-          healthy: on_healthy.sizes(),
-        }).clues
-        .push(clue)
+      (failing, healthy) = (rosters.failing.split(fleet, clue), rosters.healthy.split(fleet, clue))
+      lacking_any.failing.add_all(failing.lacking)
+      lacking_any.healthy.add_all(healthy.lacking)
+      counts = BySide { failing: failing.counts, healthy: healthy.counts }
+      alikes.get_or_insert(hash_of(failing, healthy), Alike { counts }).clues.push(clue)
     }
   }
 
-  classes.values()
+  Survey {
+    alikes: alikes.values(),
+    lack_any: BySide { failing: lacking_any.failing.count(), healthy: lacking_any.healthy.count() },
+  }
 }
 
+// Stands in for the four sets as an Alike's key, since they could take 1,000 bytes. Sets are equal
+// just if their keys are, and each key follows its size, so only equal Splits give the same bytes.
+// Different bytes are trusted to have different SHA-256s, as they are for contents.
 fn hash_of(failing: Split, healthy: Split) -> Digest {
   var bytes = List<u8>()
   for set in [
-    failing.present.key(),
-    failing.absent.key(),
-    healthy.present.key(),
-    healthy.absent.key(),
+    failing.having.key(),
+    failing.lacking.key(),
+    healthy.having.key(),
+    healthy.lacking.key(),
   ] {
     bytes.put_le64(u64(set.size))
     for word in set { bytes.put_le64(word) }
@@ -133,20 +140,21 @@ fn hash_of(failing: Split, healthy: Split) -> Digest {
   sha256.sha256(bytes)
 }
 
-// Returns false if it ran out of tries, which bounds how many Candidates it has to keep.
+// Returns false if it ran out of tries. No pair has more than `most_others` supporters on the other
+// side.
 fn search(
   fleet: Fleet,
   order: [Alike],
   own: Roster,
   other: Roster,
+  most_others: Size,
   edit leaders: Leaders,
   max_tries: Int,
 ) -> Bool {
-  most_others = other.lacking.count()
   var candidates = List<Candidate>(), tries = 0
   for second, alike in order {
     // A pair has no more supporters on its own side than its rarer half, and later ones are rarer.
-    if alike.on(own.side).present * most_others <= leaders.to_beat { break }
+    if alike.counts.on(own.side).have * most_others <= leaders.to_beat { break }
     tries += second
     if tries > max_tries { return false }
 
@@ -164,22 +172,28 @@ fn search(
   true
 }
 
-fn Candidate.of(own_split: Split, other_split: Split) -> Candidate {
-  (own, other) = (own_split.counted(), other_split.counted())
+fn Candidate.of(take own: Split, take other: Split) -> Candidate {
   lean = separation(
-    Tally { supporting: own.present, contradicting: own.absent },
-    Tally { supporting: other.absent, contradicting: other.present },
+    Tally { supporting: own.counts.have, contradicting: own.counts.lack },
+    Tally { supporting: other.counts.lack, contradicting: other.counts.have },
   )
 
   Candidate { own, other, alone: lean.abs() }
 }
 
 // Returns the pair's separation, if it's over `to_beat` and each half is seen without the other.
+//
+// A separation is at most the product of the two sides' supporters, since those who contradict it
+// only take away. So the two early exits, which use numbers that are no smaller than those, never
+// drop a pair that could win.
 fn separation_above(to_beat: Int, a: Candidate, b: Candidate) -> Int? {
-  most_without = a.other.absent + b.other.absent
-  if min(a.own.present, b.own.present) * most_without <= to_beat { return none }
+  // A supporter on the other side lacks a half. This counts one that lacks both twice.
+  most_others = a.other.counts.lack + b.other.counts.lack
+
+  // A supporter on its own side has both halves, so there are no more than have the rarer.
+  if min(a.own.counts.have, b.own.counts.have) * most_others <= to_beat { return none }
   own_with = with_both(a.own, b.own)
-  if own_with * most_without <= to_beat { return none }
+  if own_with * most_others <= to_beat { return none }
   found = separation(
     Tally { supporting: own_with, contradicting: lacking_one(a.own, b.own) },
     Tally { supporting: lacking_one(a.other, b.other), contradicting: with_both(a.other, b.other) },
@@ -192,14 +206,14 @@ fn separation_above(to_beat: Int, a: Candidate, b: Candidate) -> Int? {
   }
 }
 
-fn with_both(a: Counted, b: Counted) -> Size { a.split.present.count_shared(b.split.present) }
+fn with_both(a: Split, b: Split) -> Size { a.having.count_shared(b.having) }
 
 // How many servers are known to lack at least one of the two.
-fn lacking_one(a: Counted, b: Counted) -> Size {
-  a.absent + b.absent - a.split.absent.count_shared(b.split.absent)
+fn lacking_one(a: Split, b: Split) -> Size {
+  a.counts.lack + b.counts.lack - a.lacking.count_shared(b.lacking)
 }
 
-fn is_seen_without(a: Counted, b: Counted) -> Bool { a.split.present.has_any(b.split.absent) }
+fn is_seen_without(a: Split, b: Split) -> Bool { a.having.has_any(b.lacking) }
 
 // The best matches so far. Of those that tie, the first to be found stays ahead, so asking for more
 // never changes the order, and pages don't overlap.
