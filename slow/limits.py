@@ -7,7 +7,10 @@ import random
 import sys
 
 sys.path.insert(0, str(pathlib.Path(__file__).resolve().parent.parent / "test"))
-from support.harness import Service, copies, entry, planted_outage, scattered_files, tar, timed
+from support.archives import copies, entry, tar
+from support.outages import planted_outage, scattered_files
+from support.service import Service
+from support.timing import timed
 
 
 def most_files(service):

@@ -5,7 +5,8 @@ import random
 import string
 import time
 
-from support.harness import Service, copies, entry
+from support.archives import copies, entry
+from support.service import Service
 
 
 def seconds_to_rank(service, incident, new_rules):

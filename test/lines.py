@@ -5,7 +5,8 @@ import random
 import time
 from concurrent.futures import ThreadPoolExecutor
 
-from support.harness import Service, copies, entry
+from support.archives import copies, entry
+from support.service import Service
 
 
 def ordinary(service):

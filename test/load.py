@@ -3,7 +3,10 @@
 import random
 from concurrent.futures import ThreadPoolExecutor
 
-from support.harness import MAX_UPLOAD, Service, entry, planted_outage, tar, timed
+from support.archives import entry, tar
+from support.outages import planted_outage
+from support.service import MAX_UPLOAD, Service
+from support.timing import timed
 
 with Service() as service:
     incident = planted_outage(service, servers=500, files=1_000)

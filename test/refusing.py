@@ -5,7 +5,8 @@ import statistics
 import time
 from concurrent.futures import ThreadPoolExecutor
 
-from support.harness import Service, copies, tar
+from support.archives import copies, tar
+from support.service import Service
 
 
 def seconds_for(request):

@@ -2,7 +2,8 @@
 """Ranks incidents whose files are each on just a few servers."""
 import random
 
-from support.harness import Service, scattered_files
+from support.outages import scattered_files
+from support.service import Service
 
 with Service() as running:
     scattered_files(running, servers=2_000, files=190_000, holders=5)

@@ -3,7 +3,9 @@
 import itertools
 import random
 
-from support.harness import Service, entry, timed
+from support.archives import entry
+from support.service import Service
+from support.timing import timed
 
 
 def expect_bad_first(service, address, servers, number):
