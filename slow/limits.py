@@ -16,9 +16,10 @@ from support.timing import timed
 def most_files(service):
     incident = planted_outage(service, servers=2_000, files=1_000)
     service.call("PUT", f"{incident}/servers/extra", {"label": "unknown"}, refusal="over_quota")
-    for route in ["servers", "differences", "variants?path=ca.pem", "lines"]:
+    for route in ["servers", "differences", "variants?path=ca.pem"]:
         with timed(route):
             service.call("GET", f"{incident}/{route}")
+    service.rank_lines(incident, "")
 
     # The planted outage is a few hundred files short of the quota, so one server is sent again.
     web1 = f"{incident}/servers/web1"
@@ -59,10 +60,11 @@ def most_pairs(service):
 
 def most_scattered(service):
     """Nearly all the files and distinct files that an incident may have, at the longest paths."""
-    incident = scattered_files(service, servers=2_000, files=199_800, holders=10, path_size=1_024)
-    for route in ["explanations?limit=100&offset=100000", "lines?limit=100&offset=1000", "differences"]:
-        with timed(route):
-            service.call("GET", f"{incident}/{route}")
+    incident = scattered_files(service, servers=2_000, files=199_800, sharing=10, path_size=1_024)
+    service.explain(incident, "limit=100&offset=100000")
+    service.rank_lines(incident, "limit=100&offset=1000")
+    with timed("differences"):
+        service.call("GET", f"{incident}/differences")
 
 
 def most_bytes(service):
@@ -116,7 +118,8 @@ def most_lines(service):
     incident = service.open_incident()
     service.upload_all(incident, 500, server)
     assert [found["line_count"] for found in service.rank_lines(incident)["explanations"]] == [7_000] * 100
-    assert [len(found["lines"][-1]["after"]) for found in service.rank_lines_in_context(incident)["explanations"]] == [10] * 100
+    in_context = service.rank_lines(incident, "limit=100&context=10")
+    assert [len(found["lines"][-1]["after"]) for found in in_context["explanations"]] == [10] * 100
 
 
 def too_many_lines(service):
@@ -127,9 +130,9 @@ def too_many_lines(service):
     service.call("POST", f"{incident}/servers/good/finish", b"")
     for n in range(50):
         service.call("POST", f"{incident}/servers/web{n}/files?label=failing", tar([entry(f"{n}", f"-{n}\n{text}")]))
-    said = service.call("GET", f"{incident}/lines?limit=100", refusal="unavailable")
+    said = service.rank_lines(incident, refusal="unavailable")
     assert "too long" in said["message"]
-    assert service.call("GET", f"{incident}/lines?path=3")["explanations"][0]["line_count"] == 3_000_001
+    assert service.rank_lines(incident, "path=3")["explanations"][0]["line_count"] == 3_000_001
 
 
 for case in [

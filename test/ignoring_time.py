@@ -3,18 +3,15 @@
 leaves room for a slow or busy machine."""
 import random
 import string
-import time
 
 from support.archives import copies, entry
 from support.service import Service
+from support.timing import timed
 
 
-def seconds_to_rank(service, incident, new_rules):
-    for path, line in new_rules:
+def add_rules(service, incident, rules):
+    for path, line in rules:
         service.call("POST", f"{incident}/ignores", {"path": path, "line": line})
-    start = time.monotonic()
-    service.explain(incident)
-    return time.monotonic() - start
 
 
 def repeats_cost_nothing(service, rng, sharing):
@@ -27,9 +24,12 @@ def repeats_cost_nothing(service, rng, sharing):
 
     incident = service.open_incident()
     service.upload_all(incident, 30, server)
-    without_rules = seconds_to_rank(service, incident, [])
-    with_rules = seconds_to_rank(service, incident, [("*", "#*"), ("a/*", "1*"), ("*.x", "*2")])
-    assert with_rules < 3 * without_rules + 5, (sharing, without_rules, with_rules)
+    with timed() as without_rules:
+        service.explain(incident)
+    add_rules(service, incident, [("*", "#*"), ("a/*", "1*"), ("*.x", "*2")])
+    with timed() as with_rules:
+        service.explain(incident)
+    assert with_rules.seconds < 3 * without_rules.seconds + 5, (sharing, without_rules, with_rules)
 
 
 def more_rules_cost_little(service, rng, shape):
@@ -39,9 +39,13 @@ def more_rules_cost_little(service, rng, shape):
     rules = [("*", shape.format(word)) for word in words[:200]]
     incident = service.open_incident()
     service.upload_all(incident, 10, lambda i: (i % 2, [entry("app.conf", f"{i}\n{text}")]))
-    with_one = seconds_to_rank(service, incident, rules[:1])
-    with_all = seconds_to_rank(service, incident, rules[1:])
-    assert with_all < 10 * with_one + 2, (shape, with_one, with_all)
+    add_rules(service, incident, rules[:1])
+    with timed() as with_one:
+        service.explain(incident)
+    add_rules(service, incident, rules[1:])
+    with timed() as with_all:
+        service.explain(incident)
+    assert with_all.seconds < 10 * with_one.seconds + 2, (shape, with_one, with_all)
 
 
 with Service() as running:

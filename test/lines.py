@@ -2,11 +2,11 @@
 """Ranks the lines of an ordinary incident, of one that repeats a file, of one that gives the largest
 reply, and of one that's too large."""
 import random
-import time
 from concurrent.futures import ThreadPoolExecutor
 
 from support.archives import copies, entry
 from support.service import Service
+from support.timing import timed
 
 
 def ordinary(service):
@@ -24,9 +24,9 @@ def ordinary(service):
 
     incident = service.open_incident()
     service.upload_all(incident, 500, server)
-    start = time.monotonic()
-    report = service.rank_lines(incident)
-    assert time.monotonic() - start < 5
+    with timed() as took:
+        report = service.rank_lines(incident)
+    assert took.seconds < 5
     best = report["explanations"][0]
     assert (best["path"], best["points_to"], best["score"]) == ("app/7.conf", "failing", 1), best
     assert best["lines"] == [{"text": "pool = 5", "is_cut": False, "number": 151}]
@@ -35,9 +35,9 @@ def ordinary(service):
     with ThreadPoolExecutor(4) as pool:
         assert list(pool.map(service.rank_lines, [incident] * 4)) == [report] * 4
 
-    start = time.monotonic()
-    in_context = service.rank_lines_in_context(incident)
-    assert time.monotonic() - start < 5
+    with timed() as took:
+        in_context = service.rank_lines(incident, "limit=100&context=10")
+    assert took.seconds < 5
     for found in in_context["explanations"]:
         download = service.call("GET", found["representatives"][found["points_to"]]["download"])
         file = [{"text": text, "is_cut": False, "number": at + 1} for at, text in enumerate(download.decode().split("\n"))]
@@ -52,9 +52,9 @@ def repeated(service):
     text = "".join(f"{n:019}\n" for n in range(30_000))
     incident = service.open_incident()
     service.upload_all(incident, 34, lambda i: (i % 2, copies([f"{i}/{n}" for n in range(200)], text)))
-    start = time.monotonic()
-    report = service.rank_lines(incident)
-    assert time.monotonic() - start < 5
+    with timed() as took:
+        report = service.rank_lines(incident)
+    assert took.seconds < 5
     assert [found["line_count"] for found in report["explanations"]] == [30_000] * 100
 
 
@@ -65,13 +65,13 @@ def largest_reply(service):
     paths = [f"{n}" for n in range(100)]
     incident = service.open_incident()
     service.upload_all(incident, 2, lambda i: (i, copies(paths, text if i else "".join(lines[:10] + lines[30:]))))
-    report = service.rank_lines_in_context(incident)
+    report = service.rank_lines(incident, "limit=100&context=10")
     shown = [line for found in report["explanations"] for line in found["lines"]]
     assert [near["text"] for line in shown for near in line["before"] + line["after"]] == ["\x01" * 500] * 40_000
 
     # Writing such a reply takes about as long as a request may hold its core.
     with ThreadPoolExecutor(8) as pool:
-        assert all(pool.map(lambda _: service.rank_lines_in_context(incident) == report, range(8)))
+        assert all(pool.map(lambda _: service.rank_lines(incident, "limit=100&context=10") == report, range(8)))
 
 
 def too_large(service):
@@ -83,10 +83,10 @@ def too_large(service):
         return i % 2, [entry("huge.log", numbers), entry("app.conf", "pool = 5" if i % 2 else "")]
 
     service.upload_all(incident, 4, server)
-    service.call("GET", f"{incident}/lines", refusal="over_memory")
+    service.rank_lines(incident, "", refusal="over_memory")
 
     # The service is still up, and both of README.md's ways around the limit work.
-    narrowed = service.call("GET", f"{incident}/lines?path=app.conf")
+    narrowed = service.rank_lines(incident, "path=app.conf")
     assert narrowed["explanations"][0]["lines"][0]["text"] == "pool = 5"
     service.call("POST", f"{incident}/ignores", {"path": "huge.log", "line": "*"})
     assert service.rank_lines(incident) == narrowed

@@ -2,17 +2,11 @@
 """Other writers wait while an upload is saved or refused, so hard links mustn't make that slow."""
 import random
 import statistics
-import time
 from concurrent.futures import ThreadPoolExecutor
 
 from support.archives import copies, tar
 from support.service import Service
-
-
-def seconds_for(request):
-    start = time.monotonic()
-    request()
-    return time.monotonic() - start
+from support.timing import timed
 
 
 def links_to_a_stored_file(service):
@@ -24,16 +18,20 @@ def links_to_a_stored_file(service):
     folder = tar(copies(paths, large))
 
     def refuse():
-        service.call("POST", f"{eves}/servers/b/files", folder, refusal="over_quota")
+        with timed() as took:
+            service.call("POST", f"{eves}/servers/b/files", folder, refusal="over_quota")
+        return took.seconds
 
     def upload_a_byte():
-        service.call("PUT", f"{anns}/servers/a/file?path=x", b"1")
+        with timed() as took:
+            service.call("PUT", f"{anns}/servers/a/file?path=x", b"1")
+        return took.seconds
 
     # The medians leave out a stall that another script causes.
     with ThreadPoolExecutor(1) as pool:
-        refusals, waits = pool.submit(lambda: [seconds_for(refuse) for _ in range(9)]), []
+        refusals, waits = pool.submit(lambda: [refuse() for _ in range(9)]), []
         while not refusals.done():
-            waits.append(seconds_for(upload_a_byte))
+            waits.append(upload_a_byte())
     assert statistics.median(refusals.result()) < 1 and statistics.median(waits) < 0.5
     service.call("GET", f"{eves}/servers/b/files", refusal="not_found")
 
@@ -55,9 +53,11 @@ def links_of_any_size(service, seed):
 
     def send(server):
         is_too_large = count * len(text) > 128 << 20
-        service.call("POST", f"{incident}/servers/{server}/files", folder, "over_quota" if is_too_large else None)
+        with timed() as took:
+            service.call("POST", f"{incident}/servers/{server}/files", folder, "over_quota" if is_too_large else None)
+        return took.seconds
 
-    assert min(seconds_for(lambda: send(server)) for server in "bcd") < 1, seed
+    assert min(send(server) for server in "bcd") < 1, seed
 
 
 with Service() as running:

@@ -4,17 +4,14 @@ import itertools
 import random
 
 from support.archives import entry
+from support.outages import expect_perfect
 from support.service import Service
-from support.timing import timed
 
 
-def expect_bad_first(service, address, servers, number):
-    with timed("rank lines"):
-        best = service.call("GET", address)["explanations"][0]
-    assert (best["points_to"], best["score"], best["line_count"]) == ("failing", 1, 1), best
-    assert best["lines"] == [{"text": "bad", "is_cut": False, "number": number}]
-    counts = [(best[side]["supporting"], best[side]["contradicting"]) for side in ["failing", "healthy"]]
-    assert counts == [(servers // 10, 0), (servers - servers // 10, 0)]
+def expect_bad_first(report, servers, number):
+    best = report["explanations"][0]
+    expect_perfect(best, failing=servers // 10, healthy=servers - servers // 10)
+    assert (best["line_count"], best["lines"]) == (1, [{"text": "bad", "is_cut": False, "number": number}]), best
 
 
 def a_long_blocklist(service):
@@ -25,8 +22,8 @@ def a_long_blocklist(service):
 
     incident = service.open_incident()
     service.upload_all(incident, 520, server)
-    for query in ["", "?path=blocklist.txt&limit=1"]:
-        expect_bad_first(service, f"{incident}/lines{query}", servers=520, number=130_002)
+    for query in ["", "path=blocklist.txt&limit=1"]:
+        expect_bad_first(service.rank_lines(incident, query), servers=520, number=130_002)
 
 
 def shared_in_any_way(service, seed):
@@ -42,7 +39,7 @@ def shared_in_any_way(service, seed):
 
     incident = service.open_incident()
     service.upload_all(incident, servers, server)
-    expect_bad_first(service, f"{incident}/lines", servers, number=1)
+    expect_bad_first(service.rank_lines(incident, ""), servers, number=1)
 
 
 with Service() as running:

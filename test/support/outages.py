@@ -1,8 +1,15 @@
-"""Outages that a script in test/ and slow/limits.py both run, each at its own size."""
+"""Outages that a script in test/ and slow/limits.py both run, each at its own size, and a check of their rankings."""
 import random
 
 from .archives import entry
 from .timing import timed
+
+
+def expect_perfect(best, failing, healthy):
+    """An explanation or an entry of lines points to failing, and all of these servers support it."""
+    assert (best["points_to"], best["score"]) == ("failing", 1), best
+    counts = [(best[side]["supporting"], best[side]["contradicting"]) for side in ["failing", "healthy"]]
+    assert counts == [(failing, 0), (healthy, 0)], best
 
 
 def planted_outage(service, servers, files):
@@ -36,21 +43,19 @@ def planted_outage(service, servers, files):
     return incident
 
 
-def scattered_files(service, servers, files, holders, path_size=0):
-    """Every fourth server fails, because of app.conf. Each other file is on a few that are chosen at random."""
+def scattered_files(service, servers, files, sharing, path_size=0):
+    """Every fourth server fails, because of app.conf. Each other file is on `sharing` servers, chosen at random."""
     rng = random.Random(0)
     folders = [[entry("app.conf", "pool = 50\n" if i % 4 else "pool = 5\n")] for i in range(servers)]
     for n in range(files):
         file = entry(f"sites/{n}.conf".ljust(path_size, "x"), f"site = {n}\n")
-        for folder in rng.sample(folders, holders):
+        for folder in rng.sample(folders, sharing):
             folder.append(file)
 
     incident = service.open_incident()
     service.upload_all(incident, servers, lambda i: (i % 4 == 0, folders[i]))
-    for query in ["", "?limit=1"]:
-        with timed("rank"):
-            best = service.call("GET", f"{incident}/explanations{query}")["singles"]["explanations"][0]
-        assert (best["variants"][0]["path"], best["points_to"], best["score"]) == ("app.conf", "failing", 1), best
-        counts = [(best[side]["supporting"], best[side]["contradicting"]) for side in ["failing", "healthy"]]
-        assert counts == [(servers // 4, 0), (servers - servers // 4, 0)]
+    for query in ["", "limit=1"]:
+        best = service.explain(incident, query)["singles"]["explanations"][0]
+        assert best["variants"][0]["path"] == "app.conf", best
+        expect_perfect(best, failing=servers // 4, healthy=servers - servers // 4)
     return incident

@@ -84,14 +84,10 @@ class Service:
         with timed(f"upload {count} servers"), ThreadPoolExecutor(16) as pool:
             list(pool.map(upload, range(count)))
 
-    def explain(self, incident):
-        with timed("rank"):
-            return self.call("GET", f"{incident}/explanations?limit=100")
+    def explain(self, incident, query="limit=100"):
+        with timed(f"explanations?{query}"):
+            return self.call("GET", f"{incident}/explanations?{query}")
 
-    def rank_lines(self, incident):
-        with timed("rank lines"):
-            return self.call("GET", f"{incident}/lines?limit=100")
-
-    def rank_lines_in_context(self, incident):
-        with timed("rank lines in context"):
-            return self.call("GET", f"{incident}/lines?limit=100&context=10")
+    def rank_lines(self, incident, query="limit=100", refusal=None):
+        with timed(f"lines?{query}"):
+            return self.call("GET", f"{incident}/lines?{query}", refusal=refusal)
