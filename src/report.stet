@@ -90,6 +90,7 @@ fn recount(fleet: Fleet, explanation: Explanation, side: Side) -> Testimony {
   claim result.supporting + result.contradicting + result.pending
     == fleet.servers.count(server => server.label == side.label)
 
+  // The three counts add up because each server is in just one of them.
   proof evidence.each_server_has_one_verdict(fleet, explanation, side, fleet.servers.size)
   Testimony.of(
     fleet.servers,

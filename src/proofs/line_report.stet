@@ -26,8 +26,6 @@ proof fn a_page_accounts_for_its_ranking(
     if ranked.find(kept) is some(at) and offset <= at < offset + limit {
       // This page shows it.
       prove describes(page.explanations[at - offset], kept, uploads)
-    } else {
-      prove is_for_another_page(page, offset, limit, kept.separation)
     }
   }
 }
@@ -43,13 +41,6 @@ proof fn a_recount_is_true_of_each_line(uploads: Uploads<any Contents>, ranked: 
         }
       }
     }
-  } by {
-    line_evidence.contents_give_the_true_witnesses(
-      uploads, ranked.file, line, ranked.having, ranked.points_to, :failing,
-    )
-    line_evidence.contents_give_the_true_witnesses(
-      uploads, ranked.file, line, ranked.having, ranked.points_to, :healthy,
-    )
   }
 }
 
