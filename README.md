@@ -1,14 +1,16 @@
 # Files the Sick Hosts Share
 
-An HTTP drop box that collects configuration folders from many servers during an outage, and ranks the files and lines that separate failing servers from healthy ones.
+This service helps you find the configuration behind an outage. Responders upload each server's folder over HTTP, and label the server as failing or healthy. The service then ranks the files and lines that best separate the two sides, and names every server that doesn't fit.
+
+This page shows [how to run an outage](#running-an-outage), gives the [limits](#limits), and ends with [what's proved](#whats-proved-and-whats-only-tested). NOTES.md has the finer rules.
+
+## Running an outage
+
+Build the service and start it.
 
     stet build && tmp/main
 
-It listens on `HOST` and `PORT` (127.0.0.1:8080), and saves its data, unencrypted, in the folder `DATA` (data/). To reach it by a name, list that in `HOSTS`. Configuration holds secrets and anyone who can reach the service can make an account, so keep it on your own network, behind TLS.
-
-A name may be an email address, but **the service doesn't check who owns an address.** Whoever joins first as `bob@example.com` has that name, so ask Bob whether the account is his before you let it in.
-
-## An outage
+It listens on `HOST` and `PORT` (127.0.0.1:8080), and saves its data, unencrypted, in the folder `DATA` (data/). To reach it by a name, list that in `HOSTS`. Configuration holds secrets and anyone who can reach the service can make an account, so **keep it on your own network, behind TLS.**
 
 Make an account, and open an incident. That makes you its commander.
 
@@ -51,9 +53,11 @@ api "$site$(jq -r '.representatives.failing.files[0].download' best.json)"
 api "$site$(jq -r '.representatives.healthy.files[0].download' best.json)"
 ```
 
-## Reading an explanation
+To bring in Bob, send `PUT $incident/responders/bob` once he has joined. A name may be an email address, but **the service doesn't check who owns an address,** so first ask Bob whether the account is his.
 
-A *variant* is one path's content without its ignored lines, named by the SHA-256 of the lines that remain. It's `missing` if a finished upload doesn't have the path. An explanation says that the servers with all of its `variants` are on the side that it `points_to`, and that the rest are on the other. The reply ranks `singles` and `pairs` in separate lists.
+### Reading an explanation
+
+A *variant* is one path's content without its ignored lines, named by the SHA-256 of the lines that remain. It's `missing` if a finished upload doesn't have the path. An explanation says that the servers with all of its `variants` are on the side that it `points_to`, and that the rest are on the other. `/explanations` ranks `singles` and `pairs` in separate lists.
 
 | Field | Meaning |
 |-|-|
@@ -61,9 +65,9 @@ A *variant* is one path's content without its ignored lines, named by the SHA-25
 | `score` | The share of all (failing, healthy) pairings of servers that it tells apart correctly, less the share that it gets backward. 1 is perfect, and only scores above 0 are listed |
 | `representatives` | A typical supporter from each side, with the address of each of its files in the explanation |
 
-A pair is listed only if it beats both of its variants alone, and each has been seen without the other on the opposite side. The search stops after 100 million pairs for each side, which takes over 14,000 variants that all divide the servers differently. `searched_all_pairs` is then false, and even a perfect pair may be missing.
+A pair is listed only if it beats both of its variants alone, and each has been seen without the other on the opposite side. If `searched_all_pairs` is false, the search reached its [limit](#time), and even a perfect pair may be missing.
 
-## Reading the lines
+### Reading the lines
 
 `/lines` replies with `servers`, a list of entries as `explanations`, and `has_more`. An entry is the lines of one path that exactly the same failing and healthy servers have, wherever they are in the file. Spaces and carriage returns count. Ignored lines are never listed, and a file with a NUL byte has no lines. So if the list is empty, try `/explanations`, which also finds a line that has only moved, or a change to a binary or UTF-16 file.
 
@@ -77,11 +81,9 @@ A pair is listed only if it beats both of its variants alone, and each has been 
 
 The best score comes first. Ties go by path, then `failing` before `healthy`, then by the entry's least line.
 
-`context` is a whole number from 0 to 10, and any other value gets 400. Above 0, it gives each of an entry's `lines` two lists, `before` and `after`, with that many of the nearest lines on that side in the same download, in the file's order. A list is shorter near the file's start or end, and may be empty. Each neighbor has its own `number`, and a `text` and `is_cut` as above. Blank lines, repeats and the entry's other lines all count, but **an ignored line is passed over**, which leaves a gap in the numbers. Nothing else in the reply changes.
+`context` is a whole number from 0 to 10, and any other value gets 400. Above 0, each of an entry's `lines` gets the lists `before` and `after`, with up to that many of the nearest lines in the same download, in order. Each has its own `number`, `text` and `is_cut`. Blank lines, repeats and the entry's other lines all count, but **an ignored line is passed over**, which leaves a gap in the numbers. Nothing else in the reply changes.
 
-**The limit is 30 s for each request.** Past that it gets 504, and never a partial list. [Memory](#memory) has the other limit. On four cores, 500 servers of 1,000 files, where 20 files of 200 lines differ on every server, take 0.3 s, with or without `context=10`. A full 1 GiB in 35 million different lines takes 10 s, and one in 150 million runs out of time. A path that's the same on every server isn't read. `context` takes another pass over each entry's file, which can add seconds if they have a million lines. If an incident is too large, ask for one `path` at a time.
-
-## Routes
+### Routes
 
 `POST /join` and `POST /login` take a `name` and a `password`, and return a bearer `token`, which `POST /logout` ends. `GET /healthz` needs no token. `POST /incidents` takes a `title`, and `GET /incidents` lists yours. The rest are under `/incidents/:id`:
 
@@ -114,9 +116,30 @@ Don't delete a server between two of its batches: the next one adds it again, an
 
 A list that has a `next` goes on at `?from=` that value. A write that repeats an `Idempotency-Key` header gets its first reply for a day, even if the sender has since been shut out or the incident deleted. Retry a 429 or a 503, which means that the service is busy.
 
-A request may upload 40 MiB, and a server may have 10,000 files and 128 MiB. An incident may have 2,000 servers, 2 million files (200,000 distinct in path or content), 1 GiB of distinct contents, 200 ignore rules and 1,000 responders. On four cores, ranking 500 servers of 1,000 files takes 0.2 s, and 2,000 servers about 1 s, or 7 s with 190,000 different paths. A full 1 GiB of distinct text takes 5 s under ten ignore rules and 12 s under 200. A rule is only tried on the lines that have its longest word, so one whose word is in most lines, like the `=` of `* = ?`, adds a few seconds. So does one with a `?`, if most lines aren't ASCII. A ranking that would take over 30 s gets 504.
+## Limits
 
-## Memory
+### Quotas
+
+A request may upload 40 MiB, and a server may have 10,000 files and 128 MiB. An incident may have 2,000 servers, 2 million files (200,000 distinct in path or content), 1 GiB of distinct contents, 200 ignore rules and 1,000 responders. No quota covers the whole service, so **one account can fill it for everyone.**
+
+### Time
+
+**A ranking may take 30 s.** Past that it gets 504, and never a partial list. If `/lines` is too slow, ask for one `path` at a time. These times are for four cores.
+
+| Route | Incident | Time |
+|-|-|-|
+| `/explanations` | 500 servers of 1,000 files | 0.2 s |
+| | 2,000 servers | 1 s, or 7 s with 190,000 different paths |
+| | 1 GiB of distinct text | 5 s under ten ignore rules, and 12 s under 200 |
+| `/lines` | 500 servers of 1,000 files, where 20 files of 200 lines differ on every server | 0.3 s, even with `context=10` |
+| | 1 GiB in 35 million different lines | 10 s |
+| | 1 GiB in 150 million different lines | over the limit |
+
+An ignore rule is only tried on the lines that have its longest word, so one whose word is in most lines, like the `=` of `* = ?`, adds a few seconds. So does one with a `?` if most lines aren't ASCII, and so can `context` on files of a million lines. `/lines` doesn't read a path that's the same on every server.
+
+The search for pairs stops after 100 million for each side, which takes over 14,000 variants that all divide the servers differently.
+
+### Memory
 
 `STET_MEMORY` is the service's limit, as in `STET_MEMORY=2G`. Without it, that's the container's limit or the machine's memory. Contents are on disk, but the list of every incident's files is in memory, at about 100 bytes a file, and more as paths get longer.
 
@@ -125,13 +148,13 @@ A request may upload 40 MiB, and a server may have 10,000 files and 128 MiB. An 
 | 500 servers of 1,000 files | 60 MB | 100 MB | 1G, which holds about ten |
 | 2 million files with 1,024-byte paths, the largest | 2.6 GB | up to 1 GiB | 6G |
 
-### When it's full
+### When memory is full
 
-Uploads get 507, or 503, once stored data takes 65% of the limit, and other writes that add data from 75%. No quota covers the whole service, so one account can fill it for everyone.
+Uploads get 507, or 503, once stored data takes 65% of the limit, and other writes that add data do from 75%. To make room, delete servers or incidents that you no longer need, or restart with a larger `STET_MEMORY`. Deleting works however full it has become. A server's room is back at once, and an incident's usually within a minute. If logging in gets 507 too, use a token that you have, or restart with more memory.
 
-Delete servers or incidents that you no longer need, or restart with a larger `STET_MEMORY`. Deleting works however full it has become. A server's room is back at once, and an incident's usually within a minute. If logging in gets 507 too, use a token that you have, or restart with more memory.
+An upload that runs out of memory midway can instead get **500 with the error `unsure`.** It was then saved whole or not at all. Make room, look at `GET /servers/:server/files`, and send it again if its files aren't there. If it had an `Idempotency-Key`, just repeat it with that key.
 
-### When a ranking can run out
+### When a ranking can run out of memory
 
 A ranking may use 1 GiB, so long as the whole service stays under 75% of its limit, counting other rankings that are running. Past either it gets 507 or 503, and never a partial list. Given that room, an incident within its quotas can only run out in these ways:
 
@@ -148,56 +171,55 @@ A ranking may use 1 GiB, so long as the whole service stays under 75% of its lim
 
 ## What's proved, and what's only tested
 
-### Proved
+The compiler has proved these, taking the store's tables on trust:
 
-The proofs take the store's tables on trust, and say nothing of time, memory, or a request that panics.
+- Only an incident's responders can change its uploads, and only its commander can change its people or its ignore rules.
+- A finished upload's files stay as they are until its server is deleted.
+- A download has the SHA-256 of the file that was uploaded.
+- Both rankings give exact counts, and name every server that contradicts them. A file that an unfinished upload hasn't sent is never evidence.
+- A line that you're shown is at that number in the representative's file, and isn't an ignored one.
 
-Of every route and job:
-- Only the commander changes an incident, its responders or its ignore rules. Only a responder changes the servers of an incident that hasn't been deleted, or their lists of files.
-- A finished upload is never reopened, and its list of files doesn't change unless its server is deleted.
-- A file is removed only once its server is, though it may be replaced. A deleted server stays listed for clearing until its last file is gone, and a new server never starts with an old one's files.
-- Every file's content is stored, under its own SHA-256, and so only once in an incident. This holds of a new data folder and is kept by every change. Nothing rereads older data to confirm it.
+The last three are proved of the functions behind the routes, and the way from your request to their JSON is only tested. It's also only tested that the best pairs are found, what an ignore rule's pattern matches, that a tar is read correctly, that outsiders see nothing, and that your data survives a crash.
 
-The rest is proved of the functions that the routes call. It's only tested that a route gives them the right caller, names, options and bytes, saves the label and the finish that it was sent, and writes their answer as JSON. It's also only tested what a pattern matches, how a line's `text` is decoded and cut, and that a `download` address leads to its file.
+### Proved, in detail
 
-Files and access:
-- An upload that's accepted saves each file under the SHA-256 of its bytes, changes no other file, and leaves the incident within its quotas for files and distinct files.
-- Deleting a server removes it, and changes no other server's files. A download fails if its server or its file isn't there, and otherwise returns bytes with that file's SHA-256.
-- The checks for reading and changing an incident admit its responders and nobody else, and the commander's check admits just the commander. An outsider's refusal is the same whatever is stored. A repeat of an `Idempotency-Key` is answered before these checks.
+The proofs say nothing of time, memory, or a request that panics. These hold of every route and job:
+- Only the commander changes an incident, its responders or its ignore rules. Until it's deleted, only a responder changes its servers or their lists of files.
+- A finished upload is never reopened. A file may be replaced in an unfinished one, but is removed only once its server is.
+- A deleted server stays listed for clearing until its last file is gone, and a new server never starts with an old one's files.
+- Every file's content is stored under its own SHA-256, and so only once in an incident. A new data folder starts that way and every change keeps it so, but nothing rereads older data to confirm it.
 
-Variants and explanations:
-- A variant's hash covers exactly the lines that no rule ignores, or all of a file that has a NUL byte.
-- The comparison reads all of that incident's servers, with their labels and finishes, and each of their files, under that incident's ignore rules and no other's.
-- A file that a server hasn't sent is missing if its upload is finished, and unknown if it isn't.
-- `/variants` has every variant of a path, each with exactly its servers, and names those that are pending. `/differences` has the paths with more than one, and says where the next page starts.
-- Each explanation's counts are exact for its `variants` and `points_to`, and add up to each side's servers. It names exactly the servers that contradict it.
-- Each representative is a supporter on its own side, is shown with the variants that it has, and has a `download` for just the files that it sent.
-- Singles are scored and ranked by their exact counts. One that separates the sides is on the first page, unless that page is full of others as good and says `has_more`, or it's the healthy one of just two variants.
+The rest is proved of the functions that the routes call. It's only tested that a route gives them the right caller, names, options and bytes, saves the label and the finish, and writes their answer as JSON. So is how a line's `text` is decoded and cut, and that a `download` address leads to its file.
 
-Lines:
-- `/lines` reads all of that incident's servers, and each of their files or those at the path that's asked for. A valid path gets 404 just if no server has it.
-- Each line that's shown is at its `number` in the file of the representative on the `points_to` side, and no rule ignores it.
-- With a `context` above 0, a line's `before` and `after` are the nearest lines in that same file that no rule ignores. Each list has that many, or all that there are, in order and at their numbers. With 0 there are no lists.
-- An entry's counts and contradicting servers are exact for each of its lines. A server whose unfinished upload hasn't sent the path is pending. Each representative is a supporter on its own side, and has a `download` just if it sent the file.
-- A line that separates the sides and isn't ignored has its entry on the first page, unless that page is full of others as good and says `has_more`.
+- **Files.** An accepted upload saves each file under the SHA-256 of its bytes, changes no other file, and stays within the incident's quotas for files and distinct files. Deleting a server removes it, and changes no other server's files. A download fails just if its server or its file isn't there.
+- **Access.** The checks admit just an incident's responders, or just its commander. An outsider's refusal is the same whatever is stored. A repeat of an `Idempotency-Key` is answered before these checks.
+- **What's compared.** Each comparison reads all of that incident's servers, with their labels and finishes, and all of their files or those at the path that's asked for, under that incident's ignore rules and no other's. `/lines` gives a valid path 404 just if no server has it.
+- **Variants.** A variant's hash covers exactly the lines that no rule ignores, or all of a file that has a NUL byte. A file that wasn't sent is missing if the upload is finished, and otherwise pending. `/variants` has every variant of a path with exactly its servers, and names those that are pending. `/differences` has the paths with more than one, and says where the next page starts.
+- **Counts.** An explanation's counts are exact, and add up to each side's servers. An entry's are exact for each of its lines. Each representative is a supporter on its own side, has a `download` for just the files that it sent, and in an explanation is shown with the variants that it has.
+- **Order.** Singles are scored and ranked by their exact counts. A single or an unignored line that separates the sides is on the first page, unless that's full of others as good and says `has_more`, or the single is the healthy one of just two variants.
+- **Context.** A line's `before` and `after` are the nearest lines in the same file that no rule ignores, in order and at their numbers. Each list has `context` of them, or all that there are. With 0 there are no lists.
 
 ### Checked as it runs
 
-- On every write: a stored content is never edited, and is removed or listed for clearing with the last file that has it.
-- On every ranking: the score of each pair, and of each entry of lines, is compared with its exact counts, and the request fails if they differ. So each score that's shown is right and above 0, and each page has the best first.
+- Every write checks that no stored content is edited, and that a content is removed or listed for clearing with its last file.
+- Every ranking compares the score of each pair and each entry of lines with its exact counts, and fails if they differ. So each score that's shown is right and above 0, and each page has the best first.
 
 ### Only tested
 
-- That the search finds the best pairs, against a model that tries them all. Also the order of ties, later pages, and that nothing is listed twice.
-- Of an entry of lines: its `line_count`, that it shows its first 20 lines and where each first comes, and that its representatives' names sort first. Also the order of ties, that no entry is listed twice, that later pages leave none out, and that the last page doesn't say `has_more`. A model that asks every server about every line checks these.
-- That `context` changes nothing but the neighbors, so that the entries, their order and their own lines stay the same. Also that a bad `context` gets 400.
-- What `*`, `?`, `\`, spaces and empty patterns match, against a plain model.
-- The whole way from uploads, labels, finishes, deletions, ignore rules and restarts to the replies and downloads, against a model on random outages (src/whole_outage.tests).
-- That a representative is a typical one, and the order of a path's variants.
-- That a tar's files all arrive under their own paths, and nothing else does, on random folders and on archives from GNU tar.
-- That letting a responder in, shutting one out and handing over command each reach the person who's named and nobody else, on random names that `/join` accepts.
-- That each route shows only that incident's data, and that no reply to an outsider depends on whether an incident exists, or on its servers, files or rules. How long a reply takes isn't compared.
-- That an upload is saved whole or not at all through races, crashes, power loss and a failing disk, and that a deleted incident's files leave the disk within a day.
-- That a deleted server's files and contents do get cleared, through races and crashes too. test/full_memory.py and test/full_of_anything.py fill a small service with each kind of server, and check that deleting works and brings the room back.
-- That each quota admits what fits and refuses one more. An incident's 2 million files and 1 GiB are only filled by slow/limits.py, which isn't part of the gate.
-- Size: test/load.py runs 500 servers through the built program, and test/ignoring_time.py checks that repeated files and more rules add little to a ranking's time. test/refusing.py checks that hard links to a stored file don't hold up other writes. test/scattered.py and test/shared_lines.py rank files that few servers have and lines that many do, and check the memory that takes. test/lines.py ranks the lines of 500 servers with and without `context`, asks for the most neighbors that a reply can have, and checks that the service outlasts a request that runs out of memory. Only slow/limits.py runs one out of time.
+Plain models check these on random input:
+- The search finds the best pairs. Ties keep their order, later pages leave nothing out, nothing is listed twice, and the last page doesn't say `has_more`.
+- An entry has the right `line_count`, shows its first 20 lines where each first comes, and has the representatives whose names sort first.
+- Patterns match as described, with `*`, `?`, `\`, spaces or nothing at all.
+- Replies and downloads are right after any mix of uploads, labels, finishes, deletions, ignore rules and restarts.
+
+Other tests check these:
+- `context` changes nothing but the neighbors, and a bad one gets 400.
+- A representative is a typical supporter, and a path's commonest variant comes first.
+- A tar's files all arrive under their own paths, and nothing else does.
+- Letting in, shutting out and handing over command each reach the person who's named and nobody else.
+- Each route shows only that incident's data, and no reply to an outsider depends on whether it exists or what it holds. How long a reply takes isn't compared.
+- An upload is saved whole or not at all through races, crashes, power loss and a failing disk.
+- Deleted files do get cleared, through races and crashes too, and a deleted incident's leave the disk within a day.
+- Each quota admits what fits and refuses one more.
+
+The scripts in test/ run the built program, to check its time and memory on large incidents, that hard links don't hold up other writes, and that deleting makes room when it's full. Only slow/limits.py, which isn't part of the gate, fills an incident's 2 million files and 1 GiB, or runs a ranking out of time.

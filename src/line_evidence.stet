@@ -1,4 +1,4 @@
-// What each server says about a line, as NOTES.md gives it. Only claims use this.
+// What each server says about a line, as README.md and NOTES.md give it. Only claims use this.
 import glob
 import ./evidence { Side, Verdict, known_among }
 import ./folder { Digest }
