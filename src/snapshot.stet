@@ -191,8 +191,9 @@ pub fn State.uploads(self, by: Responder, only: Text?) -> Uploads<IncidentConten
       @servers.row((by.incident, name)) is none or @files.row((by.incident, name, path)) is none
     })
 
+  claim if succeeds { @has_servers(by, result.servers) }
   claim if succeeds {
-    @has_servers(by, result.servers) and result.rules == @rules_of(by)
+    result.rules == @rules_of(by) and result.contents.incident == by.incident
   }
 
   claim if succeeds {
